@@ -1,0 +1,60 @@
+// Counts of requests by how long they took, and what those counts allow.
+
+// These are the outer bounds of the first and last buckets. The first includes a time of 0, and
+// the last reaches further than any edge or Duration can.
+pub const before_zero = -1
+pub const endless = 1 << 61
+
+pub type Micros = Int where before_zero <= it <= endless
+pub type Count = Int where it >= 0
+
+// The times at which one bucket ends and the next begins.
+pub type Edges = List<Micros> where are_edges(it)
+
+fn are_edges(times: [Micros]) -> Bool {
+  times.all(time => before_zero < time < endless)
+    and every i in 1..times.size { times[i - 1] < times[i] }
+}
+
+// The times that are longer than `above`, and no longer than `up_to`.
+pub data Span { above: Micros, up_to: Micros } where above < up_to
+
+pub data Bucket { span: Span, count: Count }
+
+// Pairs each count with its span. The last count is of the requests that are past every edge.
+// Returns none if there isn't one count for each span.
+pub fn buckets_of(edges: Edges, counts: [Count]) -> List<Bucket>? {
+  claim (result is not none) == (counts.size == edges.size + 1)
+  claim if result is some(buckets) {
+    buckets.size == counts.size and every i, bucket in buckets {
+      bucket.count == counts[i]
+        and bucket.span.above == (if i == 0 { before_zero } else { edges[i - 1] })
+        and bucket.span.up_to == (if i == edges.size { endless } else { edges[i] })
+    }
+  }
+
+  if counts.size != edges.size + 1 { return none }
+  List.filled_by(counts.size, i => Bucket { span: span_at(edges, i), count: counts[i] })
+}
+
+fn span_at(edges: Edges, index: Size) -> Span {
+  require index <= edges.size
+
+  Span {
+    above: if index == 0 { before_zero } else { edges[index - 1] },
+    up_to: if index == edges.size { endless } else { edges[index] },
+  }
+}
+
+// Sums are i128s, so that no counts that a monitor sends can overflow them.
+pub fn total(buckets: [Bucket]) -> i128 { buckets.sum(bucket => i128(bucket.count)) }
+
+// How many requests finished within `time`, if each was as slow as its bucket allows.
+pub fn surely_within(buckets: [Bucket], time: Micros) -> i128 {
+  buckets.sum(bucket => if bucket.span.up_to <= time { i128(bucket.count) } else { 0 })
+}
+
+// How many requests finished within `time`, if each was as fast as its bucket allows.
+pub fn possibly_within(buckets: [Bucket], time: Micros) -> i128 {
+  buckets.sum(bucket => if bucket.span.above < time { i128(bucket.count) } else { 0 })
+}
