@@ -1,0 +1,44 @@
+// Histograms that can be added together, because no two of them count the same cluster.
+import ./histogram { Bucket, Edges }
+
+pub table Monitor | label: Str {
+  a               | "A"
+  b               | "B"
+}
+
+// Some clusters that a monitor has one histogram of. A cluster by itself is a group of one.
+pub data Group { monitor: Monitor, name: Text, clusters: Set<Text>, edges: Edges }
+
+pub fn Group.label(self) -> Text { "{@name} on {@monitor.label}" }
+
+// The group's clusters and edges are those that the monitor's answer had.
+pub data Histogram { group: Group, buckets: List<Bucket> }
+
+pub type Part = Frozen<Histogram>
+
+pub type Cover { pub readonly parts: List<Part> = [], pub readonly clusters: Set<Text> = Set() }
+  // Each of its clusters is counted exactly once, and no other is counted.
+  claim every cluster: Text {
+    @parts.count(part => part.group.clusters.has(cluster)) == Int(@clusters.has(cluster))
+  }
+
+// Returns none if two of the parts share a cluster.
+pub fn Cover.of(parts: [Part]) -> Cover? {
+  claim if result is some(cover) { identical(cover.parts, parts) }
+
+  var cover = Cover {}
+  for part in parts {
+    if not cover.add(part) { return none }
+  }
+
+  cover
+}
+
+fn Cover.add(edit self, part: Part) -> Bool {
+  if @clusters.has_any(part.group.clusters) { return false }
+  @clusters.add_all(part.group.clusters)
+  @parts.push(part)
+  true
+}
+
+pub fn Cover.buckets(self) -> List<Bucket> { @parts.flat_map(part => part.buckets) }
