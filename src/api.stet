@@ -1,0 +1,98 @@
+// The calls that a monitor answers, and the checks on what it says.
+import json { Json }
+import unicode
+import web
+import ./cover { Group, Histogram, Monitor }
+import ./histogram { Count, Edges, Micros }
+
+// The requests that finished from `start` until just before `end`.
+pub data Window { start: Moment, end: Moment }
+
+// Why a call gave nothing that can be used.
+pub data Unusable { reason: Text }
+
+type Milliseconds = Decimal(3)
+type Name = Text where not unicode.trim(it).is_empty(), "can't be blank"
+
+data CatalogBody is Json { clusters: List<ClusterEntry>, groups: List<GroupEntry> = [] }
+data ClusterEntry is Json { name: Name, edges_ms: List<Milliseconds> }
+data GroupEntry is Json { name: Name, clusters: List<Name>, edges_ms: List<Milliseconds> }
+
+data HistogramBody is Json {
+  start: Moment,
+  end: Moment,
+  clusters: List<Name>,
+  edges_ms: List<Milliseconds>,
+  counts: List<Count>,
+}
+
+// Returns every group that the monitor offers, with each cluster as a group of one.
+pub fn catalog(client: web.Client, monitor: Monitor) -> List<Group> {
+  body = get<CatalogBody>(client, "/catalog")
+  known = cluster_set(body.clusters.map(cluster => cluster.name))
+  alone = body.clusters.map(cluster => GroupEntry {
+    name: cluster.name,
+    clusters: [cluster.name],
+    edges_ms: cluster.edges_ms,
+  })
+
+  var groups = List<Group>(), names = Set<Text>()
+  for entry in alone + body.groups {
+    if not names.add(entry.name) { fail Unusable { reason: "it lists {entry.name} twice" } }
+    clusters = cluster_set(entry.clusters)
+    if not known.has_all(clusters) {
+      fail Unusable { reason: "its group {entry.name} has a cluster that it doesn't list" }
+    }
+
+    edges = edges_of(entry.edges_ms)
+    if not clusters.is_empty() {
+      groups.push(Group { monitor, name: entry.name, clusters, edges })
+    }
+  }
+
+  groups
+}
+
+// The answer may leave out some of the group's clusters, and have other edges than the catalog did.
+pub fn histogram_of(client: web.Client, group: Group, window: Window) -> Histogram {
+  path: Url = "/histogram?name={group.name}&start={window.start}&end={window.end}"
+  body = get<HistogramBody>(client, path)
+  if body.start != window.start or body.end != window.end {
+    fail Unusable { reason: "it answered for another time window" }
+  }
+
+  clusters = cluster_set(body.clusters)
+  if clusters.is_empty() { fail Unusable { reason: "no cluster reported to it" } }
+  if not group.clusters.has_all(clusters) {
+    fail Unusable { reason: "it counted a cluster from outside the group" }
+  }
+
+  edges = edges_of(body.edges_ms)
+  buckets = histogram.buckets_of(edges, body.counts)
+    else fail Unusable { reason: "it didn't send one more count than edges" }
+  Histogram { group: Group { monitor: group.monitor, name: group.name, clusters, edges }, buckets }
+}
+
+fn get<T: Json + Owned>(client: web.Client, path: Url) -> T {
+  client.get_json<T>(path) catch e { fail Unusable { reason: e.operator_message() } }
+}
+
+// The monitors may spell a name in different cases, and that mustn't make two clusters of one.
+fn cluster_set(names: [Name]) -> Set<Text> {
+  var clusters = Set<Text>()
+  for name in names {
+    if not clusters.add(unicode.name_key(name)) {
+      fail Unusable { reason: "it lists {name} twice" }
+    }
+  }
+
+  clusters
+}
+
+fn edges_of(edges_ms: [Milliseconds]) -> Edges {
+  times = edges_ms.map(edge => {
+    Micros.of(edge.units) else fail Unusable { reason: "a bucket edge is out of range" }
+  })
+
+  Edges.of(times) else fail Unusable { reason: "its bucket edges don't rise from 0 or more" }
+}
