@@ -58,3 +58,18 @@ pub fn surely_within(buckets: [Bucket], time: Micros) -> i128 {
 pub fn possibly_within(buckets: [Bucket], time: Micros) -> i128 {
   buckets.sum(bucket => if bucket.span.above < time { i128(bucket.count) } else { 0 })
 }
+
+// The span between the nearest edges on each side of `time` has this width, or 0 if it's an edge.
+pub fn gap_around(edges: Edges, time: Micros) -> Int {
+  edge_from(edges, time) - edge_until(edges, time)
+}
+
+// The last edge that's at or before `time`.
+pub fn edge_until(edges: Edges, time: Micros) -> Micros {
+  edges.last_where(edge => edge <= time) else before_zero
+}
+
+// The first edge that's at or after `time`.
+pub fn edge_from(edges: Edges, time: Micros) -> Micros {
+  edges.first_where(edge => edge >= time) else endless
+}

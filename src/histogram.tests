@@ -21,3 +21,8 @@ test "a bucket that straddles a time is possibly within it, but not surely" {
   expect surely_within(buckets, 15) == 1 and possibly_within(buckets, 15) == 3
   expect surely_within(buckets, 20) == 3 and possibly_within(buckets, 20) == 3
 }
+
+test "the gap around a time is between its nearest edges" {
+  expect gap_around([10, 20, 50], 25) == 30 and gap_around([10, 20, 50], 20) == 0
+  expect gap_around([10], 5) == 11 and gap_around([10], 15) == endless - 10
+}

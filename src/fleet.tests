@@ -1,0 +1,104 @@
+// A fleet whose real response times are known, and two monitors that watch it.
+import ./cover { Cover, Group, Histogram, Monitor }
+import ./histogram { Count, Edges, Micros }
+import ./samples { names }
+import ./survey { Answer, Monitors, Survey }
+
+pub shared data Fleet {
+  times: Map<Text, List<Int>>,
+  groups: List<Group>,
+  // The labels of the groups whose calls fail.
+  broken: Set<Text> = Set(),
+  // Clusters that didn't report to a monitor, which leaves them out of its histograms.
+  absent: Set<(Monitor, Text)> = Set(),
+  asked: List<Text> = [],
+}
+
+pub Fleet is Monitors {
+  fn histograms(edit self, groups: [Group]) -> Monitors.histograms {
+    for group in groups {
+      expect not @asked.has(group.label())  // Nothing is asked for twice.
+      @asked.push(group.label())
+    }
+
+    :ok(groups.map(group => @answer(group)))
+  }
+}
+
+pub fn Fleet.answer(self, group: Group) -> Answer {
+  clusters = group.clusters.filter(cluster => not @absent.has((group.monitor, cluster)))
+  if @broken.has(group.label()) or clusters.is_empty() { return :failed("broken") }
+
+  var counts = List.filled(group.edges.size + 1, Count(0))
+  for time in @times_of(clusters) { counts[group.edges.count(edge => edge < time)] += 1 }
+  buckets = histogram.buckets_of(group.edges, counts) else panic("the sizes match")
+  :answered(Frozen.of(Histogram { group: Group { ..group, clusters }, buckets }))
+}
+
+pub fn Fleet.times_of(self, clusters: Set<Text>) -> List<Int> {
+  clusters.keys().flat_map(cluster => @times.get(cluster) else [])
+}
+
+// A group is named by its clusters, which are separated by spaces.
+pub fn group(monitor: Monitor, clusters: Str, edges: Edges = []) -> Group {
+  Group { monitor, name: clusters, clusters: names(clusters), edges }
+}
+
+pub fn labels(cover: Cover) -> List<Text> { cover.parts.map(part => part.group.label()) }
+
+// ## Generated fleets
+// They have few clusters and few times, so that groups overlap and requests land on edges.
+
+pub type Tick = Int where 0 <= it <= 15
+type ClusterNumber = Int where 0 <= it < 6
+type ClusterBits = Int where 0 <= it < 64
+type EdgeBits = Int where 0 <= it < 1 << 15
+type Health = good | also_good | still_good | broken | absent
+
+data ClusterSketch { edges: EdgeBits, health: Health }
+data GroupSketch { clusters: ClusterBits, edges: EdgeBits, health: Health }
+
+data MonitorSketch { lacks: ClusterBits, clusters: [ClusterSketch; 6], groups: List<GroupSketch> }
+
+pub data Sketch { requests: List<(ClusterNumber, Tick)>, a: MonitorSketch, b: MonitorSketch }
+
+pub fn Sketch.fleet(self, is_healthy: Bool) -> Fleet {
+  var fleet = Fleet { times: Map(), groups: [] }
+  for (cluster, time) in @requests { fleet.times.get_or_insert("c{cluster}", []).push(time) }
+  fleet.add_monitor(:a, @a)
+  fleet.add_monitor(:b, @b)
+  if is_healthy { Fleet { times: fleet.times, groups: fleet.groups } } else { fleet }
+}
+
+fn Fleet.add_monitor(edit self, monitor: Monitor, sketch: MonitorSketch) {
+  // Each monitor lacks at most the last three clusters, so that most are on both.
+  known = 63 & ~(sketch.lacks & 0b111000)
+  for number in set_bits(known) {
+    cluster = sketch.clusters[number]
+    @add_group(monitor, "c{number}", 1 << number, cluster.edges, cluster.health)
+    if cluster.health is :absent { @absent.add((monitor, "c{number}")) }
+  }
+
+  for i, entry in sketch.groups {
+    @add_group(monitor, "g{i}", entry.clusters & known, entry.edges, entry.health)
+  }
+}
+
+fn Fleet.add_group(
+  edit self,
+  monitor: Monitor,
+  name: Str,
+  members: Int,
+  edges: Int,
+  health: Health,
+) {
+  if members == 0 { return }
+  clusters = Set.of(set_bits(members).map(number => "c{number}"))
+  added = Group { monitor, name, clusters, edges: set_bits(edges).map(edge => Micros(edge)) }
+  if health is :broken { @broken.add(added.label()) }
+  @groups.push(added)
+}
+
+fn set_bits(bits: Int) -> List<Int> {
+  List.filled_by(16, i => Int(i)).filter(i => ((bits >> i) & 1) == 1)
+}

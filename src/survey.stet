@@ -1,0 +1,99 @@
+// Chooses groups that don't overlap, and asks for their histograms. No group is asked for twice.
+import ./cover { Cover, Group, Histogram, Part }
+import ./histogram { Micros }
+
+pub type Answer = answered(Part) | failed(reason: Text)
+
+pub port Monitors {
+  // Returns an answer for each group, in the same order.
+  histograms(groups: [Group]) within forever -> List<Answer>
+}
+
+// Once a group has answered, `group` is what it really counted and not what the catalog promised.
+pub data Offer { group: Group, answer: Answer? = none }
+
+// A position in a Survey's offers.
+pub type OfferId = Size
+
+pub type Survey {
+  pub readonly offers: List<Offer>,
+  // Every cluster that a catalog lists, with the offers that a catalog puts it in.
+  by_cluster: Map<Text, List<OfferId>>,
+  pub readonly target: Micros,
+}
+
+pub fn Survey.new(groups: [Group], target: Micros) -> Survey {
+  var by_cluster = Map<Text, List<OfferId>>()
+  for id, group in groups {
+    for cluster in group.clusters { by_cluster.get_or_insert(cluster, []).push(id) }
+  }
+
+  Survey { offers: groups.map(group => Offer { group }), by_cluster, target }
+}
+
+// Covers the fleet with large groups, and turns to others for any clusters that those don't bring.
+// A cluster is left out only after each monitor has failed to give its own histogram.
+pub fn Survey.first_cover(edit self) -> Cover {
+  fleet = Set.of(@by_cluster.keys())
+  loop {
+    plan = @pack(@offers_within(fleet))
+    if not @ask(plan) {
+      return Cover.of(@parts(plan)) else panic("a plan has no overlaps")
+    }
+  }
+}
+
+// The offers that haven't failed, and that count nothing outside `clusters`.
+pub fn Survey.offers_within(self, clusters: Set<Text>) -> List<OfferId> {
+  var touching = Set<OfferId>()
+  for cluster in clusters {
+    touching.extend(@by_cluster.get(cluster) else panic("an answer has only listed clusters"))
+  }
+
+  touching.into_list().filter(id => {
+    offer = @offers[id]
+    offer.answer is not some(:failed(_)) and clusters.has_all(offer.group.clusters)
+  })
+}
+
+// Picks offers that don't overlap. Larger groups come first, since they take fewer calls, and then
+// those whose edges are closest around the target.
+pub fn Survey.pack(self, candidates: [OfferId]) -> List<OfferId> {
+  ranked = candidates.sorted_by(id => {
+    group = @offers[id].group
+    (-group.clusters.size, histogram.gap_around(group.edges, @target), id)
+  })
+
+  var plan = List<OfferId>(), taken = Set<Text>()
+  for id in ranked {
+    clusters = @offers[id].group.clusters
+    if clusters.any(cluster => taken.has(cluster)) { continue }
+    taken.add_all(clusters)
+    plan.push(id)
+  }
+
+  plan
+}
+
+// Asks for those that haven't been asked for yet, and returns whether there were any.
+fn Survey.ask(edit self, plan: [OfferId]) -> Bool {
+  unasked = plan.filter(id => @offers[id].answer is none)
+  if unasked.is_empty() { return false }
+
+  :ok(answers) =
+    Monitors.histograms(unasked.map(id => @offers[id].group)) else panic("nothing cancels a survey")
+  for i, id in unasked {
+    edit offer = @offers[id]
+    if answers[i] is :answered(part) { offer.group = part.group }
+    offer.answer = answers[i]
+  }
+
+  true
+}
+
+fn Survey.parts(self, plan: [OfferId]) -> List<Part> {
+  plan.map(id => {
+    some(:answered(part)) = @offers[id].answer else panic("a finished plan has all its answers")
+    part
+  })
+}
