@@ -14,7 +14,7 @@ fn rank(requests: i128, percent: Percent) -> i128 {
   (requests * percent.units + 99_999) / 100_000
 }
 
-spec fn is_enough(finished: Int, requests: Int, percent: Percent) -> Bool {
+pub spec fn is_enough(finished: Int, requests: Int, percent: Percent) -> Bool {
   100_000 * finished >= requests * percent.units
 }
 

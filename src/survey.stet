@@ -31,10 +31,13 @@ pub fn Survey.new(groups: [Group], target: Micros) -> Survey {
   Survey { offers: groups.map(group => Offer { group }), by_cluster, target }
 }
 
+// Every cluster that a catalog lists.
+pub fn Survey.fleet(self) -> Set<Text> { Set.of(@by_cluster.keys()) }
+
 // Covers the fleet with large groups, and turns to others for any clusters that those don't bring.
 // A cluster is left out only after each monitor has failed to give its own histogram.
 pub fn Survey.first_cover(edit self) -> Cover {
-  fleet = Set.of(@by_cluster.keys())
+  fleet = @fleet()
   loop {
     plan = @pack(@offers_within(fleet))
     if not @ask(plan) {
