@@ -1,0 +1,70 @@
+// The two real monitors, which are asked side by side.
+import tasks
+import web
+import ./api { Window }
+import ./cover { Group, Monitor }
+import ./survey { Answer, Monitors }
+
+const max_calls_at_once = 16  // for each monitor
+
+pub data Timeouts { per_attempt: Duration, per_monitor: Duration }
+
+// Each monitor has its own time, so one that hangs can't use up the other's.
+type Link { monitor: Monitor, client: web.Client, time_left: Duration }
+
+pub type Remote { a: Link, b: Link, window: Window }
+
+pub data MissingCatalog { monitor: Monitor, reason: Text }
+pub data Catalogs { groups: List<Group> = [], missing: List<MissingCatalog> = [] }
+
+pub fn Remote.new(a: Url, b: Url, window: Window, timeouts: Timeouts) -> Remote {
+  Remote { a: link_to(:a, a, timeouts), b: link_to(:b, b, timeouts), window }
+}
+
+fn link_to(monitor: Monitor, url: Url, timeouts: Timeouts) -> Link {
+  retry = web.Retry { max_attempts: 2, time_limit: timeouts.per_monitor }
+  client = web.Client { site: web.site(url), timeout: timeouts.per_attempt, retry }
+  Link { monitor, client, time_left: timeouts.per_monitor }
+}
+
+pub fn Remote.catalogs(self) -> Catalogs {
+  (a, b) = tasks.all(() => @a.catalog(), () => @b.catalog())
+  Catalogs { groups: a.groups + b.groups, missing: a.missing + b.missing }
+}
+
+fn Link.catalog(self) -> Catalogs {
+  groups = api.catalog(@client, @monitor) catch e {
+    return Catalogs { missing: [MissingCatalog { monitor: @monitor, reason: e.reason }] }
+  }
+
+  Catalogs { groups }
+}
+
+pub Remote is Monitors {
+  fn histograms(edit self, groups: [Group]) -> Monitors.histograms {
+    (a, b) = tasks.all(() => @a.ask(groups, @window), () => @b.ask(groups, @window))
+    @a.time_left -= a.waited
+    @b.time_left -= b.waited
+    :ok((a.answers + b.answers).sorted_by(entry => entry.0).map(entry => entry.1))
+  }
+}
+
+// Each answer comes with its group's position.
+data Round { answers: List<(Size, Answer)>, waited: Duration }
+
+// Asks for the groups that are this monitor's, and starts no call once its time is up.
+fn Link.ask(self, groups: [Group], window: Window) -> Round {
+  started = Clock.monotonic()
+  own = List.filled_by(groups.size, i => Size(i)).filter(i => groups[i].monitor == @monitor)
+  answers = tasks.map(own, max_tasks: max_calls_at_once, position => {
+    (position, @answer(groups[position], window, deadline: started + @time_left))
+  })
+
+  Round { answers, waited: Clock.monotonic() - started }
+}
+
+fn Link.answer(self, group: Group, window: Window, deadline: MonotonicTime) -> Answer {
+  if Clock.monotonic() >= deadline { return :failed("not asked, since --time-limit had passed") }
+  found = api.histogram_of(@client, group, window) catch e { return :failed(e.reason) }
+  :answered(Frozen.of(found))
+}

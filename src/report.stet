@@ -1,0 +1,90 @@
+// The text that the command prints.
+import printf
+import time
+import ./api { Window }
+import ./cover { Cover, Monitor }
+import ./histogram { Micros, Span, before_zero, endless }
+import ./remote { MissingCatalog }
+import ./summary { Question, Summary }
+import ./survey { Offer }
+
+// The result itself, with whoever it leaves out.
+pub fn result(question: Question, summary: Summary, missing: [MissingCatalog]) -> Text {
+  range = summary.range.map(span => describe(span)) else "unknown, since no requests were counted"
+  var lines: List<Text> = [
+    "p{question.percent.text().without_trailing_zeros()}: {range}",
+    "Target of {milliseconds(question.target)}: {verdict(summary)}",
+  ]
+  if not summary.silent.is_empty() { lines.push("Didn't answer: {summary.silent.join(", ")}") }
+  for catalog in missing {
+    lines.push(
+      "No catalog from monitor {catalog.monitor.label}, so any clusters that only it watches are "
+        + "left out: {catalog.reason}"
+    )
+  }
+
+  paragraph(lines)
+}
+
+fn verdict(summary: Summary) -> Text {
+  if summary.for_fleet == summary.for_counted { return summary.for_fleet.name }
+  "{summary.for_fleet.name} for the fleet, but {summary.for_counted.name} in the counted clusters"
+}
+
+// What the result was worked out from.
+pub fn basis(cover: Cover, window: Window, lists_groups: Bool) -> Text {
+  requests = histogram.total(cover.buckets())
+  var lines: List<Text> = [
+    "Counted {number(requests)} {if requests == 1 { "request" } else { "requests" }} in "
+      + "{cover.clusters.size.with_noun("cluster", "clusters")}, "
+      + "from {cover.parts.size.with_noun("histogram", "histograms")}",
+    "Window: {time.format(window.start)} to {time.format(window.end)}",
+  ]
+  if lists_groups {
+    for part in cover.parts {
+      lines.push("  {part.group.label()}: {part.group.clusters.keys().sorted().join(", ")}")
+    }
+  }
+
+  paragraph(lines)
+}
+
+// The groups whose histograms couldn't be had, with a line for each monitor and reason.
+pub fn failures(offers: [Offer]) -> Text? {
+  var by_cause = Map<(Monitor, Text), List<Text>>()
+  for offer in offers {
+    if offer.answer is some(:failed(reason)) {
+      by_cause.get_or_insert((offer.group.monitor, reason), []).push(offer.group.name)
+    }
+  }
+
+  if by_cause.is_empty() { return none }
+  var lines: List<Text> = ["Histograms that couldn't be read:"]
+  for (monitor, reason), names in by_cause {
+    lines.push("  {names.join(", ")} on {monitor.label}: {reason}")
+  }
+
+  paragraph(lines)
+}
+
+// Names and reasons come from other servers, so they mustn't start a line or control the terminal.
+fn paragraph(lines: [Text]) -> Text {
+  lines.map(line => printf.replace_control_chars(line) + "\n").join("")
+}
+
+fn describe(span: Span) -> Text {
+  match (span.above == before_zero, span.up_to == endless) {
+    (true, true) => "could be anything"
+    (true, false) => "at most {milliseconds(span.up_to)}"
+    (false, true) => "more than {milliseconds(span.above)}, with no upper bound"
+    (false, false) => "more than {milliseconds(span.above)}, at most {milliseconds(span.up_to)}"
+  }
+}
+
+type Milliseconds = Decimal(3)
+
+fn milliseconds(micros: Micros) -> Text {
+  "{Milliseconds.units(micros).text().without_trailing_zeros()} ms"
+}
+
+fn number(count: i128) -> Text { count.text().with_commas() }
