@@ -10,6 +10,7 @@ import ./api { Window }
 import ./percentile { Percent, Verdict }
 import ./remote { Remote, Timeouts }
 import ./report
+import ./slow_tail { Places }
 import ./summary { Question, Roster }
 import ./survey { Monitors, Survey }
 
@@ -22,6 +23,7 @@ data Options {
   percentile: Percent = 99,  // the share of requests that should finish within the target
   window: Length = 5m,       // how long a time to look at
   end: Moment?,              // when that time ends (default: the last whole minute)
+  top: Places = 5,           // how many of the slowest clusters to list
   groups: Bool,              // list the groups that the range comes from
   timeout: Length = 5s,      // how long to wait for one reply
   time_limit: Length = 2m,   // stop asking a monitor for histograms after waiting this long on it
@@ -64,12 +66,17 @@ fn run(options: Options) -> u8 {
 
   catalogs = monitors.catalogs()
   var survey = Survey.new(catalogs.groups, question.target)
-  cover = with Monitors = edit monitors { survey.first_cover() }
+  (cover, ranking) = with Monitors = edit monitors {
+    first = survey.first_cover()
+    (first, slow_tail.rank(edit survey, first, options.top))
+  }
+
   roster = Roster { clusters: survey.fleet(), has_every_catalog: catalogs.missing.is_empty() }
   found = summary.summarize(question, roster, cover)
 
   var paragraphs: List<Text> = [
     report.result(question, found, catalogs.missing),
+    report.slowest(ranking, question.target),
     report.basis(cover, window, options.groups),
   ]
   if report.failures(survey.offers) is some(failures) { paragraphs.push(failures) }

@@ -129,6 +129,8 @@ test "it reports the range, the verdict and what they come from" {
         p99: more than 100 ms, at most 500 ms
         Target of 500 ms: met
 
+        No counted request took over 500 ms
+
         Counted 400 requests in 4 clusters, from 2 histograms
         Window: 2027-03-01T08:55:00.000Z to 2027-03-01T09:00:00.000Z
           east & west on A: ams, fra, iad
@@ -144,6 +146,19 @@ test "the exit code is the fleet's verdict" {
     expect fleetp("--target 100ms").exit_code == 1
     expect fleetp("--target 230ms").exit_code == 3
     expect fleetp("--target 150ms --percentile 50.5").stdout.starts_with("p50.5: at most 100 ms\n")
+  })
+}
+
+test "it lists the clusters with the most slow requests" {
+  with_monitors(() => {
+    expect fleetp("--target 230ms --top 2").stdout.contains("""
+      Most requests over 230 ms:
+        3  ams
+        1  iad
+        No other counted cluster had more than 10
+
+      """)
+    expect fleetp("--target 230ms").stdout.contains("\n        1  iad\n  0 to 10  fra\n\n")
   })
 }
 

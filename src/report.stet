@@ -1,10 +1,12 @@
 // The text that the command prints.
 import printf
 import time
+import unicode
 import ./api { Window }
 import ./cover { Cover, Monitor }
 import ./histogram { Micros, Span, before_zero, endless }
 import ./remote { MissingCatalog }
+import ./slow_tail { Ranking, SlowCount }
 import ./summary { Question, Summary }
 import ./survey { Offer }
 
@@ -29,6 +31,31 @@ pub fn result(question: Question, summary: Summary, missing: [MissingCatalog]) -
 fn verdict(summary: Summary) -> Text {
   if summary.for_fleet == summary.for_counted { return summary.for_fleet.name }
   "{summary.for_fleet.name} for the fleet, but {summary.for_counted.name} in the counted clusters"
+}
+
+// Who had the most requests that took longer than the target.
+pub fn slowest(ranking: Ranking, target: Micros) -> Text {
+  if ranking.top.is_empty() {
+    return "No counted request took over {milliseconds(target)}\n"
+  }
+
+  rows: List<List<Text>> = ranking.top.map(suspect => {
+    together = if suspect.clusters.size > 1 { " (together)" } else { "" }
+    ["", slow_count(suspect.slow), suspect.clusters.join(", ") + together]
+  })
+
+  var text = "Most requests over {milliseconds(target)}:\n"
+    + unicode.format_table(rows, [:left, :right, :left])
+  if ranking.others_at_most > 0 {
+    text.add("  No other counted cluster had more than {number(ranking.others_at_most)}\n")
+  }
+
+  text
+}
+
+fn slow_count(slow: SlowCount) -> Text {
+  if slow.at_least == slow.at_most { return number(slow.at_least) }
+  "{number(slow.at_least)} to {number(slow.at_most)}"
 }
 
 // What the result was worked out from.

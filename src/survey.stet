@@ -46,6 +46,25 @@ pub fn Survey.first_cover(edit self) -> Cover {
   }
 }
 
+// Returns the histograms that `propose` picks in place of each part. It's asked again whenever
+// answers come, so it can pick others for those that failed or left clusters out.
+pub fn Survey.alternatives(
+  edit self,
+  parts: [Part],
+  propose: fn(Survey, Histogram) -> List<OfferId>,
+) -> List<List<Part>> {
+  loop {
+    plans = parts.map(part => propose(self, part))
+    if not @ask(plans.flat_map(plan => plan)) { return plans.map(plan => @parts(plan)) }
+  }
+}
+
+// The next level down from a group, from either monitor. It covers as much of it as it can.
+pub fn Survey.subgroups(self, group: Group) -> List<OfferId> {
+  within = @offers_within(group.clusters)
+  @pack(within.filter(id => @offers[id].group.clusters.size < group.clusters.size))
+}
+
 // The offers that haven't failed, and that count nothing outside `clusters`.
 pub fn Survey.offers_within(self, clusters: Set<Text>) -> List<OfferId> {
   var touching = Set<OfferId>()
@@ -61,7 +80,7 @@ pub fn Survey.offers_within(self, clusters: Set<Text>) -> List<OfferId> {
 
 // Picks offers that don't overlap. Larger groups come first, since they take fewer calls, and then
 // those whose edges are closest around the target.
-pub fn Survey.pack(self, candidates: [OfferId]) -> List<OfferId> {
+fn Survey.pack(self, candidates: [OfferId]) -> List<OfferId> {
   ranked = candidates.sorted_by(id => {
     group = @offers[id].group
     (-group.clusters.size, histogram.gap_around(group.edges, @target), id)

@@ -1,0 +1,102 @@
+// Drills down to the clusters that had the most requests slower than the target.
+import ./cover { Cover, Part }
+import ./histogram { Bucket, Micros, possibly_within, surely_within, total }
+import ./survey { Survey }
+
+pub data SlowCount { at_least: i128, at_most: i128 }
+
+// It has several clusters only if their own histograms couldn't be had.
+pub data Suspect { clusters: List<Text>, slow: SlowCount }
+
+// `top` is in order of the slow requests that each surely had. No cluster outside it had more
+// than `others_at_most`.
+pub data Ranking { top: List<Suspect>, others_at_most: i128 }
+
+pub type Places = Int where it >= 1
+
+fn slow_count(buckets: [Bucket], target: Micros) -> SlowCount {
+  claim result.at_least == buckets.sum(b => if b.span.above >= target { b.count } else { 0 })
+  claim result.at_most == buckets.sum(b => if b.span.up_to > target { b.count } else { 0 })
+
+  requests = total(buckets)
+  SlowCount {
+    at_least: requests - possibly_within(buckets, target),
+    at_most: requests - surely_within(buckets, target),
+  }
+}
+
+// A group that hasn't been looked into.
+data Lead { part: Part, slow: SlowCount }
+
+type Search { target: Micros, suspects: List<Suspect> = [], leads: List<Lead> = [] }
+
+// Looks into a group only while one of its clusters could still earn a place.
+pub fn rank(edit survey: Survey, start: Cover, places: Places) -> Ranking {
+  var search = Search { target: survey.target }
+  for part in start.parts { search.add(part) }
+
+  // The first few groups usually rule out the rest. If they don't, doubling keeps the rounds few.
+  var batch_size = 1
+  loop {
+    leads = search.take_best_leads(places, batch_size)
+    if leads.is_empty() { return search.ranking(places) }
+
+    parts = leads.map(lead => lead.part)
+    for i, pieces in survey.alternatives(parts, (known, part) => known.subgroups(part.group)) {
+      for piece in pieces { search.add(piece) }
+      if remainder(leads[i], pieces, search.target) is some(rest) { search.suspects.push(rest) }
+    }
+
+    batch_size += leads.size
+  }
+}
+
+fn Search.add(edit self, part: Part) {
+  slow = slow_count(part.buckets, @target)
+  if part.group.clusters.size == 1 {
+    @suspects.push(Suspect { clusters: part.group.clusters.keys(), slow })
+  } else {
+    @leads.push(Lead { part, slow })
+  }
+}
+
+fn Search.take_best_leads(edit self, places: Places, limit: Int) -> List<Lead> {
+  to_beat = @ranked_suspects().get(places - 1)?.slow.at_least else 0
+  @leads.sort_by(lead => lead.slow.at_most)
+  promising = @leads.count(lead => lead.slow.at_most > to_beat)
+  @leads.split_off(@leads.size - min(promising, limit))
+}
+
+fn Search.ranked_suspects(self) -> List<Suspect> {
+  @suspects
+    .filter(suspect => suspect.slow.at_most > 0)
+    .sorted_by(suspect => (-suspect.slow.at_least, -suspect.slow.at_most, suspect.clusters[0][..]))
+}
+
+fn Search.ranking(self, places: Places) -> Ranking {
+  var top = @ranked_suspects()
+  unplaced = top.split_off(min(places, top.size))
+  others = unplaced.map(suspect => suspect.slow.at_most) + @leads.map(lead => lead.slow.at_most)
+  Ranking { top, others_at_most: others.max() else 0 }
+}
+
+// A cluster that's too busy to answer may be the slowest of all. So those of a group that are in
+// none of its pieces get the slow requests that the pieces don't account for.
+fn remainder(whole: Lead, pieces: [Part], target: Micros) -> Suspect? {
+  found = Cover.of(pieces) else panic("a plan has no overlaps")
+  clusters = whole.part.group.clusters.difference(found.clusters).into_list().sorted()
+  if clusters.is_empty() { return none }
+
+  known = slow_count(found.buckets(), target)
+  slow = if known.at_least > whole.slow.at_most {
+    // The pieces contradict the whole, so subtracting them would mean nothing.
+    SlowCount { at_least: 0, at_most: whole.slow.at_most }
+  } else {
+    SlowCount {
+      at_least: max(whole.slow.at_least - known.at_most, 0),
+      at_most: whole.slow.at_most - known.at_least,
+    }
+  }
+
+  Suspect { clusters, slow }
+}

@@ -1,0 +1,92 @@
+import ./fleet { Fleet, Sketch, Tick, group }
+import ./samples { part }
+import ./survey { Monitors }
+
+// Three regions of two clusters each. A request of 20 is slow.
+fn regions() -> Fleet {
+  slow: [(Text, Size)] = [("a", 1), ("b", 50), ("c", 30), ("d", 0), ("e", 2), ("f", 3)]
+  Fleet {
+    times: Map.of(slow, ((name, count)) => (name, List.filled(count, 20) + [1])),
+    groups: ["a b c d e f", "a b", "c d", "e f", "a", "b", "c", "d", "e", "f"].map(
+      clusters => group(:a, clusters, [10])
+    ),
+  }
+}
+
+fn rank_in(edit fleet: Fleet, target: Micros, places: Places) -> (Cover, Ranking) {
+  var survey = Survey.new(fleet.groups, target)
+  with Monitors = edit fleet {
+    first = survey.first_cover()
+    (first, rank(edit survey, first, places))
+  }
+}
+
+fn exactly(clusters: List<Text>, count: Int) -> Suspect {
+  Suspect { clusters, slow: SlowCount { at_least: count, at_most: count } }
+}
+
+test "it finds the slowest clusters, and doesn't look into a group that can't have one" {
+  var fleet = regions()
+  expect rank_in(edit fleet, 10, 1).1 == Ranking { top: [exactly(["b"], 50)], others_at_most: 30 }
+  expect not fleet.asked.has("e on A")
+}
+
+test "a cluster with no slow requests isn't listed" {
+  var fleet = regions()
+  expect rank_in(edit fleet, 10, 9).1.top.map(suspect => suspect.clusters[0])
+    == ["b", "c", "f", "e", "a"]
+}
+
+test "a cluster whose own histogram fails gets what's left of its group" {
+  var fleet = regions()
+  fleet.broken.add("b on A")
+  expect rank_in(edit fleet, 10, 1).1.top == [exactly(["b"], 50)]
+}
+
+test "clusters that can't be told apart are listed together" {
+  var fleet = regions()
+  fleet.broken.extend(["a on A", "b on A"])
+  expect rank_in(edit fleet, 10, 1).1.top == [exactly(["a", "b"], 51)]
+}
+
+test "pieces that have more slow requests than their group don't clear the rest of it" {
+  whole = Lead { part: part("x y", [10], [0, 5]), slow: SlowCount { at_least: 5, at_most: 5 } }
+  expect remainder(whole, [part("x", [10], [0, 9])], 10)
+    == Suspect { clusters: ["y"], slow: SlowCount { at_least: 0, at_most: 5 } }
+}
+
+type FewPlaces = Int where 1 <= it <= 4
+
+fn really_slow(fleet: Fleet, clusters: [Text], target: Micros) -> Int {
+  fleet.times_of(Set.of(clusters)).count(time => time > target)
+}
+
+test "every cluster's real number of slow requests is within what's said of it" (
+  sketch: Sketch,
+  is_healthy: Bool,
+  target: Tick,
+  places: FewPlaces,
+) {
+  var fleet = sketch.fleet(is_healthy)
+  (first, ranking) = rank_in(edit fleet, target, places)
+  var listed = Set<Text>()
+  for suspect in ranking.top {
+    expect suspect.slow.at_least
+      <= really_slow(fleet, suspect.clusters, target)
+      <= suspect.slow.at_most
+    for cluster in suspect.clusters { expect listed.add(cluster) }
+  }
+
+  for cluster in first.clusters.difference(listed) {
+    expect really_slow(fleet, [cluster], target) <= ranking.others_at_most
+  }
+}
+
+test "with an edge at the target, the ranking is the real one" (sketch: Sketch, places: FewPlaces) {
+  var fleet = sketch.fleet(is_healthy: true)
+  for edit offered in fleet.groups { offered.edges = [7] }
+  (first, ranking) = rank_in(edit fleet, 7, places)
+  real = first.clusters.map(cluster => i128(really_slow(fleet, [cluster], 7))).filter(n => n > 0)
+  expect ranking.top.map(suspect => suspect.slow.at_least)
+    == real.sorted().reversed().first_items(places)
+}
