@@ -42,3 +42,23 @@ fn Cover.add(edit self, part: Part) -> Bool {
 }
 
 pub fn Cover.buckets(self) -> List<Bucket> { @parts.flat_map(part => part.buckets) }
+
+// Swaps each part for its alternative, if that counts just the same clusters.
+pub fn Cover.replacing(self, alternatives: [List<Part>]) -> Cover {
+  require alternatives.size == @parts.size
+  claim result.clusters == @clusters
+
+  var parts = List<Part>()
+  for i, part in @parts {
+    counted = alternatives[i].sum(piece => piece.group.clusters.size)
+    if counted == part.group.clusters.size {
+      parts.extend(alternatives[i])
+    } else {
+      parts.push(part)
+    }
+  }
+
+  replaced = Cover.of(parts) else panic("alternatives don't overlap")
+  if replaced.clusters != @clusters { panic("an alternative stays inside its part") }
+  replaced
+}

@@ -19,6 +19,12 @@ fn are_edges(times: [Micros]) -> Bool {
 // The times that are longer than `above`, and no longer than `up_to`.
 pub data Span { above: Micros, up_to: Micros } where above < up_to
 
+pub fn Span.width(self) -> Int { @up_to - @above }
+pub fn Span.overlaps(self, other: Span) -> Bool { @above < other.up_to and other.above < @up_to }
+
+// How many of the edges would cut the span in two.
+pub fn Span.cuts(self, edges: Edges) -> Int { edges.count(edge => @above < edge < @up_to) }
+
 pub data Bucket { span: Span, count: Count }
 
 // Pairs each count with its span. The last count is of the requests that are past every edge.

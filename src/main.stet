@@ -10,6 +10,7 @@ import ./api { Window }
 import ./percentile { Percent, Verdict }
 import ./remote { Remote, Timeouts }
 import ./report
+import ./sharpen
 import ./slow_tail { Places }
 import ./summary { Question, Roster }
 import ./survey { Monitors, Survey }
@@ -68,7 +69,8 @@ fn run(options: Options) -> u8 {
   var survey = Survey.new(catalogs.groups, question.target)
   (cover, ranking) = with Monitors = edit monitors {
     first = survey.first_cover()
-    (first, slow_tail.rank(edit survey, first, options.top))
+    sharpest = sharpen.sharpest_cover(edit survey, first, question.percent)
+    (sharpest, slow_tail.rank(edit survey, first, options.top))
   }
 
   roster = Roster { clusters: survey.fleet(), has_every_catalog: catalogs.missing.is_empty() }

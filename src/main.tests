@@ -126,14 +126,16 @@ test "it reports the range, the verdict and what they come from" {
   with_monitors(() => {
     expect fleetp("--target 500ms --groups") == CommandResult {
       stdout: """
-        p99: more than 100 ms, at most 500 ms
+        p99: more than 210 ms, at most 250 ms
         Target of 500 ms: met
 
         No counted request took over 500 ms
 
-        Counted 400 requests in 4 clusters, from 2 histograms
+        Counted 400 requests in 4 clusters, from 4 histograms
         Window: 2027-03-01T08:55:00.000Z to 2027-03-01T09:00:00.000Z
-          east & west on A: ams, fra, iad
+          ams on A: ams
+          fra on B: fra
+          iad on A: iad
           sfo on B: sfo
 
         """,
