@@ -6,6 +6,10 @@
   verdict for the clusters that answered is printed beside it.
 - **What do the monitors speak?** The spec gives no API. Both are taken to speak the one in
   README.md, in which every cluster has a histogram of its own, beside any groups that it's in.
+- **What if the monitors disagree about a cluster?** Neither is taken to be right. Requests that
+  one reading has and another lacks may have taken any time, and if two readings' ranges don't
+  meet, the range takes in both. That's only noticed where both were asked for, and only in the
+  fleet's total and range. The list of slow clusters takes each histogram at its word.
 - **Which requests are slow?** They're taken to be those that took longer than the target.
 
 ## Rules that always hold

@@ -12,6 +12,7 @@ pub data Window { start: Moment, end: Moment }
 pub data Unusable { reason: Text }
 
 type Milliseconds = Decimal(3)
+type SentCount = Int where it >= 0
 type Name = Text where not unicode.trim(it).is_empty(), "can't be blank"
 
 data CatalogBody is Json { clusters: List<ClusterEntry>, groups: List<GroupEntry> = [] }
@@ -23,7 +24,7 @@ data HistogramBody is Json {
   end: Moment,
   clusters: List<Name>,
   edges_ms: List<Milliseconds>,
-  counts: List<Count>,
+  counts: List<SentCount>,
 }
 
 // Returns every group that the monitor offers, with each cluster as a group of one.
@@ -68,7 +69,7 @@ pub fn histogram_of(client: web.Client, group: Group, window: Window) -> Histogr
   }
 
   edges = edges_of(body.edges_ms)
-  buckets = histogram.buckets_of(edges, body.counts)
+  buckets = histogram.buckets_of(edges, body.counts.map(count => Count(count)))
     else fail Unusable { reason: "it didn't send one more count than edges" }
   Histogram { group: Group { monitor: group.monitor, name: group.name, clusters, edges }, buckets }
 }

@@ -6,7 +6,9 @@ pub const before_zero = -1
 pub const endless = 1 << 61
 
 pub type Micros = Int where before_zero <= it <= endless
-pub type Count = Int where it >= 0
+
+// Counts arrive as Ints, so no sum of them can overflow this.
+pub type Count = i128 where it >= 0
 
 // The times at which one bucket ends and the next begins.
 pub type Edges = List<Micros> where are_edges(it)
@@ -21,6 +23,20 @@ pub data Span { above: Micros, up_to: Micros } where above < up_to
 
 pub fn Span.width(self) -> Int { @up_to - @above }
 pub fn Span.overlaps(self, other: Span) -> Bool { @above < other.up_to and other.above < @up_to }
+
+pub fn Span.holds(self, other: Span) -> Bool { @above <= other.above and other.up_to <= @up_to }
+
+pub fn Span.stretched_over(self, others: [Span]) -> Span {
+  claim result.holds(self) and others.all(other => result.holds(other))
+  claim if others.is_empty() { result == self }
+
+  var span = self
+  for other in others {
+    span = Span { above: min(span.above, other.above), up_to: max(span.up_to, other.up_to) }
+  }
+
+  span
+}
 
 // How many of the edges would cut the span in two.
 pub fn Span.cuts(self, edges: Edges) -> Int { edges.count(edge => @above < edge < @up_to) }
@@ -52,17 +68,35 @@ fn span_at(edges: Edges, index: Size) -> Span {
   }
 }
 
-// Sums are i128s, so that no counts that a monitor sends can overflow them.
-pub fn total(buckets: [Bucket]) -> i128 { buckets.sum(bucket => i128(bucket.count)) }
+// Claims use these three, whose sums can't overflow.
+pub spec fn all_requests(buckets: [Bucket]) -> Int { buckets.sum(bucket => bucket.count) }
+
+pub spec fn fewest_within(buckets: [Bucket], time: Int) -> Int {
+  buckets.sum(bucket => if bucket.span.up_to <= time { bucket.count } else { 0 })
+}
+
+pub spec fn most_within(buckets: [Bucket], time: Int) -> Int {
+  buckets.sum(bucket => if bucket.span.above < time { bucket.count } else { 0 })
+}
+
+pub fn total(buckets: [Bucket]) -> i128 {
+  claim result == all_requests(buckets)
+
+  buckets.sum(bucket => bucket.count)
+}
 
 // How many requests finished within `time`, if each was as slow as its bucket allows.
 pub fn surely_within(buckets: [Bucket], time: Micros) -> i128 {
-  buckets.sum(bucket => if bucket.span.up_to <= time { i128(bucket.count) } else { 0 })
+  claim result == fewest_within(buckets, time)
+
+  buckets.sum(bucket => if bucket.span.up_to <= time { bucket.count } else { 0 })
 }
 
 // How many requests finished within `time`, if each was as fast as its bucket allows.
 pub fn possibly_within(buckets: [Bucket], time: Micros) -> i128 {
-  buckets.sum(bucket => if bucket.span.above < time { i128(bucket.count) } else { 0 })
+  claim result == most_within(buckets, time)
+
+  buckets.sum(bucket => if bucket.span.above < time { bucket.count } else { 0 })
 }
 
 // The span between the nearest edges on each side of `time` has this width, or 0 if it's an edge.

@@ -8,6 +8,7 @@ import io
 import settings
 import ./api { Window }
 import ./percentile { Percent, Verdict }
+import ./readings { Readings }
 import ./remote { Remote, Timeouts }
 import ./report
 import ./sharpen
@@ -67,19 +68,22 @@ fn run(options: Options) -> u8 {
 
   catalogs = monitors.catalogs()
   var survey = Survey.new(catalogs.groups, question.target)
-  (cover, ranking) = with Monitors = edit monitors {
+  (evidence, ranking) = with Monitors = edit monitors {
     first = survey.first_cover()
-    sharpest = sharpen.sharpest_cover(edit survey, first, question.percent)
-    (sharpest, slow_tail.rank(edit survey, first, options.top))
+    var tried = Readings.new(first, question.percent, question.target)
+    slowest = slow_tail.rank(edit survey, first, options.top)
+    tried.add(slowest.cover)
+    sharpen.sharpen(edit survey, first, edit tried)
+    (tried.evidence(), slowest)
   }
 
   roster = Roster { clusters: survey.fleet(), has_every_catalog: catalogs.missing.is_empty() }
-  found = summary.summarize(question, roster, cover)
+  found = summary.summarize(question, roster, evidence)
 
   var paragraphs: List<Text> = [
     report.result(question, found, catalogs.missing),
     report.slowest(ranking, question.target),
-    report.basis(cover, window, options.groups),
+    report.basis(evidence, window, options.groups),
   ]
   if report.failures(survey.offers) is some(failures) { paragraphs.push(failures) }
   io.write_stdout(paragraphs.join("\n")) catch e {

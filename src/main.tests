@@ -14,7 +14,8 @@ with scenarios
 
 // ## The fake monitors
 
-shared type Servers { fleet: Fleet }
+// `times_on_b` has the clusters about which B says something other than A does.
+shared type Servers { fleet: Fleet, times_on_b: Map<Text, List<Int>> = Map() }
 
 data Entry is json.Json { name: Text, clusters: List<Text>, edges_ms: List<Int> }
 data CatalogReply is json.Json { clusters: List<Entry>, groups: List<Entry> }
@@ -48,7 +49,12 @@ Servers is Peers {
     expect request.route == ["GET", "histogram"]
     group = groups.first_where(group => request.query.get("name") == group.name)
       else panic("only listed groups are asked for")
-    :answered(part) = @fleet.answer(group) else return FakeResponse { status: 500 }
+    var seen = copy @fleet
+    if group.monitor is :b {
+      for cluster, times in @times_on_b { seen.times[cluster] = times }
+    }
+
+    :answered(part) = seen.answer(group) else return FakeResponse { status: 500 }
     reply = HistogramReply {
       start: request.query.get("start"),
       end: request.query.get("end"),
@@ -66,6 +72,8 @@ fn edges_ms(group: Group) -> List<Int> { group.edges.map(edge => edge / 1000) }
 fn Servers.leave_out(edit self, monitor: Monitor, cluster: Str) {
   @fleet.absent.add((monitor, cluster))
 }
+
+fn Servers.misreport_on_b(edit self, cluster: Str, times: [Int]) { @times_on_b[cluster] = times }
 
 fn Servers.add_silent_cluster(edit self, name: Str) {
   @fleet.groups.push(Group { monitor: :b, name, clusters: Set.of([Text(name)]), edges: [] })
@@ -174,6 +182,32 @@ test "a silent cluster is named, and the fleet gets no verdict" {
         "Didn't answer: ams",
       ]
     expect run.stdout.contains("Histograms that couldn't be read:\n  ams on A: ")
+  })
+}
+
+test "a monitor that lost a cluster's slow requests can't get the target met" {
+  with_monitors(() => {
+    Peers.misreport_on_b("fra", requests(90, 0, 0))
+    run = fleetp("--target 215ms")
+    expect run.exit_code == 3 and run.stdout.starts_with("p99: more than 200 ms, at most 300 ms\n")
+    expect run.stdout.contains("differ by 10 requests.")
+  })
+}
+
+test "a request that one monitor lacks is allowed for, and mentioned" {
+  with_monitors(() => {
+    Peers.misreport_on_b("fra", requests(89, 10, 220))
+    run = fleetp("--target 500ms --percentile 98")
+    expect run.stdout.starts_with("p98: more than 210 ms, at most 250 ms\n")
+    expect run.stdout.contains("differ by 1 request.")
+  })
+}
+
+test "monitors that contradict each other leave the target undecided" {
+  with_monitors(() => {
+    Peers.misreport_on_b("fra", requests(90, 10, 900))
+    run = fleetp("--target 350ms")
+    expect run.exit_code == 3 and run.stdout.contains("contradict")
   })
 }
 

@@ -1,6 +1,7 @@
 // The range that a percentile has to lie in, and what that says about a target.
 import ./histogram {
-  Bucket, Micros, Span, before_zero, endless, possibly_within, surely_within, total,
+  Bucket, Micros, Span, all_requests, before_zero, endless, fewest_within, most_within,
+  possibly_within, surely_within, total,
 }
 
 pub type Percent = Decimal(3) where 0 < it <= 100
@@ -21,18 +22,18 @@ pub spec fn is_enough(finished: Int, requests: Int, percent: Percent) -> Bool {
 // Returns the narrowest span that's sure to hold the percentile, or none if there are no requests.
 // The buckets may be in any order, and may come from histograms with different edges.
 pub fn range(buckets: [Bucket], percent: Percent) -> Span? {
-  claim (result is none) == (total(buckets) == 0)
+  claim (result is none) == (all_requests(buckets) == 0)
 
   // Too few can have finished by its start, and enough must have by its end.
   claim if result is some(span) {
-    not is_enough(possibly_within(buckets, span.above), total(buckets), percent)
-      and is_enough(surely_within(buckets, span.up_to), total(buckets), percent)
+    not is_enough(most_within(buckets, span.above), all_requests(buckets), percent)
+      and is_enough(fewest_within(buckets, span.up_to), all_requests(buckets), percent)
   }
 
   // Neither would be so if that end were moved in by a microsecond.
   claim if result is some(span) {
-    is_enough(possibly_within(buckets, span.above + 1), total(buckets), percent)
-      and not is_enough(surely_within(buckets, span.up_to - 1), total(buckets), percent)
+    is_enough(most_within(buckets, span.above + 1), all_requests(buckets), percent)
+      and not is_enough(fewest_within(buckets, span.up_to - 1), all_requests(buckets), percent)
   }
 
   requests = total(buckets)
@@ -78,9 +79,9 @@ spec fn finished_within(times: [[Int]], limit: Int) -> Int {
 pub proof fn bounds_hold_for_real_requests(buckets: [Bucket], times: [[Int]], limit: Micros) {
   require times.size == buckets.size, every i, bucket in buckets { is_counted_by(times[i], bucket) }
 
-  claim total(buckets) == times.sum(in_bucket => in_bucket.size)
-  claim surely_within(buckets, limit) <= finished_within(times, limit)
-  claim finished_within(times, limit) <= possibly_within(buckets, limit)
+  claim all_requests(buckets) == times.sum(in_bucket => in_bucket.size)
+  claim fewest_within(buckets, limit) <= finished_within(times, limit)
+  claim finished_within(times, limit) <= most_within(buckets, limit)
 }
 
 // Whatever the real response times were, their percentile is in the range.

@@ -3,8 +3,9 @@ import printf
 import time
 import unicode
 import ./api { Window }
-import ./cover { Cover, Monitor }
+import ./cover { Monitor }
 import ./histogram { Micros, Span, before_zero, endless }
+import ./readings { Evidence }
 import ./remote { MissingCatalog }
 import ./slow_tail { Ranking, SlowCount }
 import ./summary { Question, Summary }
@@ -59,14 +60,25 @@ fn slow_count(slow: SlowCount) -> Text {
 }
 
 // What the result was worked out from.
-pub fn basis(cover: Cover, window: Window, lists_groups: Bool) -> Text {
-  requests = histogram.total(cover.buckets())
+pub fn basis(evidence: Evidence, window: Window, lists_groups: Bool) -> Text {
+  cover = evidence.cover
   var lines: List<Text> = [
-    "Counted {number(requests)} {if requests == 1 { "request" } else { "requests" }} in "
+    "Counted {requests(histogram.total(cover.buckets()))} in "
       + "{cover.clusters.size.with_noun("cluster", "clusters")}, "
       + "from {cover.parts.size.with_noun("histogram", "histograms")}",
     "Window: {time.format(window.start)} to {time.format(window.end)}",
   ]
+  if evidence.spread > 0 {
+    lines.push(
+      "Histograms of the same clusters differ by {requests(evidence.spread)}. "
+        + "The range allows for that, but the counts of slow requests may be off by as much"
+    )
+  }
+
+  if not evidence.contradictions.is_empty() {
+    lines.push("Other histograms of these clusters contradict these, so the range takes in both")
+  }
+
   if lists_groups {
     for part in cover.parts {
       lines.push("  {part.group.label()}: {part.group.clusters.keys().sorted().join(", ")}")
@@ -112,6 +124,10 @@ type Milliseconds = Decimal(3)
 
 fn milliseconds(micros: Micros) -> Text {
   "{Milliseconds.units(micros).text().without_trailing_zeros()} ms"
+}
+
+fn requests(count: i128) -> Text {
+  if count == 1 { "1 request" } else { "{number(count)} requests" }
 }
 
 fn number(count: i128) -> Text { count.text().with_commas() }

@@ -1,51 +1,29 @@
 // Narrows a percentile's range, by going down into smaller groups and across to the other monitor.
-import ./cover { Cover, Histogram }
+import ./cover { Cover, Group, Histogram, Monitor }
 import ./histogram { Edges, Micros, Span, edge_from, edge_until }
-import ./percentile { Percent }
+import ./percentile
+import ./readings { Readings }
 import ./survey { OfferId, Survey }
 
-type Search { percent: Percent, target: Micros, best: Cover, range: Span }
-
-// Returns a cover of the same clusters. It settles the target if any that was tried does, and
-// otherwise has the narrowest range of them.
-pub fn sharpest_cover(edit survey: Survey, start: Cover, percent: Percent) -> Cover {
-  claim result.clusters == start.clusters
-
-  range = percentile.range(start.buckets(), percent) else return start
-  var search = Search { percent, target: survey.target, best: start, range }
-
+// Adds a reading for each cover that it tries, until nothing that's left could narrow the range.
+pub fn sharpen(edit survey: Survey, start: Cover, edit readings: Readings) {
   // This keeps going down even when a level is no better, since the one below it may be.
   var level = start
-  while could_narrow(survey, search.range) {
-    before = search.range
-    for preference in search.preferences() {
+  while readings.range() is some(range) and could_narrow(survey, range) {
+    for preference in preferences(range, survey.target, has_lost_requests: readings.spread() > 0) {
       twins =
-        survey.alternatives(level.parts, (known, part) => twin(known, part, before, preference))
-      if twins.any(plan => not plan.is_empty()) { search.consider(level.replacing(twins)) }
+        survey.alternatives(level.parts, (known, part) => twin(known, part, range, preference))
+      if twins.any(plan => not plan.is_empty()) { readings.add(level.replacing(twins)) }
     }
 
-    if search.range != before { continue }  // The preferences have changed with it.
+    if readings.range() != range { continue }  // The preferences have changed with it.
 
-    pieces = survey.alternatives(level.parts, (known, part) => finer_level(known, part, before))
+    pieces = survey.alternatives(level.parts, (known, part) => finer_level(known, part, range))
     next = level.replacing(pieces)
-    if next.parts.size == level.parts.size { break }
+    if next.parts.size == level.parts.size { return }
     level = next
-    search.consider(level)
+    readings.add(level)
   }
-
-  search.best
-}
-
-fn Search.consider(edit self, cover: Cover) {
-  range = percentile.range(cover.buckets(), @percent) else return
-  if vagueness(range, @target) < vagueness(@range, @target) {
-    @best = cover
-    @range = range
-  }
-}
-
-fn vagueness(range: Span, target: Micros) -> (Bool, Int) {
-  (percentile.verdict(range, target) is :undecided, range.width())
 }
 
 // A range's ends are always edges, so it can't shrink unless some group has one inside it.
@@ -71,27 +49,34 @@ fn finer_level(survey: Survey, part: Histogram, range: Span) -> List<OfferId> {
 }
 
 // ## Choosing between groups of the same clusters
-// The choice goes by edges and never by counts, so that it can't favor the more flattering monitor.
+// No choice goes by the counts in the two, so that it can't favor the more flattering monitor.
 
-// An edge just before a time can show that the percentile is within it, and one just after that it
-// isn't.
-type Preference = edge_before(Micros) | edge_after(Micros) | most_edges_in(Span)
+type Preference =
+  | edge_before(Micros)  // which can show that the percentile is within that time
+  | edge_after(Micros)   // which can show that it isn't
+  | most_edges_in(Span)
+  | only(Monitor)  // which avoids the other's histograms, in case they've lost requests
 
-fn Search.preferences(self) -> List<Preference> {
-  for_range: List<Preference> = [
-    :most_edges_in(@range),
-    :edge_before(@range.up_to - 1),
-    :edge_after(@range.above + 1),
+fn preferences(range: Span, target: Micros, has_lost_requests: Bool) -> List<Preference> {
+  var all: List<Preference> = [
+    :most_edges_in(range),
+    :edge_before(range.up_to - 1),
+    :edge_after(range.above + 1),
   ]
-  if percentile.verdict(@range, @target) is not :undecided { return for_range }
-  for_range + [:edge_before(@target), :edge_after(@target)]
+  if percentile.verdict(range, target) is :undecided {
+    all.extend([:edge_before(target), :edge_after(target)])
+  }
+
+  if has_lost_requests { all.extend([:only(:a), :only(:b)]) }
+  all
 }
 
-fn Preference.score(self, edges: Edges) -> Int {
+fn Preference.score(self, group: Group) -> Int {
   match self {
-    :edge_before(time) => edge_until(edges, time)
-    :edge_after(time) => -edge_from(edges, time)
-    :most_edges_in(span) => span.cuts(edges)
+    :edge_before(time) => edge_until(group.edges, time)
+    :edge_after(time) => -edge_from(group.edges, time)
+    :most_edges_in(span) => span.cuts(group.edges)
+    :only(monitor) => Int(group.monitor == monitor)
   }
 }
 
@@ -100,13 +85,10 @@ fn twin(survey: Survey, part: Histogram, range: Span, preference: Preference) ->
   better = survey.offers_within(part.group.clusters).filter(id => {
     group = survey.offers[id].group
     group.clusters.size == part.group.clusters.size
-      and preference.score(group.edges) > preference.score(part.group.edges)
-      and would_clarify(group.edges, part, range)
+      and preference.score(group) > preference.score(part.group)
+      and (preference is :only(_) or would_clarify(group.edges, part, range))
   })
 
-  if better.max_by(id => preference.score(survey.offers[id].group.edges)) is some(id) {
-    [id]
-  } else {
-    []
-  }
+  best = better.max_by(id => preference.score(survey.offers[id].group)) else return []
+  [best]
 }

@@ -1,5 +1,7 @@
 import ./cover { Group, Part }
 import ./fleet { Fleet, Sketch, Tick, group, labels }
+import ./percentile { Percent }
+import ./readings { vagueness }
 import ./survey { Monitors }
 
 data Outcome { first: Cover, sharpest: Cover }
@@ -8,7 +10,11 @@ fn sharpen_in(edit fleet: Fleet, target: Micros, percent: Percent = 99) -> Outco
   var survey = Survey.new(fleet.groups, target)
   with Monitors = edit fleet {
     first = survey.first_cover()
-    Outcome { first, sharpest: sharpest_cover(edit survey, first, percent) }
+    var found = Readings.new(first, percent, target)
+    sharpen(edit survey, first, edit found)
+    evidence = found.evidence()
+    expect evidence.spread == 0 and evidence.contradictions.is_empty()  // These monitors agree.
+    Outcome { first, sharpest: evidence.cover }
   }
 }
 

@@ -9,8 +9,8 @@ pub data SlowCount { at_least: i128, at_most: i128 }
 pub data Suspect { clusters: List<Text>, slow: SlowCount }
 
 // `top` is in order of the slow requests that each surely had. No cluster outside it had more
-// than `others_at_most`.
-pub data Ranking { top: List<Suspect>, others_at_most: i128 }
+// than `others_at_most`. `cover` has the smallest groups that were read on the way.
+pub data Ranking { top: List<Suspect>, others_at_most: i128, cover: Cover }
 
 pub type Places = Int where it >= 1
 
@@ -28,7 +28,12 @@ fn slow_count(buckets: [Bucket], target: Micros) -> SlowCount {
 // A group that hasn't been looked into.
 data Lead { part: Part, slow: SlowCount }
 
-type Search { target: Micros, suspects: List<Suspect> = [], leads: List<Lead> = [] }
+type Search {
+  target: Micros,
+  singles: List<Part> = [],
+  suspects: List<Suspect> = [],
+  leads: List<Lead> = [],
+}
 
 // Looks into a group only while one of its clusters could still earn a place.
 pub fn rank(edit survey: Survey, start: Cover, places: Places) -> Ranking {
@@ -54,6 +59,7 @@ pub fn rank(edit survey: Survey, start: Cover, places: Places) -> Ranking {
 fn Search.add(edit self, part: Part) {
   slow = slow_count(part.buckets, @target)
   if part.group.clusters.size == 1 {
+    @singles.push(part)
     @suspects.push(Suspect { clusters: part.group.clusters.keys(), slow })
   } else {
     @leads.push(Lead { part, slow })
@@ -77,7 +83,8 @@ fn Search.ranking(self, places: Places) -> Ranking {
   var top = @ranked_suspects()
   unplaced = top.split_off(min(places, top.size))
   others = unplaced.map(suspect => suspect.slow.at_most) + @leads.map(lead => lead.slow.at_most)
-  Ranking { top, others_at_most: others.max() else 0 }
+  cover = Cover.of(@singles + @leads.map(lead => lead.part)) else panic("pieces don't overlap")
+  Ranking { top, others_at_most: others.max() else 0, cover }
 }
 
 // A cluster that's too busy to answer may be the slowest of all. So those of a group that are in

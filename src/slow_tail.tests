@@ -27,7 +27,8 @@ fn exactly(clusters: List<Text>, count: Int) -> Suspect {
 
 test "it finds the slowest clusters, and doesn't look into a group that can't have one" {
   var fleet = regions()
-  expect rank_in(edit fleet, 10, 1).1 == Ranking { top: [exactly(["b"], 50)], others_at_most: 30 }
+  (_, ranking) = rank_in(edit fleet, 10, 1)
+  expect ranking.top == [exactly(["b"], 50)] and ranking.others_at_most == 30
   expect not fleet.asked.has("e on A")
 }
 

@@ -1,7 +1,7 @@
 // What can honestly be said about the whole fleet.
-import ./cover { Cover }
-import ./histogram { Micros, Span, possibly_within, surely_within, total }
+import ./histogram { Micros, Span, all_requests, fewest_within, most_within }
 import ./percentile { Percent, Verdict, is_enough }
+import ./readings { Evidence }
 
 pub data Question { percent: Percent, target: Micros }
 
@@ -16,8 +16,16 @@ pub data Summary {
   silent: List<Text>,
 }
 
-pub fn summarize(question: Question, roster: Roster, cover: Cover) -> Summary {
-  claim result.range == percentile.range(cover.buckets(), question.percent)
+pub fn summarize(question: Question, roster: Roster, evidence: Evidence) -> Summary {
+  // The range is the evidence's own, stretched only to take in those that contradict it.
+  claim match percentile.range(evidence.buckets(), question.percent) {
+    none => result.range is none
+    some(own) => result.range is some(range)
+      and range.holds(own)
+      and evidence.contradictions.all(other => range.holds(other))
+      and (range == own or not evidence.contradictions.is_empty())
+  }
+
   claim result.for_counted
     == if result.range is some(range) {
       percentile.verdict(range, question.target)
@@ -26,7 +34,8 @@ pub fn summarize(question: Question, roster: Roster, cover: Cover) -> Summary {
     }
 
   claim every cluster: Text {
-    result.silent.has(cluster) == (roster.clusters.has(cluster) and not cover.clusters.has(cluster))
+    result.silent.has(cluster)
+      == (roster.clusters.has(cluster) and not evidence.cover.clusters.has(cluster))
   }
 
   // A silent cluster may have had any number of requests, of any speed.
@@ -40,23 +49,25 @@ pub fn summarize(question: Question, roster: Roster, cover: Cover) -> Summary {
   // Nobody is told that the target was met when it may have been missed, or the other way around.
   claim if result.for_counted is :met {
     is_enough(
-      surely_within(cover.buckets(), question.target),
-      total(cover.buckets()),
+      fewest_within(evidence.buckets(), question.target),
+      all_requests(evidence.buckets()),
       question.percent,
     )
   }
 
   claim if result.for_counted is :missed {
     not is_enough(
-      possibly_within(cover.buckets(), question.target),
-      total(cover.buckets()),
+      most_within(evidence.buckets(), question.target),
+      all_requests(evidence.buckets()),
       question.percent,
     )
   }
 
-  range = percentile.range(cover.buckets(), question.percent)
+  range = percentile.range(evidence.buckets(), question.percent)
+    .map(own => own.stretched_over(evidence.contradictions))
   for_counted = range.map(span => percentile.verdict(span, question.target)) else :undecided
-  silent = roster.clusters.keys().filter(cluster => not cover.clusters.has(cluster)).sorted()
+  silent =
+    roster.clusters.keys().filter(cluster => not evidence.cover.clusters.has(cluster)).sorted()
   is_whole = roster.has_every_catalog and silent.is_empty()
   Summary { range, for_counted, for_fleet: if is_whole { for_counted } else { :undecided }, silent }
 }

@@ -6,7 +6,9 @@ fn roster(clusters: Str) -> Roster {
   Roster { clusters: names(clusters), has_every_catalog: true }
 }
 
-fn fast() -> Cover { cover_of([part("x y", [10, 20], [0, 100, 0])]) }
+fn fast() -> Evidence {
+  Evidence { cover: cover_of([part("x y", [10, 20], [0, 100, 0])]) }
+}
 
 test "the fleet has a verdict when every cluster was counted" {
   expect summarize(question, roster("x y"), fast()) == Summary {
@@ -28,7 +30,13 @@ test "a missing catalog leaves the fleet undecided" {
   expect summary.for_counted == :met and summary.for_fleet == :undecided
 }
 
+test "a contradiction stretches the range, and so unsettles the target" {
+  evidence = Evidence { ..fast(), contradictions: [Span { above: 50, up_to: 60 }] }
+  summary = summarize(question, roster("x y"), evidence)
+  expect summary.range == Span { above: 10, up_to: 60 } and summary.for_fleet == :undecided
+}
+
 test "a fleet with no requests hasn't met the target" {
-  expect summarize(question, roster("x"), cover_of([part("x", [10], [0, 0])]))
+  expect summarize(question, roster("x"), Evidence { cover: cover_of([part("x", [10], [0, 0])]) })
     == Summary { range: none, for_counted: :undecided, for_fleet: :undecided, silent: [] }
 }
