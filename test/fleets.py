@@ -1,0 +1,64 @@
+#!/usr/bin/env python3
+# Runs the built program, $PROGRAM, against the demo's monitors over a real socket, and compares its
+# report with the response times themselves.
+import os
+import random
+import re
+import subprocess
+import sys
+import time
+
+sys.path.insert(0, os.path.join(os.path.dirname(os.path.realpath(__file__)), "..", "demo"))
+from monitors import Monitor, demo_fleet, serve
+
+monitors = {}
+serve(int(os.environ["PORT"]), monitors)
+
+
+def check(times, target_ms, exit_code, silent=()):
+    url = os.environ["URL"].rstrip("/")
+    options = ["--monitor-a", f"{url}/a", "--monitor-b", f"{url}/b", "--target", f"{target_ms}ms"]
+    started = time.monotonic()
+    run = subprocess.run(
+        [os.environ["PROGRAM"], *options, "--timeout", "60s", "--time-limit", "10m"],
+        capture_output=True,
+        text=True,
+    )
+    calls = sum(monitor.calls for monitor in monitors.values())
+    print(f"{run.stdout}[{calls} histograms in {time.monotonic() - started:.1f} s]\n")
+    assert (run.returncode, run.stderr) == (exit_code, "")
+
+    counted = {name: each for name, each in times.items() if name not in silent}
+    everything = sorted(t for each in counted.values() for t in each)
+    p99 = everything[-(-len(everything) * 99 // 100) - 1]
+    low, high = re.match(r"p99: more than (\S+) ms, at most (\S+) ms", run.stdout).groups()
+    assert float(low) < p99 <= float(high), p99
+    assert f"Counted {len(everything):,} requests in {len(counted):,} clusters" in run.stdout
+    assert not silent or f"Didn't answer: {', '.join(silent)}\n" in run.stdout
+
+    slowest = max(counted, key=lambda name: sum(t > target_ms for t in counted[name]))
+    assert re.search(rf"Most requests over .*\n.* {slowest}\n", run.stdout), slowest
+
+
+for target_ms, exit_code, silent in [(250, 0, []), (150, 1, []), (250, 3, ["ams-2"])]:
+    times, pair = demo_fleet(silent)
+    monitors.update(pair)
+    check(times, target_ms, exit_code, silent)
+
+# 5,000 clusters, half of them on both monitors. Nearly all have to be asked for one by one.
+rng = random.Random(2)
+times = {f"c{n}": sorted(rng.expovariate(1 / 50) for _ in range(200)) for n in range(5000)}
+times["c2345"] = [900] * 200
+
+
+def tree(first, last):
+    return {
+        f"{start}+{size}": [f"c{n}" for n in range(start, min(start + size, last))]
+        for size in (5000, 400, 20)
+        for start in range(first, last, size)
+    }
+
+
+monitors["a"] = Monitor(times, tree(0, 3750), list(range(10, 1000, 20)), [100, 500])
+monitors["b"] = Monitor(times, tree(1250, 5000), list(range(7, 700, 14)), [120, 480])
+check(times, 300, 0)
