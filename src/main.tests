@@ -211,6 +211,36 @@ test "monitors that contradict each other leave the target undecided" {
   })
 }
 
+test "whatever fails, the verdict is right or undecided, and each cluster is counted or named" {
+  with_monitors(() => {
+    (target, right_code) = each(("250ms", 0), ("210ms", 1))
+    for monitor in Monitor.all { set_peer(monitor.name, :flaky(30)) }
+
+    run = simulate(() => fleetp("--target {target} --groups"))
+    if run.exit_code is 137 | 143 { return }  // The simulation ended it by SIGKILL or SIGTERM.
+    if run.stderr.contains("the report was lost") {
+      expect run.exit_code == 4
+      return
+    }
+
+    expect run.exit_code == 3 or Int(run.exit_code) == right_code
+    if run.stdout.contains("No catalog") {
+      expect run.exit_code == 3
+      return
+    }
+
+    lines = run.stdout.lines()
+    silent = lines.filter_map(line => line.strip_prefix("Didn't answer: "))
+    after_window = lines[(lines.find_where(line => line.starts_with("Window")) else 0) + 1..]
+    counted = after_window[..after_window.find("") else after_window.size].filter_map(
+      line => line.cut_text(": ").1
+    )
+    expect (silent + counted).flat_map(list => list.split_text(", ").list()).sorted()
+      == ["ams", "fra", "iad", "sfo"]
+    expect silent.is_empty() or run.exit_code == 3
+  })
+}
+
 test "a monitor that's down is named, and the other's clusters are still counted" {
   with_monitors(() => {
     set_peer("b", each(:down, :stall, :drop, :status(500)))
