@@ -1,5 +1,5 @@
 // Histograms that can be added together, because no two of them count the same cluster.
-import ./histogram { Bucket, Edges }
+import ./histogram { Bucket, Edges, all_requests, fewest_within, most_within }
 
 pub table Monitor | label: Str {
   a               | "A"
@@ -25,6 +25,9 @@ pub type Cover { pub readonly parts: List<Part> = [], pub readonly clusters: Set
 // Returns none if two of the parts share a cluster.
 pub fn Cover.of(parts: [Part]) -> Cover? {
   claim if result is some(cover) { identical(cover.parts, parts) }
+  claim if result is none {
+    any cluster: Text { parts.count(part => part.group.clusters.has(cluster)) > 1 }
+  }
 
   var cover = Cover {}
   for part in parts {
@@ -41,7 +44,16 @@ fn Cover.add(edit self, part: Part) -> Bool {
   true
 }
 
-pub fn Cover.buckets(self) -> List<Bucket> { @parts.flat_map(part => part.buckets) }
+pub fn Cover.buckets(self) -> List<Bucket> {
+  // Each part's requests are there once, in the buckets that they came in.
+  claim all_requests(result) == @parts.sum(part => all_requests(part.buckets))
+  claim every time: Int {
+    fewest_within(result, time) == @parts.sum(part => fewest_within(part.buckets, time))
+      and most_within(result, time) == @parts.sum(part => most_within(part.buckets, time))
+  }
+
+  @parts.flat_map(part => part.buckets)
+}
 
 // Swaps each part for its alternative, if that counts just the same clusters.
 pub fn Cover.replacing(self, alternatives: [List<Part>]) -> Cover {

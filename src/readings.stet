@@ -15,7 +15,14 @@ pub data Evidence {
   contradictions: List<Span> = [],
 }
 
-pub fn Evidence.buckets(self) -> List<Bucket> { with_unseen(@cover, @unseen) }
+pub fn Evidence.buckets(self) -> List<Bucket> {
+  claim result.size > 0 and result[..result.size - 1] == @cover.buckets()
+  claim result.last() is some(extra)
+    and extra.count == @unseen
+    and extra.span == Span { above: before_zero, up_to: endless }
+
+  with_unseen(@cover, @unseen)
+}
 
 // Requests that a cover didn't see may have taken any time at all.
 fn with_unseen(cover: Cover, unseen: Count) -> List<Bucket> {

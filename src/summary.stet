@@ -63,6 +63,12 @@ pub fn summarize(question: Question, roster: Roster, evidence: Evidence) -> Summ
     )
   }
 
+  // Nor are they told either one when a reading that contradicts this one allows the other.
+  claim every other in evidence.contradictions {
+    (if result.for_counted is :met { other.up_to <= question.target })
+      and (if result.for_counted is :missed { other.above >= question.target })
+  }
+
   range = percentile.range(evidence.buckets(), question.percent)
     .map(own => own.stretched_over(evidence.contradictions))
   for_counted = range.map(span => percentile.verdict(span, question.target)) else :undecided
