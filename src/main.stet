@@ -48,6 +48,15 @@ table exit_code(verdict: Verdict) -> u8 {
 const bad_usage: u8 = 2
 const output_lost: u8 = 4
 
+// Every call names the same window, and it's over, so that a group and its clusters count the same
+// requests.
+fn window_of(options: Options, now: Moment) -> Window {
+  end = options.end else now.round_down(1m)
+  if end > now { fail error.other("--end is in the future") }
+  if options.window > end - Moment.epoch() { fail error.other("the window starts before 1970") }
+  Window { start: end - options.window, end }
+}
+
 fn connect(options: Options, window: Window) -> Remote {
   a = settings.parse_url(options.monitor_a.setting())
     else fail error.other("--monitor-a has to be an http or https URL")
@@ -60,9 +69,7 @@ fn connect(options: Options, window: Window) -> Remote {
 }
 
 fn run(options: Options) -> u8 {
-  // Every call names the same window, so that a group and its clusters count the same requests.
-  end = options.end else Clock.now().round_down(1m)
-  window = Window { start: end - options.window, end }
+  window = window_of(options, Clock.now()) catch e { return io.report(bad_usage, "fleetp: {e}") }
   question = Question { percent: options.percentile, target: options.target.micros() }
   var monitors = connect(options, window) catch e { return io.report(bad_usage, "fleetp: {e}") }
 
@@ -80,11 +87,9 @@ fn run(options: Options) -> u8 {
   roster = Roster { clusters: survey.fleet(), has_every_catalog: catalogs.missing.is_empty() }
   found = summary.summarize(question, roster, evidence)
 
-  var paragraphs: List<Text> = [
-    report.result(question, found, catalogs.missing),
-    report.slowest(ranking, question.target),
-    report.basis(evidence, window, options.groups),
-  ]
+  var paragraphs: List<Text> = [report.result(question, found, catalogs.missing)]
+  if found.range is not none { paragraphs.push(report.slowest(ranking, question.target)) }
+  paragraphs.push(report.basis(evidence, window, options.groups))
   if report.failures(survey.offers) is some(failures) { paragraphs.push(failures) }
   io.write_stdout(paragraphs.join("\n")) catch e {
     return io.report(output_lost, "fleetp: the report was lost: {e}")

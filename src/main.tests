@@ -255,6 +255,7 @@ test "with both monitors down there's no range" {
     for monitor in Monitor.all { set_peer(monitor.name, :down) }
     run = fleetp("--target 500ms")
     expect run.exit_code == 3 and run.stdout.starts_with("p99: unknown")
+    expect not run.stdout.contains("No counted request took over")
   })
 }
 
@@ -291,6 +292,8 @@ test "a mistake in the options exits with 2" {
       "--target 1s --percentile 0",
       "--target 1s --percentile 101",
       "--target 1s --window 0s",
+      "--target 1s --end 2027-03-01T10:00:00Z",
+      "--target 1s --window 1000000h",
       "--target 1s --monitor-b ftp://b",
     )
     run = fleetp(mistake)
