@@ -19,5 +19,22 @@
 3. The target is called met or missed only when the whole possible range lies on one side of it.
 4. Every cluster that didn't answer is named beside the result.
 5. Looking at smaller groups never loses a cluster that was already counted.
-6. No cluster is blamed for more slow requests than it surely had, or cleared of any that it may
-   have had.
+6. A cluster's real number of slow requests is within what the report says of it.
+
+## Other rules
+- The percentile is the shortest time within which at least that share of requests finished. One
+  that's exactly the target meets it.
+- Two clusters are the same if their names differ only in case, in spaces at either end or in how
+  an accent is encoded. They're printed in lower case. Any other difference makes them two.
+- A cluster "didn't answer" if it's in none of the chosen groups, and no monitor gave its own
+  histogram.
+- A reply that makes no sense counts as no answer: a histogram for another window, with a cluster
+  from outside its group, with edges that don't rise, or a reply of over 16 MiB. One such mistake in
+  a catalog rules out the whole catalog.
+- A call that's lost, times out, or gets 429, 502, 503 or 504 is tried once more. A monitor gets at
+  most 16 calls at once, and its own `--time-limit`. Calls under way at that limit may finish.
+- Of the ranges that were tried, one that settles the target is reported before a narrower one that
+  doesn't.
+- Slow clusters are ordered by the slow requests that they surely had, and then by those that they
+  may have had. Those whose own histograms fail get what's left of their group's, together.
+- A window has to be over, and can't start before 1970.
