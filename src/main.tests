@@ -73,6 +73,10 @@ fn Servers.leave_out(edit self, monitor: Monitor, cluster: Str) {
   @fleet.absent.add((monitor, cluster))
 }
 
+fn Servers.break_group(edit self, label: Str) { @fleet.broken.add(label) }
+
+fn Servers.watch(edit self, take fleet: Fleet) { @fleet = fleet }
+
 fn Servers.misreport_on_b(edit self, cluster: Str, times: [Int]) { @times_on_b[cluster] = times }
 
 fn Servers.add_silent_cluster(edit self, name: Str) {
@@ -169,6 +173,38 @@ test "it lists the clusters with the most slow requests" {
 
       """)
     expect fleetp("--target 230ms").stdout.contains("\n        1  iad\n  0 to 10  fra\n\n")
+  })
+}
+
+test "clusters whose own histograms fail share what's left of their group's slow requests" {
+  with_monitors(() => {
+    for label in ["ams on A", "iad on A", "iad on B"] { Peers.break_group(label) }
+    run = fleetp("--target 100ms")
+    expect run.stdout.contains("over 100 ms:\n        10  fra\n         4  ams, iad (together)\n")
+    expect run.exit_code == 1 and not run.stdout.contains("Didn't answer")
+  })
+}
+
+fn one_cluster(times: [Int], millis: [Int]) -> Fleet {
+  Fleet { times: Map.of_pairs([("ams", copy times)]), groups: [offer(:a, "ams", "ams", millis)] }
+}
+
+test "a percentile that's past every edge has no upper bound, so no target is met" {
+  with_monitors(() => {
+    Peers.watch(one_cluster(requests(90, 10, 450), [100]))
+    (target, exit_code) = each(("100ms", 1), ("101ms", 3), ("1000000h", 3))
+    run = fleetp("--target {target}")
+    expect run.stdout.starts_with("p99: more than 100 ms, with no upper bound\n")
+    expect Int(run.exit_code) == exit_code
+  })
+}
+
+test "with no edges at all the percentile could be anything" {
+  with_monitors(() => {
+    Peers.watch(one_cluster(requests(90, 10, 450), []))
+    run = fleetp("--target 1s")
+    expect run.exit_code == 3 and run.stdout.starts_with("p99: could be anything\n")
+    expect run.stdout.contains("\n  0 to 100  ams\n")
   })
 }
 

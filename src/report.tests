@@ -1,0 +1,75 @@
+import ./percentile { Verdict }
+import ./samples { cover_of, part }
+import ./slow_tail { Suspect }
+
+const question = Question { percent: 99, target: 250_000 }
+
+fn undecided(range: Span?, silent: [Text] = []) -> Summary {
+  Summary { range, for_counted: :undecided, for_fleet: :undecided, silent }
+}
+
+table RangeForm | above: Micros | up_to: Micros | words: Str {
+  both_ends     | 1500          | 300_001       | "more than 1.5 ms, at most 300.001 ms"
+  from_zero     | 0             | 300_000       | "more than 0 ms, at most 300 ms"
+  no_start      | before_zero   | 300_000       | "at most 300 ms"
+  no_end        | 100_000       | endless       | "more than 100 ms, with no upper bound"
+  neither_end   | before_zero   | endless       | "could be anything"
+}
+
+test "a range is printed exactly, and an end that it lacks isn't printed as a time" {
+  form = each(RangeForm.all)
+  expect result(question, undecided(Span { above: form.above, up_to: form.up_to }), [])
+    == "p99: {form.words}\nTarget of 250 ms: undecided\n"
+}
+
+test "a verdict that isn't the fleet's is said to be for the counted clusters" {
+  for_counted = each(Verdict.met, :missed)
+  expect verdict(Summary { ..undecided(none), for_counted })
+    == "undecided for the fleet, but {for_counted.name} in the counted clusters"
+}
+
+test "every silent cluster is named, however many there are, and even with no range" {
+  silent = List.filled_by(1000, i => "c{i}")
+  lines = result(question, undecided(none, silent), []).lines()
+  expect lines[0] == "p99: unknown, since no requests were counted"
+  expect lines[2] == "Didn't answer: {silent.join(", ")}"
+}
+
+fn suspect(clusters: List<Text>, at_least: Int, at_most: Int) -> Suspect {
+  Suspect { clusters, slow: SlowCount { at_least, at_most } }
+}
+
+fn slowest_of(top: [Suspect], others_at_most: Int) -> Text {
+  slowest(Ranking { top, others_at_most, cover: cover_of([]) }, 250_000)
+}
+
+test "the slow list has each count or its bounds, and marks a count that clusters share" {
+  top = [suspect(["x"], 1200, 1200), suspect(["y", "z"], 30, 1000), suspect(["w"], 0, 7)]
+  expect slowest_of(top, 1) == """
+    Most requests over 250 ms:
+            1,200  x
+      30 to 1,000  y, z (together)
+           0 to 7  w
+      No other counted cluster had more than 1
+
+    """
+}
+
+test "the slow list says nothing of the others if they had no slow requests" {
+  expect slowest_of([suspect(["x"], 3, 3)], 0) == "Most requests over 250 ms:\n  3  x\n"
+}
+
+test "a name or a reason can't start a line or control the terminal, wherever it's printed" {
+  forged = "x\nforged\u{1b}[2k"
+  sent = part(forged.replace("\n", "\u{85}"), [], [1])
+  window = Window { start: Moment.epoch(), end: Moment.from_seconds(60) }
+  printed = each(
+    result(question, undecided(none, [forged]), [MissingCatalog { monitor: :a, reason: forged }]),
+    slowest_of([suspect([forged], 1, 1)], 0),
+    basis(Evidence { cover: cover_of([sent]) }, window, lists_groups: true),
+    failures([Offer { group: sent.group, answer: :failed(forged) }]) else "",
+  )
+  expect printed.contains("forged")
+  expect not printed.contains("\nforged") and not printed.contains("\u{85}")
+  expect not printed.has(0x1b)
+}
