@@ -16,9 +16,9 @@ fn read_catalog(body: Str) -> List<Group> {
   with Http = edit http { catalog(web.Client { site }, :b) }
 }
 
-fn read_histogram(body: Str, status: u16 = 200) -> Histogram {
+fn read_histogram(body: Str, status: u16 = 200, group: Group = europe) -> Histogram {
   var http = web.FakeHttp { replies: [web.reply(status, body)] }
-  with Http = edit http { histogram_of(web.Client { site }, europe, window) }
+  with Http = edit http { histogram_of(web.Client { site }, group, window) }
 }
 
 test "a catalog gives each cluster and group, and clusters match in any case" {
@@ -27,6 +27,37 @@ test "a catalog gives each cluster and group, and clusters match in any case" {
     Group { monitor: :b, name: "y", clusters: names("y"), edges: [] },
     Group { monitor: :b, name: "all", clusters: names("x y"), edges: [10_000, 20_000] },
   ]
+}
+
+// The accent is one character with its letter here.
+const sao_paulo = "s\u{e3}o paulo"
+
+fn clusters_named(names: [Text]) -> List<Set<Text>> {
+  entries = names.map(name => ClusterEntry { name, edges_ms: [] })
+  read_catalog(json.encode(CatalogBody { clusters: entries })).map(group => group.clusters)
+}
+
+test "names that differ in case, in spaces at either end or in an accent's encoding are one" {
+  spelling = each(
+    "S\u{c3}O Paulo",
+    "  s\u{e3}o paulo",
+    "s\u{e3}o paulo\t",
+    "\u{a0}s\u{e3}o paulo\u{3000}",
+    "sa\u{303}o paulo",
+    " SA\u{303}O PAULO ",
+  )
+  expect clusters_named([spelling]) == [Set.of([Text(sao_paulo)])]
+  expect clusters_named([sao_paulo, spelling]) fails Unusable { .. }
+
+  // A histogram may spell it differently from its catalog, too.
+  sent = good_histogram.replace(`"x","y"`, json.encode(Text(spelling)))
+  group = Group { ..europe, clusters: Set.of([Text(sao_paulo)]) }
+  expect read_histogram(sent, group: group).group.clusters == group.clusters
+}
+
+test "any other difference in a name makes two clusters" {
+  other = each("sao paulo", "s\u{e1}o paulo", "s\u{e3}opaulo", "s\u{e3}o  paulo", "s\u{e3}o-paulo")
+  expect clusters_named([sao_paulo, other]) == [Set.of([Text(sao_paulo)]), Set.of([Text(other)])]
 }
 
 test "an empty group is passed over" {
@@ -81,4 +112,15 @@ test "a histogram that makes no sense is refused" {
 
 test "an error's body isn't taken for a histogram" {
   expect read_histogram(good_histogram, 500) fails Unusable { .. }
+}
+
+// JSON may end in spaces, so only its size is wrong with the result.
+fn padded(body: Str, size: Size) -> Text { body + " ".repeat(size - body.size) }
+
+test "a reply may have 16 MiB, and no more" {
+  limit = 16 * 1024 * 1024
+  expect read_catalog(padded(good_catalog, limit)) == read_catalog(good_catalog)
+  expect read_histogram(padded(good_histogram, limit)) == read_histogram(good_histogram)
+  expect read_catalog(padded(good_catalog, limit + 1)) fails Unusable { .. }
+  expect read_histogram(padded(good_histogram, limit + 1)) fails Unusable { .. }
 }

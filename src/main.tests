@@ -189,6 +189,22 @@ fn one_cluster(times: [Int], millis: [Int]) -> Fleet {
   Fleet { times: Map.of_pairs([("ams", copy times)]), groups: [offer(:a, "ams", "ams", millis)] }
 }
 
+test "a cluster that the monitors spell differently is counted once" {
+  with_monitors(() => {
+    spellings: [(Monitor, Text)] = [(:a, "z\u{fc}rich"), (:b, " ZU\u{308}RICH ")]
+    Peers.watch(Fleet {
+      times: Map.of(spellings, ((_, name)) => (name, requests(100, 0, 0))),
+      groups: spellings.map(((monitor, name)) => {
+        Group { monitor, name, clusters: Set.of([name]), edges: [100_000] }
+      }),
+    })
+
+    run = fleetp("--target 100ms --groups")
+    expect run.exit_code == 0 and run.stdout.contains("Counted 100 requests in 1 cluster,")
+    expect run.stdout.ends_with(" on A: z\u{fc}rich\n")
+  })
+}
+
 test "a percentile that's past every edge has no upper bound, so no target is met" {
   with_monitors(() => {
     Peers.watch(one_cluster(requests(90, 10, 450), [100]))
