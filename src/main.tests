@@ -15,7 +15,15 @@ with scenarios
 // ## The fake monitors
 
 // `times_on_b` has the clusters about which B says something other than A does.
-shared type Servers { fleet: Fleet, times_on_b: Map<Text, List<Int>> = Map() }
+shared type Servers {
+  fleet: Fleet,
+  times_on_b: Map<Text, List<Int>> = Map(),
+  // What a monitor responds with in place of a histogram, the first few times that it's asked.
+  mishaps: List<FakeResponse> = [],
+  delay_ms: Int = 0,
+  // When each histogram was asked for, by its group's label.
+  calls: Map<Text, List<Moment>> = Map(),
+}
 
 data Entry is json.Json { name: Text, clusters: List<Text>, edges_ms: List<Int> }
 data CatalogReply is json.Json { clusters: List<Entry>, groups: List<Entry> }
@@ -49,6 +57,9 @@ Servers is Peers {
     expect request.route == ["GET", "histogram"]
     group = groups.first_where(group => request.query.get("name") == group.name)
       else panic("only listed groups are asked for")
+    @calls.get_or_insert(group.label(), []).push(request.at)
+    if @mishaps.get(@tries(group.label()) - 1) is some(mishap) { return mishap }
+
     var seen = copy @fleet
     if group.monitor is :b {
       for cluster, times in @times_on_b { seen.times[cluster] = times }
@@ -63,8 +74,23 @@ Servers is Peers {
       counts: part.buckets.map(bucket => Int(bucket.count)),
     }
 
-    FakeResponse { body: json.encode(reply) }
+    FakeResponse { body: json.encode(reply), delay_ms: @delay_ms }
   }
+}
+
+fn Servers.tries(self, label: Str) -> Int { @calls.get(label)?.size else 0 }
+
+fn Servers.fail_first(edit self, tries: Size, mishap: FakeResponse) {
+  @mishaps = List.filled(tries, mishap)
+}
+
+fn Servers.set_delay(edit self, ms: Int) { @delay_ms = ms }
+
+// When each call came to the monitor.
+fn Servers.arrivals(self, monitor: Monitor) -> List<Moment> {
+  @calls
+    .filter_map((label, times) => if label.ends_with(monitor.label) { copy times } else { none })
+    .flat_map(times => times)
 }
 
 fn edges_ms(group: Group) -> List<Int> { group.edges.map(edge => edge / 1000) }
@@ -317,6 +343,91 @@ test "a monitor that hangs uses up only its own time" {
     run = fleetp("--target 500ms --time-limit 8s")
     expect run.stdout.contains("Didn't answer: ams\n") and run.stdout.contains("in 3 clusters")
     expect run.stdout.contains("not asked, since --time-limit had passed")
+  })
+}
+
+table Mishap      | status: Int | delay_ms: Int | is_retried: Bool {
+  lost            | 0           | 0             | true
+  timed_out       | 200         | 6000          | true
+  too_many        | 429         | 0             | true
+  bad_gateway     | 502         | 0             | true
+  unavailable     | 503         | 0             | true
+  gateway_timeout | 504         | 0             | true
+  nonsense        | 200         | 0             | false
+  moved           | 302         | 0             | false
+  bad_request     | 400         | 0             | false
+  forbidden       | 403         | 0             | false
+  not_found       | 404         | 0             | false
+  request_timeout | 408         | 0             | false
+  server_error    | 500         | 0             | false
+}
+
+fn Mishap.response(self) -> FakeResponse { FakeResponse { status: @status, delay_ms: @delay_ms } }
+
+test "a call that's lost, times out, or gets 429, 502, 503 or 504 is tried again, and no other" {
+  with_monitors(() => {
+    mishap = each(Mishap.all)
+    Peers.watch(one_cluster(requests(100, 0, 0), [100]))
+    Peers.fail_first(1, mishap.response())
+    run = fleetp("--target 100ms")
+    expect (Peers.tries("ams on A"), Int(run.exit_code))
+      == if mishap.is_retried { (2, 0) } else { (1, 3) }
+  })
+}
+
+test "a call that fails twice isn't tried a third time" {
+  with_monitors(() => {
+    mishap = each(Mishap.all.filter(case => case.is_retried))
+    Peers.watch(one_cluster(requests(100, 0, 0), [100]))
+    Peers.fail_first(2, mishap.response())
+    run = fleetp("--target 100ms")
+    expect Peers.tries("ams on A") == 2 and run.stdout.contains("Didn't answer: ams\n")
+  })
+}
+
+test "a catalog is tried twice too" {
+  with_monitors(() => {
+    set_peer("b", :status(503))
+    start = checkpoint()
+    expect fleetp("--target 500ms").stdout.contains("No catalog from monitor B")
+    expect start.outgoing_calls("").count(call => call.peer == "b") == 2
+  })
+}
+
+// Each of the monitors has this many fast clusters of its own, and no groups.
+fn ungrouped(size: Size, monitors: [Monitor]) -> Fleet {
+  groups = monitors.flat_map(monitor => List.filled_by(size, i => {
+    offer(monitor, "{monitor.name}{i}", "{monitor.name}{i}", [100])
+  }))
+
+  Fleet { times: Map.of(groups, group => (group.name, requests(1, 0, 0))), groups }
+}
+
+test "calls are still tried again when a monitor has been failing for a long time" {
+  with_monitors(() => {
+    Peers.watch(ungrouped(200, [:a]))
+    Peers.fail_first(1, FakeResponse { status: 503, delay_ms: 4000 })
+    run = fleetp("--target 100ms")
+    expect Peers.arrivals(:a).size == 400
+    expect run.exit_code == 0 and run.stdout.contains("in 200 clusters")
+  })
+}
+
+test "each monitor gets 16 calls at once, and no more" {
+  with_monitors(() => {
+    Peers.watch(ungrouped(40, Monitor.all))
+    Peers.set_delay(1000)
+    expect fleetp("--target 100ms").exit_code == 0
+
+    for monitor in Monitor.all {
+      arrivals = Peers.arrivals(monitor)
+      at_once = arrivals.map(now => arrivals.count(came => came <= now < came + 1s))
+      expect arrivals.size == 40 and at_once.max() == 16
+    }
+
+    // Neither monitor waits for the other.
+    expect Peers.arrivals(:b)[0] - Peers.arrivals(:a)[0] < 1s
+    expect Peers.arrivals(:a)[0] - Peers.arrivals(:b)[0] < 1s
   })
 }
 

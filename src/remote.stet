@@ -22,7 +22,8 @@ pub fn Remote.new(a: Url, b: Url, window: Window, timeouts: Timeouts) -> Remote 
 }
 
 fn link_to(monitor: Monitor, url: Url, timeouts: Timeouts) -> Link {
-  retry = web.Retry { max_attempts: 2, time_limit: timeouts.per_monitor }
+  // A budget would stop the second tries partway through a large fleet. The load is limited anyway.
+  retry = web.Retry { max_attempts: 2, time_limit: timeouts.per_monitor, budget: false }
   client = web.Client { site: web.site(url), timeout: timeouts.per_attempt, retry }
   Link { monitor, client, time_left: timeouts.per_monitor }
 }
