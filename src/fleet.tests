@@ -4,6 +4,9 @@ import ./histogram { Count, Edges, Micros }
 import ./samples { names }
 import ./survey { Answer, Monitors, Survey }
 
+// What a histogram gets wrong about the requests that took at least some time.
+pub type Flaw = loses_from(Tick) | mistimes_from(Tick, recorded: Tick)
+
 pub shared data Fleet {
   times: Map<Text, List<Int>>,
   groups: List<Group>,
@@ -11,6 +14,8 @@ pub shared data Fleet {
   broken: Set<Text> = Set(),
   // Clusters that didn't report to a monitor, which leaves them out of its histograms.
   absent: Set<(Monitor, Text)> = Set(),
+  // The histograms that are wrong, by their groups' labels.
+  flaws: Map<Text, Flaw> = Map(),
   asked: List<Text> = [],
 }
 
@@ -30,9 +35,32 @@ pub fn Fleet.answer(self, group: Group) -> Answer {
   if @broken.has(group.label()) or clusters.is_empty() { return :failed("broken") }
 
   var counts = List.filled(group.edges.size + 1, Count(0))
-  for time in @times_of(clusters) { counts[group.edges.count(edge => edge < time)] += 1 }
+  for time in @times_of(clusters).filter_map(real => recorded(real, @flaws.get(group.label()))) {
+    counts[group.edges.count(edge => edge < time)] += 1
+  }
+
   buckets = histogram.buckets_of(group.edges, counts) else panic("the sizes match")
   :answered(Frozen.of(Histogram { group: Group { ..group, clusters }, buckets }))
+}
+
+fn recorded(time: Int, flaw: Flaw?) -> Int? {
+  match flaw {
+    some(:loses_from(start)) if time >= start => none
+    some(:mistimes_from(start, instead)) if time >= start => instead
+    else => time
+  }
+}
+
+// Gives the flaws to the groups in turn, and starts over if there are more groups.
+pub fn Fleet.with_flaws(self, flaws: [Flaw?]) -> Fleet {
+  var flawed = copy self
+  for i, offered in @groups {
+    if not flaws.is_empty() and flaws[i % flaws.size] is some(flaw) {
+      flawed.flaws[offered.label()] = flaw
+    }
+  }
+
+  flawed
 }
 
 pub fn Fleet.times_of(self, clusters: Set<Text>) -> List<Int> {

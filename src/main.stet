@@ -7,11 +7,10 @@ import error
 import io
 import settings
 import ./api { Window }
+import ./inquiry { Findings }
 import ./percentile { Percent, Verdict }
-import ./readings { Readings }
 import ./remote { Remote, Timeouts }
 import ./report
-import ./sharpen
 import ./slow_tail { Places }
 import ./summary { Question, Roster }
 import ./survey { Monitors, Survey }
@@ -75,13 +74,8 @@ fn run(options: Options) -> u8 {
 
   catalogs = monitors.catalogs()
   var survey = Survey.new(catalogs.groups, question.target)
-  (evidence, ranking) = with Monitors = edit monitors {
-    first = survey.first_cover()
-    var tried = Readings.new(first, question.percent, question.target)
-    slowest = slow_tail.rank(edit survey, first, options.top)
-    tried.add(slowest.cover)
-    sharpen.sharpen(edit survey, first, edit tried)
-    (tried.evidence(), slowest)
+  Findings { evidence, ranking } = with Monitors = edit monitors {
+    inquiry.inquire(edit survey, question.percent, options.top)
   }
 
   roster = Roster { clusters: survey.fleet(), has_every_catalog: catalogs.missing.is_empty() }

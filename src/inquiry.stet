@@ -1,0 +1,17 @@
+// Asks the monitors for all the histograms that a report needs.
+import ./percentile { Percent }
+import ./readings { Evidence, Readings }
+import ./sharpen
+import ./slow_tail { Places, Ranking }
+import ./survey { Survey }
+
+pub data Findings { evidence: Evidence, ranking: Ranking }
+
+pub fn inquire(edit survey: Survey, percent: Percent, places: Places) -> Findings {
+  first = survey.first_cover()
+  var tried = Readings.new(first, percent, survey.target)
+  ranking = slow_tail.rank(edit survey, first, places)
+  tried.add(ranking.cover)
+  sharpen.sharpen(edit survey, first, edit tried)
+  Findings { evidence: tried.evidence(), ranking }
+}
