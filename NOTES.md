@@ -8,8 +8,11 @@
   README.md, in which every cluster has a histogram of its own, beside any groups that it's in.
 - **What if the monitors disagree about a cluster?** Neither is taken to be right. Requests that
   one reading has and another lacks may have taken any time, and if two readings' ranges don't
-  meet, the range takes in both. That's only noticed where both were asked for, and only in the
-  fleet's total and range. The list of slow clusters takes each histogram at its word.
+  meet, the range takes in both. That's only noticed where both were asked for. All that came are
+  then searched, even beside a failed call, for the nonoverlapping ones with the most requests, the
+  most slow ones and the most fast ones, and those count as readings too. Where groups overlap
+  without nesting, that search may miss a worse choice. The list of slow clusters takes each
+  histogram at its word.
 - **Which requests are slow?** They're taken to be those that took longer than the target.
 
 ## Rules that always hold

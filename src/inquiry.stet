@@ -1,4 +1,5 @@
 // Asks the monitors for all the histograms that a report needs.
+import ./cross_check
 import ./percentile { Percent }
 import ./readings { Evidence, Readings }
 import ./sharpen
@@ -13,5 +14,9 @@ pub fn inquire(edit survey: Survey, percent: Percent, places: Places) -> Finding
   ranking = slow_tail.rank(edit survey, first, places)
   tried.add(ranking.cover)
   sharpen.sharpen(edit survey, first, edit tried)
+  for witness in cross_check.witnesses(survey.received(first.clusters), survey.target) {
+    tried.add_witness(witness)  // allow(slow-guard): there are only three
+  }
+
   Findings { evidence: tried.evidence(), ranking }
 }

@@ -1,6 +1,7 @@
 // These tests take generated fleets from the first call to the summary. Some of their calls fail,
 // and some of their histograms are wrong.
-import ./fleet { Flaw, Fleet, Sketch, Tick }
+import ./cover { Part }
+import ./fleet { Flaw, Fleet, Sketch, Tick, group }
 import ./histogram { Micros }
 import ./summary { Question, Roster, Summary }
 import ./survey { Monitors }
@@ -39,13 +40,13 @@ test "whatever fails or disagrees, each cluster is counted once or named" (
   var fleet = sketch.fleet(is_healthy: false).with_flaws(flaws)
   outcome = inquire_in(edit fleet, target, percent)
   counted = outcome.evidence.cover.parts.flat_map(part => part.group.clusters.keys())
-  listed = Set.of(fleet.groups.flat_map(group => group.clusters.keys()))
+  listed = Set.of(fleet.groups.flat_map(offered => offered.clusters.keys()))
   expect (counted + outcome.summary.silent).sorted() == listed.keys().sorted()
   expect outcome.summary.silent.is_empty() or outcome.summary.for_fleet is :undecided
 
-  for group in fleet.groups {
-    if group.clusters.size == 1 and fleet.answer(group) is :answered(_) {
-      expect counted.has(group.clusters.keys()[0])
+  for offered in fleet.groups {
+    if offered.clusters.size == 1 and fleet.answer(offered) is :answered(_) {
+      expect counted.has(offered.clusters.keys()[0])
     }
   }
 }
@@ -67,4 +68,88 @@ test "if some reading has every request, those that lost some can't spoil the ra
   actual = percentile_of(times, percent) else return
   expect outcome.summary.range is some(range) and range.above < actual <= range.up_to
   expect outcome.summary.for_counted != if actual <= target { :missed } else { :met }
+}
+
+// The histograms that the monitors sent, apart from any that has a cluster which wasn't counted.
+fn received(fleet: Fleet, counted: Set<Text>) -> List<Part> {
+  fleet.groups.filter(offered => fleet.asked.has(offered.label())).filter_map(offered => {
+    :answered(part) = fleet.answer(offered) else return none
+    if counted.has_all(part.group.clusters) { part } else { none }
+  })
+}
+
+// The most requests between two times that the parts show for sure: either in one of them, or in
+// the clusters' own histograms together.
+fn shown_between(parts: [Part], above: Int, up_to: Int) -> i128 {
+  var in_one: i128 = 0, by_cluster = Map<Text, i128>()
+  for part in parts {
+    shown = part.buckets.sum(b => if above <= b.span.above and b.span.up_to <= up_to {
+      b.count
+    } else {
+      0
+    })
+
+    in_one = max(in_one, shown)
+    if part.group.clusters.keys() is [cluster] {
+      by_cluster[cluster] = max(by_cluster.get(cluster) else 0, shown)
+    }
+  }
+
+  max(in_one, by_cluster.values().sum())
+}
+
+test "the verdict never goes against histograms that were received" (
+  sketch: Sketch,
+  flaws: List<Flaw?>,
+  target: Tick,
+  percent: Percent,
+) {
+  var fleet = sketch.fleet(is_healthy: false).with_flaws(flaws)
+  outcome = inquire_in(edit fleet, target, percent)
+  parts = received(fleet, outcome.evidence.cover.clusters)
+  requests = histogram.total(outcome.evidence.buckets())
+  expect requests >= shown_between(parts, histogram.before_zero, histogram.endless)
+
+  needed = (requests * percent.units + 99_999) / 100_000
+  match outcome.summary.for_counted {
+    :met => expect shown_between(parts, target, histogram.endless) <= requests - needed
+    :missed => expect shown_between(parts, histogram.before_zero, target) < needed
+    :undecided => {}
+  }
+}
+
+// ## Disagreements that a failed call could hide
+// Each cluster has 250 requests. A slow one takes 14, and the target is 10.
+
+fn fleet_of(slow: [(Text, Size)], groups: [Str], broken: Str) -> Fleet {
+  Fleet {
+    times: Map.of(
+      slow,
+      ((name, count)) => (name, List.filled(250 - count, 1) + List.filled(count, 14)),
+    ),
+    groups: groups.map(clusters => group(:a, clusters, [10])),
+    broken: Set.of(["{broken} on A"]),
+  }
+}
+
+test "a cluster's slow requests that its group lacks are noticed, though its neighbor fails" {
+  var fleet = fleet_of([("x", 100), ("y", 1)], ["x y", "x", "y"], broken: "y")
+  fleet.times["x"] = List.filled(150, 1) + List.filled(100, 15)
+  fleet.flaws["x y on A"] = each(Flaw.loses_from(15), :mistimes_from(15, 1))
+  outcome = inquire_in(edit fleet, 10)
+  expect outcome.ranking.top[0].slow.at_least == 100
+  expect outcome.summary.for_counted == :undecided
+}
+
+test "slow requests in a cluster that fails are added to those that another's group lacks" {
+  var fleet = fleet_of(
+    [("w", 0), ("x", 8), ("y", 1), ("z", 0)],
+    ["w x", "y z", "w", "x", "y", "z"],
+    broken: "x",
+  )
+  fleet.times["z"] = List.filled(242, 1) + List.filled(8, 15)
+  fleet.flaws["y z on A"] = each(Flaw.loses_from(15), :mistimes_from(15, 1))
+  outcome = inquire_in(edit fleet, 10)
+  expect outcome.ranking.top.map(suspect => suspect.slow.at_least) == [8, 8, 1]
+  expect outcome.summary.for_counted == :undecided
 }

@@ -32,7 +32,13 @@ fn with_unseen(cover: Cover, unseen: Count) -> List<Bucket> {
 // `range` allows for the requests that the cover didn't see.
 data Reading { cover: Cover, requests: i128, range: Span? }
 
-pub type Readings { percent: Percent, target: Micros, most_requests: i128, all: List<Reading> }
+pub type Readings {
+  percent: Percent,
+  target: Micros,
+  most_requests: i128,
+  all: List<Reading>,
+  witnesses: List<Cover> = [],
+}
 
 pub fn Readings.new(first: Cover, percent: Percent, target: Micros) -> Readings {
   var readings = Readings { percent, target, most_requests: 0, all: [] }
@@ -45,12 +51,23 @@ pub fn Readings.add(edit self, cover: Cover) {
   if @all.first() is some(first) and first.cover.clusters != cover.clusters { return }
 
   requests = total(cover.buckets())
-  if requests > @most_requests {
-    @most_requests = requests
-    @all = @all.map(earlier => @reading(earlier.cover, earlier.requests))
-  }
-
+  @allow_for(requests)
   @all.push(@reading(cover, requests))
+}
+
+// A witness can count against the result, but never be it. So it may lack some of the clusters, and
+// may have been chosen by its counts.
+pub fn Readings.add_witness(edit self, cover: Cover) {
+  require @all[0].cover.clusters.has_all(cover.clusters)
+
+  @allow_for(total(cover.buckets()))
+  @witnesses.push(cover)
+}
+
+fn Readings.allow_for(edit self, requests: i128) {
+  if requests <= @most_requests { return }
+  @most_requests = requests
+  @all = @all.map(earlier => @reading(earlier.cover, earlier.requests))
 }
 
 fn Readings.reading(self, cover: Cover, requests: i128) -> Reading {
@@ -78,7 +95,8 @@ pub fn Readings.spread(self) -> i128 {
 
 pub fn Readings.evidence(self) -> Evidence {
   Reading { cover, requests, range } = @sharpest()
-  contradictions = @all
+  witnessed = @witnesses.map(witness => @reading(witness, total(witness.buckets())))
+  contradictions = (@all + witnessed)
     .filter_map(other => other.range)
     .filter(other => range is some(own) and not own.overlaps(other))
   Evidence { cover, unseen: @most_requests - requests, spread: @spread(), contradictions }

@@ -32,3 +32,19 @@ test "a cover that lacks a cluster is passed over, however sharp it is" {
   expect readings_of([both, part("x", [10, 20], [0, 999, 0])]).evidence()
     == Evidence { cover: cover_of([both]) }
 }
+
+test "a witness is never the result, however sharp it is" {
+  var readings = readings_of([coarse()])
+  readings.add_witness(cover_of([part("x", [10, 20], [500, 500, 0], :b)]))
+  expect readings.evidence() == Evidence { cover: cover_of([coarse()]) }
+}
+
+test "a witness that lacks a cluster counts against the result only if it has to" {
+  both = part("x y", [10], [1000, 0])
+  (counts, unseen, contradictions): (List<Count>, Count, List<Span>) =
+    each(([990, 10], 0, []), ([0, 11], 0, [Span { above: 10, up_to: endless }]), ([1005, 0], 5, []))
+  var readings = readings_of([both])
+  readings.add_witness(cover_of([part("x", [10], counts)]))
+  expect readings.evidence()
+    == Evidence { cover: cover_of([both]), unseen, spread: unseen, contradictions }
+}

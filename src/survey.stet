@@ -78,6 +78,11 @@ pub fn Survey.offers_within(self, clusters: Set<Text>) -> List<OfferId> {
   })
 }
 
+// The histograms that have come, of those that count nothing outside `clusters`.
+pub fn Survey.received(self, clusters: Set<Text>) -> List<Part> {
+  @parts(@offers_within(clusters).filter(id => @offers[id].answer is not none))
+}
+
 // Picks offers that don't overlap. Larger groups come first, since they take fewer calls, and then
 // those whose edges are closest around the target.
 fn Survey.pack(self, candidates: [OfferId]) -> List<OfferId> {
