@@ -44,6 +44,8 @@ fn Cover.add(edit self, part: Part) -> Bool {
   true
 }
 
+pub spec fn Cover.requests(self) -> Int { @parts.sum(part => all_requests(part.buckets)) }
+
 pub fn Cover.buckets(self) -> List<Bucket> {
   // Each part's requests are there once, in the buckets that they came in.
   claim all_requests(result) == @parts.sum(part => all_requests(part.buckets))

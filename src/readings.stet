@@ -1,8 +1,11 @@
 // Several covers of the same clusters. They should all count the same requests, but a monitor may
 // have lost some or timed them differently, and the result mustn't profit from that.
 import ./cover { Cover }
-import ./histogram { Bucket, Count, Micros, Span, before_zero, endless, total }
-import ./percentile { Percent }
+import ./histogram {
+  Bucket, Count, Micros, Span, all_requests, before_zero, endless, fewest_within, most_within,
+  total,
+}
+import ./percentile { Percent, is_enough }
 
 // The sharpest cover, and what the others have against it.
 pub data Evidence {
@@ -15,6 +18,9 @@ pub data Evidence {
   contradictions: List<Span> = [],
 }
 
+// How many requests there are taken to be.
+pub spec fn Evidence.requests(self) -> Int { @cover.requests() + @unseen }
+
 pub fn Evidence.buckets(self) -> List<Bucket> {
   claim result.size > 0 and result[..result.size - 1] == @cover.buckets()
   claim result.last() is some(extra)
@@ -26,53 +32,127 @@ pub fn Evidence.buckets(self) -> List<Bucket> {
 
 // Requests that a cover didn't see may have taken any time at all.
 fn with_unseen(cover: Cover, unseen: Count) -> List<Bucket> {
+  claim all_requests(result) == cover.requests() + unseen
+  claim every time: Int {
+    fewest_within(result, time) == fewest_done(cover, cover.requests() + unseen, time)
+      and most_within(result, time) == most_done(cover, cover.requests() + unseen, time)
+  }
+
   cover.buckets() + [Bucket { span: Span { above: before_zero, up_to: endless }, count: unseen }]
 }
+
+// ## What a cover says of the percentile, if there were really this many `requests`
+
+pub spec fn fewest_done(cover: Cover, requests: Int, time: Int) -> Int {
+  cover.parts.sum(part => fewest_within(part.buckets, time))
+    + if time >= endless { requests - cover.requests() } else { 0 }
+}
+
+pub spec fn most_done(cover: Cover, requests: Int, time: Int) -> Int {
+  cover.parts.sum(part => most_within(part.buckets, time))
+    + if time > before_zero { requests - cover.requests() } else { 0 }
+}
+
+// The span is sure to hold the percentile, and wouldn't be if either end were moved in.
+pub spec fn is_range_of(span: Span, cover: Cover, requests: Int, percent: Percent) -> Bool {
+  not is_enough(most_done(cover, requests, span.above), requests, percent)
+    and is_enough(most_done(cover, requests, span.above + 1), requests, percent)
+    and is_enough(fewest_done(cover, requests, span.up_to), requests, percent)
+    and not is_enough(fewest_done(cover, requests, span.up_to - 1), requests, percent)
+}
+
+// ## Gathering readings
 
 // `range` allows for the requests that the cover didn't see.
 data Reading { cover: Cover, requests: i128, range: Span? }
 
-pub type Readings {
-  percent: Percent,
-  target: Micros,
-  most_requests: i128,
-  all: List<Reading>,
-  witnesses: List<Cover> = [],
+spec fn Reading.allows_for(self, most_requests: Int, percent: Percent) -> Bool {
+  @requests == @cover.requests() and @requests <= most_requests and match @range {
+    none => most_requests == 0
+    some(span) => is_range_of(span, @cover, most_requests, percent)
+  }
 }
 
+fn read_cover(cover: Cover, most_requests: i128, percent: Percent) -> Reading {
+  proved require cover.requests() <= most_requests
+  claim identical(result.cover, cover) and result.allows_for(most_requests, percent)
+
+  requests = total(cover.buckets())
+  range = percentile.range(with_unseen(cover, most_requests - requests), percent)
+  Reading { cover, requests, range }
+}
+
+// Works their ranges out again, for when a cover with more requests has come.
+fn reread(readings: [Reading], most_requests: i128, percent: Percent) -> List<Reading> {
+  proved require readings.all(reading => reading.cover.requests() <= most_requests)
+  claim result.size == readings.size and every i, reading in result {
+    identical(reading.cover, readings[i].cover) and reading.allows_for(most_requests, percent)
+  }
+
+  readings.map(reading => read_cover(reading.cover, most_requests, percent))
+}
+
+pub type Readings {
+  pub readonly percent: Percent,
+  pub readonly target: Micros,
+  most_requests: i128,
+  all: List<Reading>,
+  pub readonly witnesses: List<Cover> = [],
+}
+  claim @all.size > 0 and every reading in @all { reading.cover.clusters == @all[0].cover.clusters }
+  claim every reading in @all { reading.allows_for(@most_requests, @percent) }
+  claim every witness in @witnesses { witness.requests() <= @most_requests }
+  claim @all.any(reading => reading.cover.requests() == @most_requests)
+    or @witnesses.any(witness => witness.requests() == @most_requests)
+
+// The covers that the result may come from.
+pub spec fn Readings.candidates(self) -> [Cover] { @all.map(reading => reading.cover) }
+
+pub spec fn Readings.covers(self) -> [Cover] { @candidates() + @witnesses }
+
 pub fn Readings.new(first: Cover, percent: Percent, target: Micros) -> Readings {
-  var readings = Readings { percent, target, most_requests: 0, all: [] }
-  readings.add(first)
-  readings
+  claim identical(result.candidates(), [first]) and result.witnesses.is_empty()
+  claim result.percent == percent and result.target == target
+
+  most_requests = total(first.buckets())
+  Readings { percent, target, most_requests, all: [read_cover(first, most_requests, percent)] }
 }
 
 // A cover of other clusters than the first one's can't be compared with it, and is passed over.
 pub fn Readings.add(edit self, cover: Cover) {
-  if @all.first() is some(first) and first.cover.clusters != cover.clusters { return }
+  claim if cover.clusters == (old self).candidates()[0].clusters {
+    identical(@candidates(), (old self).candidates() + [cover])
+  } else {
+    identical(self, old self)
+  }
+
+  claim identical(@witnesses, old @witnesses)
+
+  if @all[0].cover.clusters != cover.clusters { return }
 
   requests = total(cover.buckets())
-  @allow_for(requests)
-  @all.push(@reading(cover, requests))
+  if requests > @most_requests {
+    @all = reread(@all, requests, @percent)
+    @most_requests = requests
+  }
+
+  @all.push(read_cover(cover, @most_requests, @percent))
 }
 
 // A witness can count against the result, but never be it. So it may lack some of the clusters, and
 // may have been chosen by its counts.
 pub fn Readings.add_witness(edit self, cover: Cover) {
   require @all[0].cover.clusters.has_all(cover.clusters)
+  claim identical(@witnesses, old @witnesses + [cover])
+  claim identical(@candidates(), (old self).candidates())
 
-  @allow_for(total(cover.buckets()))
+  requests = total(cover.buckets())
+  if requests > @most_requests {
+    @all = reread(@all, requests, @percent)
+    @most_requests = requests
+  }
+
   @witnesses.push(cover)
-}
-
-fn Readings.allow_for(edit self, requests: i128) {
-  if requests <= @most_requests { return }
-  @most_requests = requests
-  @all = @all.map(earlier => @reading(earlier.cover, earlier.requests))
-}
-
-fn Readings.reading(self, cover: Cover, requests: i128) -> Reading {
-  range = percentile.range(with_unseen(cover, @most_requests - requests), @percent)
-  Reading { cover, requests, range }
 }
 
 // One that settles the target if any does, and then the narrowest, and then the earliest.
@@ -94,8 +174,19 @@ pub fn Readings.spread(self) -> i128 {
 }
 
 pub fn Readings.evidence(self) -> Evidence {
+  // No cluster is lost, whichever cover is chosen.
+  claim @candidates().any(cover => identical(cover, result.cover))
+  claim result.cover.clusters == @candidates()[0].clusters
+
+  // It allows for as many requests as the fullest cover has, and no more.
+  claim @covers().all(cover => cover.requests() <= result.requests())
+  claim @covers().any(cover => cover.requests() == result.requests())
+
+  claim @candidates().all(cover => result.requests() - cover.requests() <= result.spread)
+  claim @candidates().any(cover => result.requests() - cover.requests() == result.spread)
+
   Reading { cover, requests, range } = @sharpest()
-  witnessed = @witnesses.map(witness => @reading(witness, total(witness.buckets())))
+  witnessed = @witnesses.map(witness => read_cover(witness, @most_requests, @percent))
   contradictions = (@all + witnessed)
     .filter_map(other => other.range)
     .filter(other => range is some(own) and not own.overlaps(other))
