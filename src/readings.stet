@@ -26,6 +26,11 @@ pub fn Evidence.buckets(self) -> List<Bucket> {
   claim result.last() is some(extra)
     and extra.count == @unseen
     and extra.span == Span { above: before_zero, up_to: endless }
+  claim all_requests(result) == @requests()
+  claim every time: Int {
+    fewest_within(result, time) == fewest_done(@cover, @requests(), time)
+      and most_within(result, time) == most_done(@cover, @requests(), time)
+  }
 
   with_unseen(@cover, @unseen)
 }
@@ -55,10 +60,63 @@ pub spec fn most_done(cover: Cover, requests: Int, time: Int) -> Int {
 
 // The span is sure to hold the percentile, and wouldn't be if either end were moved in.
 pub spec fn is_range_of(span: Span, cover: Cover, requests: Int, percent: Percent) -> Bool {
-  not is_enough(most_done(cover, requests, span.above), requests, percent)
+  opaque
+
+  claim if result { requests > 0 }
+
+  requests > 0
+    and not is_enough(most_done(cover, requests, span.above), requests, percent)
     and is_enough(most_done(cover, requests, span.above + 1), requests, percent)
     and is_enough(fewest_done(cover, requests, span.up_to), requests, percent)
     and not is_enough(fewest_done(cover, requests, span.up_to - 1), requests, percent)
+}
+
+proof fn more_are_done_later(cover: Cover, requests: Int, time: Int, later: Int) {
+  require cover.requests() <= requests, time <= later
+
+  claim fewest_done(cover, requests, time) <= fewest_done(cover, requests, later)
+  claim most_done(cover, requests, time) <= most_done(cover, requests, later)
+}
+
+// A cover's range ends by a time exactly if enough must have finished then, and starts before it
+// exactly if enough may have.
+pub proof fn range_splits_time(
+  span: Span,
+  cover: Cover,
+  requests: Int,
+  percent: Percent,
+  time: Int,
+) {
+  require cover.requests() <= requests, is_range_of(span, cover, requests, percent)
+
+  claim (span.up_to <= time) == is_enough(fewest_done(cover, requests, time), requests, percent)
+  claim (span.above < time) == is_enough(most_done(cover, requests, time), requests, percent)
+
+  if span.up_to <= time {
+    more_are_done_later(cover, requests, span.up_to, time)
+  } else {
+    more_are_done_later(cover, requests, time, span.up_to - 1)
+  }
+
+  if span.above < time {
+    more_are_done_later(cover, requests, span.above + 1, time)
+  } else {
+    more_are_done_later(cover, requests, time, span.above)
+  }
+}
+
+proof fn range_is_unique(one: Span, other: Span, cover: Cover, requests: Int, percent: Percent) {
+  about is_range_of(one, cover, requests, percent), is_range_of(other, cover, requests, percent)
+
+  require cover.requests() <= requests
+  require is_range_of(one, cover, requests, percent), is_range_of(other, cover, requests, percent)
+
+  claim one == other
+
+  range_splits_time(one, cover, requests, percent, other.above)
+  range_splits_time(one, cover, requests, percent, other.above + 1)
+  range_splits_time(one, cover, requests, percent, other.up_to - 1)
+  range_splits_time(one, cover, requests, percent, other.up_to)
 }
 
 // ## Gathering readings
@@ -157,6 +215,8 @@ pub fn Readings.add_witness(edit self, cover: Cover) {
 
 // One that settles the target if any does, and then the narrowest, and then the earliest.
 fn Readings.sharpest(self) -> read Reading {
+  claim @all.any(reading => identical(reading, result))
+
   @all.min_by(reading => reading.range.map(range => vagueness(range, @target)) else (true, 0))
     else panic("there's always the first")
 }
@@ -169,6 +229,9 @@ pub fn vagueness(range: Span, target: Micros) -> (Bool, Int) {
 pub fn Readings.range(self) -> Span? { @sharpest().range }
 
 pub fn Readings.spread(self) -> i128 {
+  claim @all.all(reading => @most_requests - reading.requests <= result)
+  claim @all.any(reading => @most_requests - reading.requests == result)
+
   @most_requests
     - (@all.map(reading => reading.requests).min() else panic("there's always the first"))
 }
@@ -185,10 +248,46 @@ pub fn Readings.evidence(self) -> Evidence {
   claim @candidates().all(cover => result.requests() - cover.requests() <= result.spread)
   claim @candidates().any(cover => result.requests() - cover.requests() == result.spread)
 
+  // The contradictions are just those ranges of the covers that don't meet the chosen one's.
+  claim every own: Span {
+    if is_range_of(own, result.cover, result.requests(), @percent) {
+      every other: Span {
+        result.contradictions.has(other)
+          == (not own.overlaps(other)
+            and @covers().any(cover => is_range_of(other, cover, result.requests(), @percent)))
+      }
+    }
+  }
+
+  // Every cover has a range to compare, unless none has a request.
+  claim if result.requests() > 0 {
+    every cover in @covers() {
+      any span: Span { is_range_of(span, cover, result.requests(), @percent) }
+    }
+  }
+
   Reading { cover, requests, range } = @sharpest()
-  witnessed = @witnesses.map(witness => read_cover(witness, @most_requests, @percent))
-  contradictions = (@all + witnessed)
-    .filter_map(other => other.range)
-    .filter(other => range is some(own) and not own.overlaps(other))
+  contradictions = @ranges().filter(other => range is some(own) and not own.overlaps(other))
   Evidence { cover, unseen: @most_requests - requests, spread: @spread(), contradictions }
+}
+
+// The range of every cover, including the witnesses.
+fn Readings.ranges(self) -> List<Span> {
+  claim every span in result {
+    @covers().any(cover => is_range_of(span, cover, @most_requests, @percent))
+  }
+
+  claim if @most_requests > 0 {
+    every cover in @covers() {
+      result.any(span => is_range_of(span, cover, @most_requests, @percent))
+    }
+  }
+
+  readings = @all + @witnesses.map(witness => read_cover(witness, @most_requests, @percent))
+  prove readings.size == @covers().size
+  prove every i, reading in readings {
+    identical(reading.cover, @covers()[i]) and reading.allows_for(@most_requests, @percent)
+  }
+
+  readings.filter_map(reading => reading.range)
 }

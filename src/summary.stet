@@ -1,7 +1,8 @@
 // What can honestly be said about the whole fleet.
+import ./cover { Cover }
 import ./histogram { Micros, Span, all_requests, fewest_within, most_within }
 import ./percentile { Percent, Verdict, is_enough }
-import ./readings { Evidence }
+import ./readings { Evidence, Readings, fewest_done, is_range_of, most_done, range_splits_time }
 
 pub data Question { percent: Percent, target: Micros }
 
@@ -76,4 +77,46 @@ pub fn summarize(question: Question, roster: Roster, evidence: Evidence) -> Summ
     roster.clusters.keys().filter(cluster => not evidence.cover.clusters.has(cluster)).sorted()
   is_whole = roster.has_every_catalog and silent.is_empty()
   Summary { range, for_counted, for_fleet: if is_whole { for_counted } else { :undecided }, silent }
+}
+
+// Whether the verdict could be true, for all that this cover says.
+spec fn allows(cover: Cover, requests: Int, question: Question, verdict: Verdict) -> Bool {
+  Question { percent, target } = question
+  match verdict {
+    :met => is_enough(most_done(cover, requests, target), requests, percent)
+    :missed => not is_enough(fewest_done(cover, requests, target), requests, percent)
+    :undecided => true
+  }
+}
+
+// Nobody is told that the target was met while any cover shows too many slow requests for that, or
+// that it was missed while any shows enough fast ones.
+pub proof fn no_cover_refutes_the_verdict(
+  readings: Readings,
+  evidence: Evidence,
+  roster: Roster,
+  summary: Summary,
+) {
+  spec question = Question { percent: readings.percent, target: readings.target }
+
+  require readings.evidence() returns _ and identical(readings.evidence(), evidence)
+  require summarize(question, roster, evidence) returns _
+    and summarize(question, roster, evidence) == summary
+
+  spec requests = evidence.requests()
+  claim every cover in readings.covers() { allows(cover, requests, question, summary.for_counted) }
+
+  if percentile.range(evidence.buckets(), question.percent) is some(own) {
+    prove is_range_of(own, evidence.cover, requests, question.percent)
+    prove every cover in readings.covers() {
+      every span: Span {
+        if is_range_of(span, cover, requests, question.percent) {
+          allows(cover, requests, question, summary.for_counted)
+        }
+      }
+    } by {
+      prove own.overlaps(span) or evidence.contradictions.has(span)
+      range_splits_time(span, cover, requests, question.percent, question.target)
+    }
+  }
 }
