@@ -1,6 +1,10 @@
 // Drills down to the clusters that had the most requests slower than the target.
+part proofs/slow_tail
+
 import ./cover { Cover, Part }
-import ./histogram { Bucket, Micros, possibly_within, surely_within, total }
+import ./histogram {
+  Bucket, Micros, all_requests, fewest_within, most_within, possibly_within, surely_within, total,
+}
 import ./survey { Survey }
 
 pub data SlowCount { at_least: i128, at_most: i128 }
@@ -14,9 +18,42 @@ pub data Ranking { top: List<Suspect>, others_at_most: i128, cover: Cover }
 
 pub type Places = Int where it >= 1
 
+// ## What really happened, which only claims can see
+
+pub data Request { cluster: Text, time: Micros }
+
+pub spec fn slow_among(requests: [Request], clusters: [Text], target: Micros) -> Int {
+  requests.count(request => clusters.has(request.cluster) and request.time > target)
+}
+
+pub spec fn surely_slow(buckets: [Bucket], target: Micros) -> Int {
+  all_requests(buckets) - most_within(buckets, target)
+}
+
+pub spec fn possibly_slow(buckets: [Bucket], target: Micros) -> Int {
+  all_requests(buckets) - fewest_within(buckets, target)
+}
+
+// The histogram is right about which side of the target its clusters' requests were on.
+pub spec fn is_true_histogram(part: Part, requests: [Request], target: Micros) -> Bool {
+  surely_slow(part.buckets, target)
+    <= slow_among(requests, part.group.clusters.keys(), target)
+    <= possibly_slow(part.buckets, target)
+}
+
+pub spec fn SlowCount.allows(self, count: Int) -> Bool { @at_least <= count <= @at_most }
+
+pub spec fn Suspect.is_true(self, requests: [Request], target: Micros) -> Bool {
+  @slow.allows(slow_among(requests, @clusters, target))
+}
+
+// ## The search
+
 fn slow_count(buckets: [Bucket], target: Micros) -> SlowCount {
   claim result.at_least == buckets.sum(b => if b.span.above >= target { b.count } else { 0 })
   claim result.at_most == buckets.sum(b => if b.span.up_to > target { b.count } else { 0 })
+  claim result.at_least == surely_slow(buckets, target)
+  claim result.at_most == possibly_slow(buckets, target)
 
   requests = total(buckets)
   SlowCount {
@@ -27,6 +64,10 @@ fn slow_count(buckets: [Bucket], target: Micros) -> SlowCount {
 
 // A group that hasn't been looked into.
 data Lead { part: Part, slow: SlowCount }
+
+spec fn Lead.is_true(self, requests: [Request], target: Micros) -> Bool {
+  @slow.allows(slow_among(requests, @part.group.clusters.keys(), target))
+}
 
 type Search {
   target: Micros,
@@ -90,11 +131,51 @@ fn Search.ranking(self, places: Places) -> Ranking {
 // A cluster that's too busy to answer may be the slowest of all. So those of a group that are in
 // none of its pieces get the slow requests that the pieces don't account for.
 fn remainder(whole: Lead, pieces: [Part], target: Micros) -> Suspect? {
+  claim every cluster: Text {
+    (result is some(rest) and rest.clusters.has(cluster))
+      == (whole.part.group.clusters.has(cluster)
+        and not pieces.any(piece => piece.group.clusters.has(cluster)))
+  }
+
+  claim every requests: List<Request> {
+    if result is some(rest)
+        and whole.is_true(requests, target)
+        and pieces.all(piece => is_true_histogram(piece, requests, target)) {
+      rest.is_true(requests, target)
+    }
+  }
+
+  // Nothing is lost by subtracting: it's no vaguer than the counts that it comes from.
+  spec surely = pieces.sum(piece => surely_slow(piece.buckets, target))
+  spec possibly = pieces.sum(piece => possibly_slow(piece.buckets, target))
+  claim if result is some(rest) and surely <= whole.slow.at_most {
+    rest.slow.at_least == max(whole.slow.at_least - possibly, 0)
+      and rest.slow.at_most == whole.slow.at_most - surely
+  }
+
   found = Cover.of(pieces) else panic("a plan has no overlaps")
-  clusters = whole.part.group.clusters.difference(found.clusters).into_list().sorted()
+  clusters = left_out(whole.part.group.clusters, found)
+  prove every cluster: Text {
+    Int(whole.part.group.clusters.keys().has(cluster))
+      == Int(clusters.has(cluster)) + pieces.count(piece => piece.group.clusters.has(cluster))
+  }
+
   if clusters.is_empty() { return none }
 
   known = slow_count(found.buckets(), target)
+  prove known.at_least == surely and known.at_most == possibly by { bounds_add_up(pieces, target) }
+  prove every requests: List<Request> {
+    if pieces.all(piece => is_true_histogram(piece, requests, target)) {
+      known.allows(
+        slow_among(requests, whole.part.group.clusters.keys(), target)
+          - slow_among(requests, clusters, target)
+      )
+    }
+  } by {
+    slow_requests_add_up(requests, whole.part.group.clusters.keys(), clusters, pieces, target)
+    true_pieces_are_true_together(requests, pieces, target)
+  }
+
   slow = if known.at_least > whole.slow.at_most {
     // The pieces contradict the whole, so subtracting them would mean nothing.
     SlowCount { at_least: 0, at_most: whole.slow.at_most }
@@ -106,4 +187,13 @@ fn remainder(whole: Lead, pieces: [Part], target: Micros) -> Suspect? {
   }
 
   Suspect { clusters, slow }
+}
+
+fn left_out(whole: Set<Text>, pieces: Cover) -> List<Text> {
+  claim every cluster: Text {
+    Int(whole.has(cluster)) == Int(result.has(cluster)) + Int(pieces.clusters.has(cluster))
+  }
+
+  if not whole.has_all(pieces.clusters) { panic("pieces stay inside their group") }
+  whole.difference(pieces.clusters).keys().sorted()
 }
