@@ -3,11 +3,12 @@ part proofs/slow_tail
 
 import ./cover { Cover, Part }
 import ./histogram {
-  Bucket, Micros, all_requests, fewest_within, most_within, possibly_within, surely_within, total,
+  Bucket, Count, Micros, all_requests, fewest_within, most_within, possibly_within, surely_within,
+  total,
 }
 import ./survey { Survey }
 
-pub data SlowCount { at_least: i128, at_most: i128 }
+pub data SlowCount { at_least: i128, at_most: Count }
 
 // It has several clusters only if their own histograms couldn't be had.
 pub data Suspect { clusters: List<Text>, slow: SlowCount }
@@ -47,6 +48,22 @@ pub spec fn Suspect.is_true(self, requests: [Request], target: Micros) -> Bool {
   @slow.allows(slow_among(requests, @clusters, target))
 }
 
+pub spec fn are_true(parts: [Part], requests: [Request], target: Micros) -> Bool {
+  parts.all(part => is_true_histogram(part, requests, target))
+}
+
+// Every histogram that the ranking could have come from is true.
+pub spec fn were_truthful(survey: Survey, start: Cover, requests: [Request]) -> Bool {
+  are_true(start.parts, requests, survey.target) and every part: Part {
+    if survey.has_received(part) { is_true_histogram(part, requests, survey.target) }
+  }
+}
+
+pub spec fn Ranking.accounts_for(self, cluster: Text, requests: [Request], target: Micros) -> Bool {
+  @top.any(suspect => suspect.clusters.has(cluster))
+    or slow_among(requests, [cluster], target) <= @others_at_most
+}
+
 // ## The search
 
 fn slow_count(buckets: [Bucket], target: Micros) -> SlowCount {
@@ -76,38 +93,152 @@ type Search {
   leads: List<Lead> = [],
 }
 
+spec fn Search.is_true(self, requests: [Request]) -> Bool {
+  @suspects.all(suspect => suspect.is_true(requests, @target))
+    and @leads.all(lead => lead.is_true(requests, @target))
+}
+
+spec fn Search.has(self, cluster: Text) -> Bool {
+  @suspects.any(suspect => suspect.clusters.has(cluster)) or is_among(cluster, @leads)
+}
+
+spec fn is_among(cluster: Text, leads: [Lead]) -> Bool {
+  leads.any(lead => lead.part.group.clusters.has(cluster))
+}
+
 // Looks into a group only while one of its clusters could still earn a place.
 pub fn rank(edit survey: Survey, start: Cover, places: Places) -> Ranking {
+  // Whatever the real requests were, and whichever calls fail, each entry is true of them. Every
+  // counted cluster is in an entry, or else had no more than the bound for the others.
+  claim every requests: List<Request> {
+    if were_truthful(survey, start, requests) {
+      result.top.all(suspect => suspect.is_true(requests, survey.target))
+        and every cluster in start.clusters {
+          result.accounts_for(cluster, requests, survey.target)
+        }
+    }
+  }
+
+  // If the list isn't full, nobody else had a slow request.
+  claim result.top.size <= places and if result.top.size < places { result.others_at_most == 0 }
+
   var search = Search { target: survey.target }
-  for part in start.parts { search.add(part) }
+  search.add_all(start.parts)
 
   // The first few groups usually rule out the rest. If they don't, doubling keeps the rounds few.
   var batch_size = 1
   loop {
+    invariant search.target == survey.target and batch_size >= 1
+    invariant every cluster in start.clusters { search.has(cluster) }
+    invariant every requests: List<Request> {
+      if were_truthful(survey, start, requests) { search.is_true(requests) }
+    }
+
     leads = search.take_best_leads(places, batch_size)
     if leads.is_empty() { return search.ranking(places) }
 
     parts = leads.map(lead => lead.part)
-    for i, pieces in survey.alternatives(parts, (known, part) => known.subgroups(part.group)) {
-      for piece in pieces { search.add(piece) }
-      if remainder(leads[i], pieces, search.target) is some(rest) { search.suspects.push(rest) }
-    }
-
+    search.look_into(
+      leads,
+      survey.alternatives(parts, (known, part) => known.subgroups(part.group)),
+    )
     batch_size += leads.size
   }
 }
 
-fn Search.add(edit self, part: Part) {
-  slow = slow_count(part.buckets, @target)
-  if part.group.clusters.size == 1 {
-    @singles.push(part)
-    @suspects.push(Suspect { clusters: part.group.clusters.keys(), slow })
-  } else {
-    @leads.push(Lead { part, slow })
+fn Search.look_into(edit self, leads: [Lead], pieces: [List<Part>]) {
+  require pieces.size == leads.size
+  claim @target == old @target
+  claim every cluster: Text {
+    if (old self).has(cluster) or is_among(cluster, leads) { @has(cluster) }
+  }
+
+  claim every requests: List<Request> {
+    if (old self).is_true(requests) and every i, lead in leads {
+      lead.is_true(requests, @target) and are_true(pieces[i], requests, @target)
+    } {
+      @is_true(requests)
+    }
+  }
+
+  for i, lead in leads {
+    invariant @target == old @target
+    invariant every cluster: Text {
+      if (old self).has(cluster) or is_among(cluster, leads[..i]) { @has(cluster) }
+    }
+
+    invariant every requests: List<Request> {
+      if (old self).is_true(requests) and every k, other in leads {
+        other.is_true(requests, @target) and are_true(pieces[k], requests, @target)
+      } {
+        @is_true(requests)
+      }
+    }
+
+    @split(lead, pieces[i])
+  }
+}
+
+fn Search.split(edit self, lead: Lead, pieces: [Part]) {
+  claim @target == old @target
+  claim every cluster: Text {
+    if (old self).has(cluster) or lead.part.group.clusters.has(cluster) { @has(cluster) }
+  }
+
+  claim every requests: List<Request> {
+    if (old self).is_true(requests)
+        and lead.is_true(requests, @target)
+        and are_true(pieces, requests, @target) {
+      @is_true(requests)
+    }
+  }
+
+  @add_all(pieces)
+  if remainder(lead, pieces, @target) is some(rest) { @suspects.push(rest) }
+}
+
+fn Search.add_all(edit self, parts: [Part]) {
+  claim @target == old @target
+  claim every cluster: Text {
+    if (old self).has(cluster) or parts.any(part => part.group.clusters.has(cluster)) {
+      @has(cluster)
+    }
+  }
+
+  claim every requests: List<Request> {
+    if (old self).is_true(requests) and are_true(parts, requests, @target) { @is_true(requests) }
+  }
+
+  for i, part in parts {
+    invariant @target == old @target
+    invariant every cluster: Text {
+      if (old self).has(cluster) or parts[..i].any(done => done.group.clusters.has(cluster)) {
+        @has(cluster)
+      }
+    }
+
+    invariant every requests: List<Request> {
+      if (old self).is_true(requests) and are_true(parts, requests, @target) { @is_true(requests) }
+    }
+
+    slow = slow_count(part.buckets, @target)
+    if part.group.clusters.size == 1 {
+      @singles.push(part)
+      @suspects.push(Suspect { clusters: part.group.clusters.keys(), slow })
+    } else {
+      @leads.push(Lead { part, slow })
+    }
   }
 }
 
 fn Search.take_best_leads(edit self, places: Places, limit: Int) -> List<Lead> {
+  require limit >= 1
+  claim @target == old @target and identical(@suspects, old @suspects)
+  claim is_permutation(@leads + result, old @leads)
+  claim if result.is_empty() and @suspects.count(suspect => suspect.slow.at_most > 0) < places {
+    @leads.all(lead => lead.slow.at_most <= 0)
+  }
+
   to_beat = @ranked_suspects().get(places - 1)?.slow.at_least else 0
   @leads.sort_by(lead => lead.slow.at_most)
   promising = @leads.count(lead => lead.slow.at_most > to_beat)
@@ -115,12 +246,27 @@ fn Search.take_best_leads(edit self, places: Places, limit: Int) -> List<Lead> {
 }
 
 fn Search.ranked_suspects(self) -> List<Suspect> {
+  claim is_permutation(result, @suspects.filter(suspect => suspect.slow.at_most > 0))
+
   @suspects
     .filter(suspect => suspect.slow.at_most > 0)
     .sorted_by(suspect => (-suspect.slow.at_least, -suspect.slow.at_most, suspect.clusters[0][..]))
 }
 
 fn Search.ranking(self, places: Places) -> Ranking {
+  claim result.top.all(suspect => @suspects.has(suspect))
+  claim result.top.size == min(places, @suspects.count(suspect => suspect.slow.at_most > 0))
+  claim @suspects.all(
+    suspect => result.top.has(suspect) or suspect.slow.at_most <= result.others_at_most
+  )
+  claim @leads.all(lead => lead.slow.at_most <= result.others_at_most)
+
+  // The bound is no looser than it has to be.
+  claim result.others_at_most == 0
+    or @leads.any(lead => lead.slow.at_most == result.others_at_most > 0)
+    or result.top.size == places
+      and @suspects.any(suspect => suspect.slow.at_most == result.others_at_most)
+
   var top = @ranked_suspects()
   unplaced = top.split_off(min(places, top.size))
   others = unplaced.map(suspect => suspect.slow.at_most) + @leads.map(lead => lead.slow.at_most)
@@ -140,7 +286,7 @@ fn remainder(whole: Lead, pieces: [Part], target: Micros) -> Suspect? {
   claim every requests: List<Request> {
     if result is some(rest)
         and whole.is_true(requests, target)
-        and pieces.all(piece => is_true_histogram(piece, requests, target)) {
+        and are_true(pieces, requests, target) {
       rest.is_true(requests, target)
     }
   }
@@ -165,7 +311,7 @@ fn remainder(whole: Lead, pieces: [Part], target: Micros) -> Suspect? {
   known = slow_count(found.buckets(), target)
   prove known.at_least == surely and known.at_most == possibly by { bounds_add_up(pieces, target) }
   prove every requests: List<Request> {
-    if pieces.all(piece => is_true_histogram(piece, requests, target)) {
+    if are_true(pieces, requests, target) {
       known.allows(
         slow_among(requests, whole.part.group.clusters.keys(), target)
           - slow_among(requests, clusters, target)

@@ -31,6 +31,17 @@ pub fn Survey.new(groups: [Group], target: Micros) -> Survey {
   Survey { offers: groups.map(group => Offer { group }), by_cluster, target }
 }
 
+pub spec fn Survey.has_received(self, part: Part) -> Bool {
+  @offers.any(offer => offer.answer is some(:answered(sent)) and identical(sent, part))
+}
+
+// It has all the answers that `earlier` had.
+pub spec fn Survey.follows(self, earlier: Survey) -> Bool {
+  @target == earlier.target and every part: Part {
+    if earlier.has_received(part) { @has_received(part) }
+  }
+}
+
 // Every cluster that a catalog lists.
 pub fn Survey.fleet(self) -> Set<Text> { Set.of(@by_cluster.keys()) }
 
@@ -53,7 +64,15 @@ pub fn Survey.alternatives(
   parts: [Part],
   propose: fn(Survey, Histogram) -> List<OfferId>,
 ) -> List<List<Part>> {
+  claim @follows(old self)
+  claim result.size == parts.size
+  claim every pieces in result {
+    every piece in pieces { @has_received(piece) }
+  }
+
   loop {
+    invariant @follows(old self)
+
     plans = parts.map(part => propose(self, part))
     if not @ask(plans.flat_map(plan => plan)) { return plans.map(plan => @parts(plan)) }
   }
@@ -104,12 +123,19 @@ fn Survey.pack(self, candidates: [OfferId]) -> List<OfferId> {
 
 // Asks for those that haven't been asked for yet, and returns whether there were any.
 fn Survey.ask(edit self, plan: [OfferId]) -> Bool {
+  claim @follows(old self)
+
   unasked = plan.filter(id => @offers[id].answer is none)
   if unasked.is_empty() { return false }
 
   :ok(answers) =
     Monitors.histograms(unasked.map(id => @offers[id].group)) else panic("nothing cancels a survey")
   for i, id in unasked {
+    invariant @target == old @target and @offers.size == (old @offers).size
+    invariant every at, before in old @offers {
+      if before.answer is not none { identical(@offers[at], before) }
+    }
+
     edit offer = @offers[id]
     if answers[i] is :answered(part) { offer.group = part.group }
     offer.answer = answers[i]
@@ -119,6 +145,8 @@ fn Survey.ask(edit self, plan: [OfferId]) -> Bool {
 }
 
 fn Survey.parts(self, plan: [OfferId]) -> List<Part> {
+  claim every part in result { @has_received(part) }
+
   plan.map(id => {
     some(:answered(part)) = @offers[id].answer else panic("a finished plan has all its answers")
     part
