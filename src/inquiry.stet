@@ -9,6 +9,9 @@ import ./survey { Survey }
 pub data Findings { evidence: Evidence, ranking: Ranking }
 
 pub fn inquire(edit survey: Survey, percent: Percent, places: Places) -> Findings {
+  // A cluster whose calls fail stays on the roster, so that it's named.
+  claim every cluster: Text { survey.lists(cluster) == (old survey).lists(cluster) }
+
   first = survey.first_cover()
   var tried = Readings.new(first, percent, survey.target)
   ranking = slow_tail.rank(edit survey, first, places)

@@ -23,6 +23,10 @@ pub type Survey {
 }
 
 pub fn Survey.new(groups: [Group], target: Micros) -> Survey {
+  claim every cluster: Text {
+    result.lists(cluster) == groups.any(group => group.clusters.has(cluster))
+  }
+
   var by_cluster = Map<Text, List<OfferId>>()
   for id, group in groups {
     for cluster in group.clusters { by_cluster.get_or_insert(cluster, []).push(id) }
@@ -30,6 +34,8 @@ pub fn Survey.new(groups: [Group], target: Micros) -> Survey {
 
   Survey { offers: groups.map(group => Offer { group }), by_cluster, target }
 }
+
+pub spec fn Survey.lists(self, cluster: Text) -> Bool { @by_cluster.has(cluster) }
 
 pub spec fn Survey.has_received(self, part: Part) -> Bool {
   @offers.any(offer => offer.answer is some(:answered(sent)) and identical(sent, part))
@@ -43,7 +49,11 @@ pub spec fn Survey.follows(self, earlier: Survey) -> Bool {
 }
 
 // Every cluster that a catalog lists.
-pub fn Survey.fleet(self) -> Set<Text> { Set.of(@by_cluster.keys()) }
+pub fn Survey.fleet(self) -> Set<Text> {
+  claim every cluster: Text { result.has(cluster) == @lists(cluster) }
+
+  Set.of(@by_cluster.keys())
+}
 
 // Covers the fleet with large groups, and turns to others for any clusters that those don't bring.
 // A cluster is left out only after each monitor has failed to give its own histogram.
