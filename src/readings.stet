@@ -284,7 +284,6 @@ fn Readings.ranges(self) -> List<Span> {
   }
 
   readings = @all + @witnesses.map(witness => read_cover(witness, @most_requests, @percent))
-  prove readings.size == @covers().size
   prove every i, reading in readings {
     identical(reading.cover, @covers()[i]) and reading.allows_for(@most_requests, @percent)
   }

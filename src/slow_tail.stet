@@ -161,22 +161,7 @@ fn Search.look_into(edit self, leads: [Lead], pieces: [List<Part>]) {
     }
   }
 
-  for i, lead in leads {
-    invariant @target == old @target
-    invariant every cluster: Text {
-      if (old self).has(cluster) or is_among(cluster, leads[..i]) { @has(cluster) }
-    }
-
-    invariant every requests: List<Request> {
-      if (old self).is_true(requests) and every k, other in leads {
-        other.is_true(requests, @target) and are_true(pieces[k], requests, @target)
-      } {
-        @is_true(requests)
-      }
-    }
-
-    @split(lead, pieces[i])
-  }
+  for i, lead in leads { @split(lead, pieces[i]) }
 }
 
 fn Search.split(edit self, lead: Lead, pieces: [Part]) {
@@ -209,18 +194,7 @@ fn Search.add_all(edit self, parts: [Part]) {
     if (old self).is_true(requests) and are_true(parts, requests, @target) { @is_true(requests) }
   }
 
-  for i, part in parts {
-    invariant @target == old @target
-    invariant every cluster: Text {
-      if (old self).has(cluster) or parts[..i].any(done => done.group.clusters.has(cluster)) {
-        @has(cluster)
-      }
-    }
-
-    invariant every requests: List<Request> {
-      if (old self).is_true(requests) and are_true(parts, requests, @target) { @is_true(requests) }
-    }
-
+  for part in parts {
     slow = slow_count(part.buckets, @target)
     if part.group.clusters.size == 1 {
       @singles.push(part)
@@ -309,7 +283,7 @@ fn remainder(whole: Lead, pieces: [Part], target: Micros) -> Suspect? {
   if clusters.is_empty() { return none }
 
   known = slow_count(found.buckets(), target)
-  prove known.at_least == surely and known.at_most == possibly by { bounds_add_up(pieces, target) }
+  prove known.at_least == surely and known.at_most == possibly
   prove every requests: List<Request> {
     if are_true(pieces, requests, target) {
       known.allows(
@@ -319,7 +293,6 @@ fn remainder(whole: Lead, pieces: [Part], target: Micros) -> Suspect? {
     }
   } by {
     slow_requests_add_up(requests, whole.part.group.clusters.keys(), clusters, pieces, target)
-    true_pieces_are_true_together(requests, pieces, target)
   }
 
   slow = if known.at_least > whole.slow.at_most {

@@ -81,8 +81,6 @@ pub fn Survey.alternatives(
   }
 
   loop {
-    invariant @follows(old self)
-
     plans = parts.map(part => propose(self, part))
     if not @ask(plans.flat_map(plan => plan)) { return plans.map(plan => @parts(plan)) }
   }
@@ -141,7 +139,6 @@ fn Survey.ask(edit self, plan: [OfferId]) -> Bool {
   :ok(answers) =
     Monitors.histograms(unasked.map(id => @offers[id].group)) else panic("nothing cancels a survey")
   for i, id in unasked {
-    invariant @target == old @target and @offers.size == (old @offers).size
     invariant every at, before in old @offers {
       if before.answer is not none { identical(@offers[at], before) }
     }

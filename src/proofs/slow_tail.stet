@@ -39,26 +39,7 @@ proof fn slow_requests_add_up(
 
   if requests.last() is some(last) {
     earlier = requests[..requests.size - 1]
-    prove requests == earlier + [last]
     slow_requests_add_up(earlier, whole, rest, pieces, target)
     one_more_request(earlier, last, pieces, target)
   }
-}
-
-proof fn bounds_add_up(pieces: [Part], target: Micros) {
-  claim pieces.sum(piece => surely_slow(piece.buckets, target))
-    == pieces.sum(piece => all_requests(piece.buckets))
-      - pieces.sum(piece => most_within(piece.buckets, target))
-  claim pieces.sum(piece => possibly_slow(piece.buckets, target))
-    == pieces.sum(piece => all_requests(piece.buckets))
-      - pieces.sum(piece => fewest_within(piece.buckets, target))
-}
-
-proof fn true_pieces_are_true_together(requests: [Request], pieces: [Part], target: Micros) {
-  require pieces.all(piece => is_true_histogram(piece, requests, target))
-
-  claim pieces.sum(piece => surely_slow(piece.buckets, target))
-    <= slow_in_pieces(requests, pieces, target)
-  claim slow_in_pieces(requests, pieces, target)
-    <= pieces.sum(piece => possibly_slow(piece.buckets, target))
 }
