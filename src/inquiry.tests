@@ -118,10 +118,10 @@ test "the verdict never goes against histograms that were received" (
   }
 }
 
-// ## Disagreements that a failed call could hide
+// ## Disagreements that only the drill-down meets
 // Each cluster has 250 requests. A slow one takes 14, and the target is 10.
 
-fn fleet_of(slow: [(Text, Size)], groups: [Str], broken: Str) -> Fleet {
+fn fleet_of(slow: [(Text, Size)], groups: [Str], broken: Str = "nobody") -> Fleet {
   Fleet {
     times: Map.of(
       slow,
@@ -152,4 +152,11 @@ test "slow requests in a cluster that fails are added to those that another's gr
   outcome = inquire_in(edit fleet, 10)
   expect outcome.ranking.top.map(suspect => suspect.slow.at_least) == [8, 8, 1]
   expect outcome.summary.for_counted == :undecided
+}
+
+test "requests that a cluster's own histogram lacks are mentioned, since the slow list lacks them" {
+  var fleet = fleet_of([("x", 100), ("y", 1)], ["x y", "x", "y"])
+  fleet.flaws["x on A"] = :loses_from(14)
+  outcome = inquire_in(edit fleet, 10)
+  expect outcome.evidence.spread == 100 and outcome.summary.for_counted == :missed
 }

@@ -346,6 +346,22 @@ test "a monitor that hangs uses up only its own time" {
   })
 }
 
+test "each monitor's time limit is for all of its rounds together" {
+  with_monitors(() => {
+    monitor = each(Monitor.all)
+    Peers.watch(Fleet {
+      times: Map.of_pairs([("x", requests(0, 1, 450))]),
+      groups: ["x y z", "x y", "x", "y", "z"].map(name => offer(monitor, name, name, [100])),
+    })
+
+    // The third round would start after 6 s.
+    Peers.set_delay(3000)
+    run = fleetp("--target 100ms --time-limit 5s")
+    expect Peers.tries("x y on {monitor.label}") == 1 and Peers.tries("x on {monitor.label}") == 0
+    expect run.exit_code == 1 and run.stdout.contains("  1  x, y (together)\n")
+  })
+}
+
 table Mishap      | status: Int | delay_ms: Int | is_retried: Bool {
   lost            | 0           | 0             | true
   timed_out       | 200         | 6000          | true

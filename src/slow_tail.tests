@@ -56,6 +56,16 @@ test "pieces that have more slow requests than their group don't clear the rest 
     == Suspect { clusters: ["y"], slow: SlowCount { at_least: 0, at_most: 5 } }
 }
 
+test "clusters are in order of the slow requests they surely had, and then those they may have" {
+  var search = Search { target: 10 }
+  search.add_all([
+    part("a", [5, 20], [0, 99, 1]),
+    part("b", [5, 20], [0, 0, 2]),
+    part("c", [5, 20], [0, 1, 2]),
+  ])
+  expect search.ranking(3).top.map(suspect => suspect.clusters[0]) == ["c", "b", "a"]
+}
+
 type FewPlaces = Int where 1 <= it <= 4
 
 fn really_slow(fleet: Fleet, clusters: [Text], target: Micros) -> Int {
