@@ -70,22 +70,44 @@ is of those past every edge.
 
 ## How sure it is
 
-All of this supposes that the histograms are true. NOTES.md says what happens when they disagree.
+What's said here of real requests supposes that the histograms are true. NOTES.md says what happens
+when they disagree. A *reading* is one choice of histograms that don't overlap.
 
-**Proved:**
+**Proved,** for the calls that return:
 - No two of the histograms that are added together list the same cluster, and each one's requests
-  are added once.
+  are added once. Telling that two spellings are one cluster is only tested.
 - Whatever the real times inside those histograms' buckets were, their percentile is in the range.
 - The target is called met or missed exactly when the whole range lies on one side of it.
-- A known cluster is reported as silent exactly when it wasn't counted, and the fleet gets no
-  verdict while one is, or while a catalog is missing. Gathering the known clusters from the
-  catalogs is only tested.
+- Every cluster of the catalogs that were read is reported as silent exactly when it wasn't counted.
+  The fleet gets no verdict while one is, or while a catalog is missing.
+- Whichever reading is reported, it counts the same clusters as the first one did.
+- The range allows for as many requests as the fullest reading has, and takes in every reading's
+  range that doesn't meet the reported one's. So the target is never called met while a reading
+  shows too many slow requests, nor missed while one shows enough fast ones. Which histograms make
+  up the readings is only tested.
+- Whichever calls fail, each entry of the slow list has its clusters' real number of slow requests
+  within its bounds, even if it's what was left of a group's. No counted cluster outside the list
+  had more than the bound for the others, which is 0 unless the list is full. The list's order, and
+  that it has the slowest clusters, are only tested.
 
-**Checked on every call:** replacing a group by smaller ones leaves the same clusters counted.
+The proofs start at the parsed replies and stop before the printing. The few lines of src/main.stet
+and src/inquiry.stet that pass one step's result to the next are only tested.
 
-**Only tested:** reading the monitors' replies and printing the report; choosing groups and working
-around failures; noticing that histograms disagree; the list of slow clusters; and that the target
-is settled whenever some choice of the clusters' own histograms would settle it. The search for the
-narrowest range is a heuristic, so a narrower one may exist. The tests use generated fleets whose
-real times are known, simulated network faults, and 5,000 clusters over a real socket, which take
-about three seconds.
+**Checked on every call:** the histograms that were chosen to be added together don't overlap,
+replacing a group by smaller ones leaves the same clusters counted, and the pieces that are
+subtracted from a group are inside it. If one of these failed, the command would stop with no report.
+
+**Only tested:**
+- Reading the monitors' replies, the retries, and the limits on time, on a reply's size and on calls
+  at once.
+- Printing the report, and the exit code.
+- Choosing groups and working around failures.
+- That the verdict never goes against any one histogram that was received, or against the clusters'
+  own histograms together. One that has a cluster which wasn't counted is left out.
+- That the target is settled whenever some choice of the clusters' own histograms would settle it,
+  if they agree and no call fails. The search for the narrowest range is a heuristic, so a narrower
+  one may exist.
+
+The tests use generated fleets whose real times are known, in which calls fail and histograms lose
+or mistime requests. They also use simulated network faults, and 5,000 clusters over a real socket,
+which take a few seconds.
