@@ -95,7 +95,7 @@ and src/inquiry.stet that pass one step's result to the next are only tested.
 
 **Checked on every call:** the histograms that were chosen to be added together don't overlap,
 replacing a group by smaller ones leaves the same clusters counted, and the pieces that are
-subtracted from a group are inside it. If one of these failed, the command would stop with no report.
+subtracted from a group are inside it. If one of these failed, the command would panic.
 
 **Only tested:**
 - Reading the monitors' replies, the retries, and the limits on time, on a reply's size and on calls

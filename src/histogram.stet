@@ -22,9 +22,25 @@ fn are_edges(times: [Micros]) -> Bool {
 pub data Span { above: Micros, up_to: Micros } where above < up_to
 
 pub fn Span.width(self) -> Int { @up_to - @above }
-pub fn Span.overlaps(self, other: Span) -> Bool { @above < other.up_to and other.above < @up_to }
 
-pub fn Span.holds(self, other: Span) -> Bool { @above <= other.above and other.up_to <= @up_to }
+pub spec fn Span.has(self, time: Int) -> Bool { @above < time <= @up_to }
+
+pub fn Span.overlaps(self, other: Span) -> Bool {
+  claim result == any time: Int { @has(time) and other.has(time) }
+
+  spec last = min(@up_to, other.up_to)
+  prove if @above < other.up_to and other.above < @up_to { @has(last) and other.has(last) }
+  @above < other.up_to and other.above < @up_to
+}
+
+pub fn Span.holds(self, other: Span) -> Bool {
+  claim result == every time: Int {
+    if other.has(time) { @has(time) }
+  }
+
+  prove other.has(other.above + 1) and other.has(other.up_to)
+  @above <= other.above and other.up_to <= @up_to
+}
 
 pub fn Span.stretched_over(self, others: [Span]) -> Span {
   claim result.holds(self) and others.all(other => result.holds(other))
