@@ -160,3 +160,17 @@ test "requests that a cluster's own histogram lacks are mentioned, since the slo
   outcome = inquire_in(edit fleet, 10)
   expect outcome.evidence.spread == 100 and outcome.summary.for_counted == :missed
 }
+
+test "slow requests are added up across groups that overlap without nesting" {
+  // "w x" comes before "u v y" is known to fail, and then "x y z" and "w" take their place.
+  var fleet = fleet_of(
+    [("u", 0), ("v", 0), ("w", 0), ("x", 0), ("y", 9), ("z", 0)],
+    ["u v w x y z", "u v y", "x y z", "w x", "u", "v", "w", "x", "y", "z"],
+  )
+  fleet.broken.extend(["u v y on A", "x on A", "y on A", "z on A"])
+  fleet.times["w"] = List.filled(241, 1) + List.filled(9, 15)
+  fleet.flaws["u v w x y z on A"] = :mistimes_from(15, 1)
+  outcome = inquire_in(edit fleet, 10)
+  expect outcome.ranking.top.map(suspect => suspect.slow.at_least) == [9, 9]
+  expect outcome.summary.for_counted == :undecided  // Only 15 may be slow.
+}
