@@ -1,3 +1,4 @@
+import ./fleet { set_bits }
 import ./samples { part }
 
 fn requests_in(cover: Cover) -> i128 { total(cover.buckets()) }
@@ -35,5 +36,18 @@ type Received = List<(Nested, u8)> where it.size <= 12
 
 test "among groups that nest, no cover is heavier than the one that's found" (received: Received) {
   parts = received.map(((which, count)) => part(nested[which], [], [count]))
+  expect requests_in(fullest(parts)) == most_requests(parts)
+}
+
+type Members = Int where 0 < it < 64
+type Tangled = List<(Members, u8)> where it.size <= 12
+
+test "however the groups overlap, no cover is heavier than the one that's found" (
+  received: Tangled,
+) {
+  parts = received.map(((members, count)) => {
+    part(set_bits(members).map(number => "c{number}").join(" "), [], [count])
+  })
+
   expect requests_in(fullest(parts)) == most_requests(parts)
 }

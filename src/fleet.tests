@@ -127,6 +127,6 @@ fn Fleet.add_group(
   @groups.push(added)
 }
 
-fn set_bits(bits: Int) -> List<Int> {
+pub fn set_bits(bits: Int) -> List<Int> {
   List.filled_by(16, i => Int(i)).filter(i => ((bits >> i) & 1) == 1)
 }

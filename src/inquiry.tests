@@ -78,24 +78,14 @@ fn received(fleet: Fleet, counted: Set<Text>) -> List<Part> {
   })
 }
 
-// The most requests between two times that the parts show for sure: either in one of them, or in
-// the clusters' own histograms together.
+// The most requests between two times that any of the parts that don't overlap show for sure.
 fn shown_between(parts: [Part], above: Int, up_to: Int) -> i128 {
-  var in_one: i128 = 0, by_cluster = Map<Text, i128>()
-  for part in parts {
-    shown = part.buckets.sum(b => if above <= b.span.above and b.span.up_to <= up_to {
-      b.count
-    } else {
-      0
-    })
-
-    in_one = max(in_one, shown)
-    if part.group.clusters.keys() is [cluster] {
-      by_cluster[cluster] = max(by_cluster.get(cluster) else 0, shown)
-    }
-  }
-
-  max(in_one, by_cluster.values().sum())
+  first = parts.first() else return 0
+  shown = first.buckets
+    .filter(bucket => above <= bucket.span.above and bucket.span.up_to <= up_to)
+    .sum(bucket => bucket.count)
+  apart = parts[1..].filter(other => not other.group.clusters.has_any(first.group.clusters))
+  max(shown_between(parts[1..], above, up_to), shown + shown_between(apart, above, up_to))
 }
 
 test "the verdict never goes against histograms that were received" (
