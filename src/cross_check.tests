@@ -1,9 +1,12 @@
 import ./fleet { set_bits }
+import ./histogram { Count }
 import ./samples { part }
 
 fn requests_in(cover: Cover) -> i128 { total(cover.buckets()) }
 
-fn fullest(parts: [Part]) -> Cover { heaviest(parts, each_part => total(each_part.buckets)) }
+fn fullest(parts: [Part], effort: Int = max_effort) -> Cover {
+  heaviest(parts, each_part => total(each_part.buckets), effort)
+}
 
 test "each witness takes every cluster from the histogram that suits it best" {
   (slow_x, fast_x) = (part("x", [10], [0, 5]), part("x", [10], [9, 0], :b))
@@ -19,7 +22,7 @@ test "a request whose bucket has the target inside it is neither slow nor fast f
 
 test "a group that's swapped out leaves all its clusters free" {
   parts = [part("a b", [], [5]), part("b c d", [], [6]), part("a e f g", [], [1])]
-  expect fullest(parts).parts == parts[1..]
+  expect fullest(parts, effort: each(0, max_effort)).parts == parts[1..]
 }
 
 // The most requests of any of the parts that don't overlap, found by trying every choice.
@@ -34,9 +37,12 @@ const nested: List<Text> = ["a b c d e", "a b c", "a b", "d e", "a", "b", "c", "
 type Nested = Int where 0 <= it < 9
 type Received = List<(Nested, u8)> where it.size <= 12
 
-test "among groups that nest, no cover is heavier than the one that's found" (received: Received) {
+test "among groups that nest, the heaviest cover is found with any effort" (
+  received: Received,
+  effort: u8,
+) {
   parts = received.map(((which, count)) => part(nested[which], [], [count]))
-  expect requests_in(fullest(parts)) == most_requests(parts)
+  expect requests_in(fullest(parts, effort)) == most_requests(parts)
 }
 
 type Members = Int where 0 < it < 64
@@ -50,4 +56,10 @@ test "however the groups overlap, no cover is heavier than the one that's found"
   })
 
   expect requests_in(fullest(parts)) == most_requests(parts)
+}
+
+test "a tangle that's too large to search still gets a cover, as heavy as the clusters' own" {
+  own = List.filled_by(60, i => part("c{i}", [], [2]))
+  pairs = List.filled_by(59, i => part("c{i} c{i + 1}", [], [Count(3 + i % 3)]))
+  expect 120 <= requests_in(fullest(own + pairs, effort: 5000)) <= 150
 }
