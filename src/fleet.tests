@@ -4,8 +4,11 @@ import ./histogram { Count, Edges, Micros }
 import ./samples { names }
 import ./survey { Answer, Monitors, Survey }
 
-// What a histogram gets wrong about the requests that took at least some time.
-pub type Flaw = loses_from(Tick) | mistimes_from(Tick, recorded: Tick)
+// What a histogram gets wrong about the requests that took at least some time, or just that time.
+pub type Flaw =
+  | loses_from(Tick)
+  | mistimes_from(Tick, recorded: Tick)
+  | mistimes(Tick, recorded: Tick)
 
 pub shared data Fleet {
   times: Map<Text, List<Int>>,
@@ -47,6 +50,7 @@ fn recorded(time: Int, flaw: Flaw?) -> Int? {
   match flaw {
     some(:loses_from(start)) if time >= start => none
     some(:mistimes_from(start, instead)) if time >= start => instead
+    some(:mistimes(real, instead)) if time == real => instead
     else => time
   }
 }

@@ -164,3 +164,16 @@ test "slow requests are added up across groups that overlap without nesting" {
   expect outcome.ranking.top.map(suspect => suspect.slow.at_least) == [9, 9]
   expect outcome.summary.for_counted == :undecided  // Only 15 may be slow.
 }
+
+test "the range takes in a cluster's histogram that goes against it, far from the target" {
+  var fleet = Fleet {
+    times: Map.of_pairs([("x", List.filled(100, 6) + [15]), ("y", List.filled(900, 1))]),
+    groups: ["x y", "x", "y"].map(clusters => group(:a, clusters, [2, 8, 10])),
+    broken: Set.of(["y on A"]),
+  }
+
+  // The group has x's requests as taking 1, apart from the slowest.
+  fleet.flaws["x y on A"] = :mistimes(6, 1)
+  outcome = inquire_in(edit fleet, 10)
+  expect outcome.summary.range is some(range) and range.above < 6 <= range.up_to
+}
