@@ -88,7 +88,7 @@ fn shown_between(parts: [Part], above: Int, up_to: Int) -> i128 {
   max(shown_between(parts[1..], above, up_to), shown + shown_between(apart, above, up_to))
 }
 
-test "the verdict never goes against histograms that were received" (
+test "neither the verdict nor the range goes against histograms that were received" (
   sketch: Sketch,
   flaws: List<Flaw?>,
   target: Tick,
@@ -106,6 +106,10 @@ test "the verdict never goes against histograms that were received" (
     :missed => expect shown_between(parts, histogram.before_zero, target) < needed
     :undecided => {}
   }
+
+  range = outcome.summary.range else return
+  expect shown_between(parts, range.up_to, histogram.endless) <= requests - needed
+  expect shown_between(parts, histogram.before_zero, range.above) < needed
 }
 
 // ## Disagreements that only the drill-down meets
