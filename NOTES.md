@@ -9,10 +9,10 @@
 - **What if the monitors disagree about a cluster?** Neither is taken to be right. Requests that
   one reading has and another lacks may have taken any time, and if two readings' ranges don't
   meet, the range takes in both. That's only noticed where both were asked for. All that came are
-  then searched, even beside a failed call, for the nonoverlapping ones with the most requests, the
-  most slow ones and the most fast ones, and those count as readings too. The search's work is
-  limited, so where dozens of groups overlap without nesting, it may miss a worse choice. The list
-  of slow clusters takes each histogram at its word.
+  then searched, even beside a failed call, for the nonoverlapping ones with the most requests, and
+  the most on either side of the target and of each end of the range. Those count as readings too.
+  The search's work is limited, so where dozens of groups overlap without nesting, it may miss a
+  worse choice. The list of slow clusters takes each histogram at its word.
 - **Which requests are slow?** They're taken to be those that took longer than the target.
 
 ## Rules that always hold

@@ -3,14 +3,29 @@
 import graph
 import ./cover { Cover, Part }
 import ./histogram { Micros, possibly_within, surely_within, total }
+import ./readings { Readings }
 
-// The covers that say the most against a verdict: those with the most requests, with the most that
-// were surely slower than the target, and with the most that surely weren't.
-pub fn witnesses(received: [Part], target: Micros) -> List<Cover> {
+// Adds witnesses for the target and for each end of the range, until those ends stop moving.
+pub fn add_witnesses(received: [Part], edit readings: Readings) {
+  var checked = Set<Micros>()
+  loop {
+    var times: List<Micros> = [readings.target]
+    if readings.stretched_range() is some(range) { times.extend([range.above, range.up_to]) }
+    time = times.first_where(candidate => not checked.has(candidate)) else return
+    checked.add(time)
+    for witness in witnesses(received, time) {
+      readings.add_witness(witness)  // allow(slow-guard): finding a witness takes longer
+    }
+  }
+}
+
+// The covers that say the most about which side of `time` the percentile is on: those with the most
+// requests, with the most that were surely slower, and with the most that surely weren't.
+fn witnesses(received: [Part], time: Micros) -> List<Cover> {
   [
     heaviest(received, part => total(part.buckets)),
-    heaviest(received, part => total(part.buckets) - possibly_within(part.buckets, target)),
-    heaviest(received, part => surely_within(part.buckets, target)),
+    heaviest(received, part => total(part.buckets) - possibly_within(part.buckets, time)),
+    heaviest(received, part => surely_within(part.buckets, time)),
   ]
 }
 

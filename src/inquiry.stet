@@ -17,9 +17,6 @@ pub fn inquire(edit survey: Survey, percent: Percent, places: Places) -> Finding
   ranking = slow_tail.rank(edit survey, first, places)
   tried.add(ranking.cover)
   sharpen.sharpen(edit survey, first, edit tried)
-  for witness in cross_check.witnesses(survey.received(first.clusters), survey.target) {
-    tried.add_witness(witness)  // allow(slow-guard): there are only three
-  }
-
+  cross_check.add_witnesses(survey.received(first.clusters), edit tried)
   Findings { evidence: tried.evidence(), ranking }
 }

@@ -228,6 +228,11 @@ pub fn vagueness(range: Span, target: Micros) -> (Bool, Int) {
 // The sharpest reading's range, or none if no reading has a request.
 pub fn Readings.range(self) -> Span? { @sharpest().range }
 
+// That range, once it takes in those that contradict it.
+pub fn Readings.stretched_range(self) -> Span? {
+  @range().map(own => own.stretched_over(@evidence().contradictions))
+}
+
 pub fn Readings.spread(self) -> i128 {
   claim @all.all(reading => @most_requests - reading.requests <= result)
   claim @all.any(reading => @most_requests - reading.requests == result)
