@@ -50,6 +50,17 @@ test "clusters that can't be told apart are listed together" {
   expect rank_in(edit fleet, 10, 1).1.top == [exactly(["a", "b"], 51)]
 }
 
+test "a cluster's slow requests are counted by whichever monitor can tell that they're slow" {
+  // A's edges are closer around the target, but only B's show which side of it x's requests are on.
+  var fleet = Fleet {
+    times: Map.of_pairs([("x", List.filled(5000, 12)), ("y", List.filled(5, 12))]),
+    groups: [group(:a, "x", [8, 13]), group(:a, "y", [10]), group(:b, "x", [11, 30])],
+  }
+
+  ranking = rank_in(edit fleet, 10, 1).1
+  expect ranking.top == [exactly(["x"], 5000)] and ranking.others_at_most == 5
+}
+
 test "pieces that have more slow requests than their group don't clear the rest of it" {
   whole = Lead { part: part("x y", [10], [0, 5]), slow: SlowCount { at_least: 5, at_most: 5 } }
   expect remainder(whole, [part("x", [10], [0, 9])], 10)
