@@ -112,3 +112,32 @@ test "with an edge at the target, the ranking is the real one" (sketch: Sketch, 
   expect ranking.top.map(suspect => suspect.slow.at_least)
     == real.sorted().reversed().first_items(places)
 }
+
+// What each of the cluster's own histograms would say, if it were asked for.
+fn own_counts(fleet: Fleet, cluster: Text, target: Micros) -> List<SlowCount> {
+  fleet.groups.filter(offered => offered.clusters.keys() == [cluster]).filter_map(offered => {
+    :answered(own) = fleet.answer(offered) else return none
+    slow_count(own.buckets, target)
+  })
+}
+
+test "no cluster's own histograms would give it a sharper count, or a place that it wasn't given" (
+  sketch: Sketch,
+  is_healthy: Bool,
+  target: Tick,
+  places: FewPlaces,
+) {
+  var fleet = sketch.fleet(is_healthy)
+  (first, ranking) = rank_in(edit fleet, target, places)
+  last_place = ranking.top.get(places - 1)?.slow.at_least else 0
+  for cluster in first.clusters {
+    entry = ranking.top.first_where(suspect => suspect.clusters.has(cluster))
+    for own in own_counts(fleet, cluster, target) {
+      match entry {
+        some(listed) =>
+          expect own.at_least <= listed.slow.at_least and listed.slow.at_most <= own.at_most
+        none => expect own.at_least <= last_place
+      }
+    }
+  }
+}
