@@ -1,12 +1,12 @@
 // Drills down to the clusters that had the most requests slower than the target.
 part proofs/slow_tail
 
-import ./cover { Cover, Part }
+import ./cover { Cover, Histogram, Part }
 import ./histogram {
   Bucket, Count, Micros, all_requests, fewest_within, most_within, possibly_within, surely_within,
   total,
 }
-import ./survey { Survey }
+import ./survey { OfferId, Survey }
 
 pub data SlowCount { at_least: i128, at_most: Count }
 
@@ -79,7 +79,31 @@ fn slow_count(buckets: [Bucket], target: Micros) -> SlowCount {
   }
 }
 
-// A group that hasn't been looked into.
+// What several counts of the same requests say together. If no number fits them all, none is taken
+// to be right, and the result takes in every one.
+fn combined(counts: [SlowCount]) -> SlowCount {
+  require counts.size > 0
+  claim every real: Int {
+    if counts.all(count => count.allows(real)) { result.allows(real) }
+  }
+
+  var common = counts[0], widest = counts[0]
+  for count in counts {
+    common = SlowCount {
+      at_least: max(common.at_least, count.at_least),
+      at_most: min(common.at_most, count.at_most),
+    }
+
+    widest = SlowCount {
+      at_least: min(widest.at_least, count.at_least),
+      at_most: max(widest.at_most, count.at_most),
+    }
+  }
+
+  if common.at_least <= common.at_most { common } else { widest }
+}
+
+// A group that hasn't been looked into, or a cluster whose other histograms may be sharper.
 data Lead { part: Part, slow: SlowCount }
 
 spec fn Lead.is_true(self, requests: [Request], target: Micros) -> Bool {
@@ -138,12 +162,19 @@ pub fn rank(edit survey: Survey, start: Cover, places: Places) -> Ranking {
     if leads.is_empty() { return search.ranking(places) }
 
     parts = leads.map(lead => lead.part)
-    search.look_into(
-      leads,
-      survey.alternatives(parts, (known, part) => known.subgroups(part.group)),
-    )
+    search.look_into(leads, survey.alternatives(parts, (known, part) => closer_look(known, part)))
     batch_size += leads.size
   }
+}
+
+// A group's subgroups, or those histograms of a cluster that cut the bucket with the target in it.
+fn closer_look(survey: Survey, part: Histogram) -> List<OfferId> {
+  if part.group.clusters.size > 1 { return survey.subgroups(part.group) }
+
+  unclear = part.buckets.filter(bucket => bucket.span.above < survey.target < bucket.span.up_to)
+  survey.offers_within(part.group.clusters).filter(id => {
+    unclear.any(bucket => bucket.span.cuts(survey.offers[id].group.edges) > 0)
+  })
 }
 
 fn Search.look_into(edit self, leads: [Lead], pieces: [List<Part>]) {
@@ -161,7 +192,34 @@ fn Search.look_into(edit self, leads: [Lead], pieces: [List<Part>]) {
     }
   }
 
-  for i, lead in leads { @split(lead, pieces[i]) }
+  for i, lead in leads {
+    if lead.part.group.clusters.size > 1 {
+      @split(lead, pieces[i])
+    } else {
+      @recount(lead, pieces[i])
+    }
+  }
+}
+
+// Makes a suspect of one cluster, from its lead and from other histograms of it.
+fn Search.recount(edit self, lead: Lead, others: [Part]) {
+  require others.all(other => other.group.clusters.keys() == lead.part.group.clusters.keys())
+  claim @target == old @target
+  claim every cluster: Text {
+    if (old self).has(cluster) or lead.part.group.clusters.has(cluster) { @has(cluster) }
+  }
+
+  claim every requests: List<Request> {
+    if (old self).is_true(requests)
+        and lead.is_true(requests, @target)
+        and are_true(others, requests, @target) {
+      @is_true(requests)
+    }
+  }
+
+  slow = combined([lead.slow] + others.map(other => slow_count(other.buckets, @target)))
+  @singles.push(lead.part)
+  @suspects.push(Suspect { clusters: lead.part.group.clusters.keys(), slow })
 }
 
 fn Search.split(edit self, lead: Lead, pieces: [Part]) {
@@ -196,7 +254,7 @@ fn Search.add_all(edit self, parts: [Part]) {
 
   for part in parts {
     slow = slow_count(part.buckets, @target)
-    if part.group.clusters.size == 1 {
+    if part.group.clusters.size == 1 and slow.at_least == slow.at_most {
       @singles.push(part)
       @suspects.push(Suspect { clusters: part.group.clusters.keys(), slow })
     } else {

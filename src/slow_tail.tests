@@ -61,6 +61,22 @@ test "a cluster's slow requests are counted by whichever monitor can tell that t
   expect ranking.top == [exactly(["x"], 5000)] and ranking.others_at_most == 5
 }
 
+test "the other monitor isn't asked about a cluster that can't earn a place" {
+  var fleet = Fleet {
+    times: Map.of_pairs([("x", List.filled(5, 12)), ("y", List.filled(5, 12))]),
+    groups: [group(:a, "x", [8, 13]), group(:a, "y", [10]), group(:b, "x", [11, 30])],
+  }
+
+  expect rank_in(edit fleet, 10, 1).1.top == [exactly(["y"], 5)] and not fleet.asked.has("x on B")
+}
+
+test "counts of one cluster narrow each other, unless no number fits them all" {
+  (low, high) = (SlowCount { at_least: 1, at_most: 5 }, SlowCount { at_least: 5, at_most: 9 })
+  expect combined([low, high]) == SlowCount { at_least: 5, at_most: 5 }
+  expect combined([low, SlowCount { at_least: 6, at_most: 7 }, high])
+    == SlowCount { at_least: 1, at_most: 9 }
+}
+
 test "pieces that have more slow requests than their group don't clear the rest of it" {
   whole = Lead { part: part("x y", [10], [0, 5]), slow: SlowCount { at_least: 5, at_most: 5 } }
   expect remainder(whole, [part("x", [10], [0, 9])], 10)
@@ -68,13 +84,12 @@ test "pieces that have more slow requests than their group don't clear the rest 
 }
 
 test "clusters are in order of the slow requests they surely had, and then those they may have" {
-  var search = Search { target: 10 }
-  search.add_all([
-    part("a", [5, 20], [0, 99, 1]),
-    part("b", [5, 20], [0, 0, 2]),
-    part("c", [5, 20], [0, 1, 2]),
-  ])
-  expect search.ranking(3).top.map(suspect => suspect.clusters[0]) == ["c", "b", "a"]
+  var fleet = Fleet {
+    times: Map.of_pairs([("a", List.filled(99, 7) + [21]), ("b", [21, 21]), ("c", [7, 21, 21])]),
+    groups: ["a", "b", "c"].map(cluster => group(:a, cluster, [5, 20])),
+  }
+
+  expect rank_in(edit fleet, 10, 3).1.top.map(suspect => suspect.clusters[0]) == ["c", "b", "a"]
 }
 
 type FewPlaces = Int where 1 <= it <= 4
