@@ -289,6 +289,20 @@ test "monitors that contradict each other leave the target undecided" {
   })
 }
 
+test "the slow list doesn't deny slow requests that a monitor has shown" {
+  with_monitors(() => {
+    Peers.watch(Fleet {
+      times: Map.of_pairs([("ams", requests(900, 0, 0))]),
+      groups: [offer(:a, "ams", "ams", [100]), offer(:b, "ams", "ams", [60, 100])],
+    })
+
+    Peers.misreport_on_b("ams", requests(900, 100, 450))
+    run = fleetp("--target 100ms")
+    expect run.exit_code == 1 and not run.stdout.contains("No counted request took over")
+    expect run.stdout.contains("  100  ams on B\n")
+  })
+}
+
 test "whatever fails, the verdict is right or undecided, and each cluster is counted or named" {
   with_monitors(() => {
     (target, right_code) = each(("250ms", 0), ("210ms", 1))
