@@ -3,6 +3,7 @@
 import ./cover { Part }
 import ./fleet { Flaw, Fleet, Sketch, Tick, group }
 import ./histogram { Micros }
+import ./report
 import ./summary { Question, Roster, Summary }
 import ./survey { Monitors }
 
@@ -16,6 +17,10 @@ fn inquire_in(edit fleet: Fleet, target: Micros, percent: Percent = 99) -> Outco
   Outcome { summary: found, evidence, ranking }
 }
 
+fn Outcome.admits_dispute(self, target: Micros) -> Bool {
+  report.slowest(@ranking, target).contains("disagree")
+}
+
 fn percentile_of(times: [Int], percent: Percent) -> Int? {
   times.sorted().get((times.size * percent.units).ceil_div(100_000) - 1)
 }
@@ -26,8 +31,9 @@ test "histograms that agree are never said to disagree, whichever calls fail" (
   percent: Percent,
 ) {
   var fleet = sketch.fleet(is_healthy: false)
-  evidence = inquire_in(edit fleet, target, percent).evidence
-  expect evidence == Evidence { cover: evidence.cover }
+  outcome = inquire_in(edit fleet, target, percent)
+  evidence = outcome.evidence
+  expect evidence == Evidence { cover: evidence.cover } and not outcome.admits_dispute(target)
   expect histogram.total(evidence.buckets()) == fleet.times_of(evidence.cover.clusters).size
 }
 
@@ -110,6 +116,29 @@ test "neither the verdict nor the range goes against histograms that were receiv
   range = outcome.summary.range else return
   expect shown_between(parts, range.up_to, histogram.endless) <= requests - needed
   expect shown_between(parts, histogram.before_zero, range.above) < needed
+}
+
+test "the slow list goes against no histogram that was received, unless it says so" (
+  sketch: Sketch,
+  flaws: List<Flaw?>,
+  target: Tick,
+) {
+  var fleet = sketch.fleet(is_healthy: false).with_flaws(flaws)
+  outcome = inquire_in(edit fleet, target)
+  if outcome.admits_dispute(target) { return }
+
+  Ranking { top, others_at_most, .. } = outcome.ranking
+  for part in received(fleet, outcome.evidence.cover.clusters) {
+    listed_at_most = part.group.clusters.keys().sum(cluster => {
+      top.first_where(suspect => suspect.clusters.has(cluster))?.slow.at_most else others_at_most
+    })
+
+    expect shown_between([part], target, histogram.endless) <= listed_at_most
+
+    inside = top.filter(suspect => part.group.clusters.has_all(Set.of(suspect.clusters)))
+    expect inside.sum(suspect => suspect.slow.at_least)
+      <= histogram.total(part.buckets) - shown_between([part], histogram.before_zero, target)
+  }
 }
 
 // ## Disagreements that only the drill-down meets
