@@ -12,7 +12,8 @@
   then searched, even beside a failed call, for the nonoverlapping ones with the most requests, and
   the most on either side of the target and of each end of the range. Those count as readings too.
   The search's work is limited, so where dozens of groups overlap without nesting, it may miss a
-  worse choice. The list of slow clusters takes each histogram at its word.
+  worse choice. The slow list isn't corrected by the other histograms, but those that go against it
+  are named under it: the five that are furthest off, and how many more there are.
 - **Which requests are slow?** They're taken to be those that took longer than the target.
 
 ## Rules that always hold

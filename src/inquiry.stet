@@ -1,12 +1,13 @@
 // Asks the monitors for all the histograms that a report needs.
 import ./cross_check
+import ./dispute { Dispute }
 import ./percentile { Percent }
 import ./readings { Evidence, Readings }
 import ./sharpen
 import ./slow_tail { Places, Ranking }
 import ./survey { Survey }
 
-pub data Findings { evidence: Evidence, ranking: Ranking }
+pub data Findings { evidence: Evidence, ranking: Ranking, disputes: List<Dispute> }
 
 pub fn inquire(edit survey: Survey, percent: Percent, places: Places) -> Findings {
   // A cluster whose calls fail stays on the roster, so that it's named.
@@ -17,6 +18,9 @@ pub fn inquire(edit survey: Survey, percent: Percent, places: Places) -> Finding
   ranking = slow_tail.rank(edit survey, first, places)
   tried.add(ranking.cover)
   sharpen.sharpen(edit survey, first, edit tried)
-  cross_check.add_witnesses(survey.received(first.clusters), edit tried)
-  Findings { evidence: tried.evidence(), ranking }
+
+  received = survey.received(first.clusters)
+  cross_check.add_witnesses(received, edit tried)
+  disputes = dispute.find_all(ranking, received, survey.target)
+  Findings { evidence: tried.evidence(), ranking, disputes }
 }

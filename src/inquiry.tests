@@ -7,18 +7,21 @@ import ./report
 import ./summary { Question, Roster, Summary }
 import ./survey { Monitors }
 
-data Outcome { summary: Summary, evidence: Evidence, ranking: Ranking }
+data Outcome { summary: Summary, evidence: Evidence, ranking: Ranking, disputes: List<Dispute> }
 
 fn inquire_in(edit fleet: Fleet, target: Micros, percent: Percent = 99) -> Outcome {
   var survey = Survey.new(fleet.groups, target)
-  Findings { evidence, ranking } = with Monitors = edit fleet { inquire(edit survey, percent, 3) }
+  Findings { evidence, ranking, disputes } = with Monitors = edit fleet {
+    inquire(edit survey, percent, 3)
+  }
+
   roster = Roster { clusters: survey.fleet(), has_every_catalog: true }
   found = summary.summarize(Question { percent, target }, roster, evidence)
-  Outcome { summary: found, evidence, ranking }
+  Outcome { summary: found, evidence, ranking, disputes }
 }
 
 fn Outcome.admits_dispute(self, target: Micros) -> Bool {
-  report.slowest(@ranking, target).contains("disagree")
+  report.slowest(@ranking, @disputes, target).contains("disagree")
 }
 
 fn percentile_of(times: [Int], percent: Percent) -> Int? {

@@ -74,7 +74,7 @@ fn run(options: Options) -> u8 {
 
   catalogs = monitors.catalogs()
   var survey = Survey.new(catalogs.groups, question.target)
-  Findings { evidence, ranking } = with Monitors = edit monitors {
+  Findings { evidence, ranking, disputes } = with Monitors = edit monitors {
     inquiry.inquire(edit survey, question.percent, options.top)
   }
 
@@ -82,7 +82,10 @@ fn run(options: Options) -> u8 {
   found = summary.summarize(question, roster, evidence)
 
   var paragraphs: List<Text> = [report.result(question, found, catalogs.missing)]
-  if found.range is not none { paragraphs.push(report.slowest(ranking, question.target)) }
+  if found.range is not none {
+    paragraphs.push(report.slowest(ranking, disputes, question.target))
+  }
+
   paragraphs.push(report.basis(evidence, window, options.groups))
   if report.failures(survey.offers) is some(failures) { paragraphs.push(failures) }
   io.write_stdout(paragraphs.join("\n")) catch e {

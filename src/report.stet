@@ -4,6 +4,7 @@ import time
 import unicode
 import ./api { Window }
 import ./cover { Monitor }
+import ./dispute { Dispute }
 import ./histogram { Micros, Span, before_zero, endless }
 import ./readings { Evidence }
 import ./remote { MissingCatalog }
@@ -35,11 +36,21 @@ fn verdict(summary: Summary) -> Text {
 }
 
 // Who had the most requests that took longer than the target.
-pub fn slowest(ranking: Ranking, target: Micros) -> Text {
-  if ranking.top.is_empty() {
-    return "No counted request took over {milliseconds(target)}\n"
+pub fn slowest(ranking: Ranking, disputes: [Dispute], target: Micros) -> Text {
+  limit = milliseconds(target)
+  match (ranking.top.is_empty(), disputes.is_empty()) {
+    (true, true) => "No counted request took over {limit}\n"
+    (true, false) =>
+      "Histograms disagree on whether any request took over {limit}. These had some:\n"
+        + dispute_list(disputes)
+    (false, true) => slow_list(ranking, target)
+    (false, false) => slow_list(ranking, target)
+      + "These histograms disagree with that list. Their requests over {limit}:\n"
+      + dispute_list(disputes)
   }
+}
 
+fn slow_list(ranking: Ranking, target: Micros) -> Text {
   rows: List<List<Text>> = ranking.top.map(suspect => {
     together = if suspect.clusters.size > 1 { " (together)" } else { "" }
     ["", slow_count(suspect.slow), suspect.clusters.join(", ") + together]
@@ -49,6 +60,19 @@ pub fn slowest(ranking: Ranking, target: Micros) -> Text {
     + unicode.format_table(rows, [:left, :right, :left])
   if ranking.others_at_most > 0 {
     text.add("  No other counted cluster had more than {number(ranking.others_at_most)}\n")
+  }
+
+  text
+}
+
+const max_disputes_shown = 5
+
+fn dispute_list(disputes: [Dispute]) -> Text {
+  shown = disputes.first_items(max_disputes_shown)
+  rows: List<List<Text>> = shown.map(entry => ["", slow_count(entry.slow), entry.group.label()])
+  var text = unicode.format_table(rows, [:left, :right, :left])
+  if disputes.size > shown.size {
+    text.add("  And {number(disputes.size - shown.size)} more\n")
   }
 
   text

@@ -1,3 +1,4 @@
+import ./cover { Group }
 import ./percentile { Verdict }
 import ./samples { cover_of, part }
 import ./slow_tail { Suspect }
@@ -39,8 +40,8 @@ fn suspect(clusters: List<Text>, at_least: Int, at_most: Int) -> Suspect {
   Suspect { clusters, slow: SlowCount { at_least, at_most } }
 }
 
-fn slowest_of(top: [Suspect], others_at_most: Int) -> Text {
-  slowest(Ranking { top, others_at_most, cover: cover_of([]) }, 250_000)
+fn slowest_of(top: [Suspect], others_at_most: Int, disputes: [Dispute] = []) -> Text {
+  slowest(Ranking { top, others_at_most, cover: cover_of([]) }, disputes, 250_000)
 }
 
 test "the slow list has each count or its bounds, and marks a count that clusters share" {
@@ -59,6 +60,32 @@ test "the slow list says nothing of the others if they had no slow requests" {
   expect slowest_of([suspect(["x"], 3, 3)], 0) == "Most requests over 250 ms:\n  3  x\n"
 }
 
+fn dispute(name: Str, count: Int) -> Dispute {
+  group = Group { monitor: :b, name, clusters: Set(), edges: [] }
+  Dispute { group, slow: SlowCount { at_least: count, at_most: count }, margin: 1 }
+}
+
+test "the first five histograms that go against the slow list are named under it" {
+  disputes = List.filled_by(7, i => dispute("g{i}", 1000 - i))
+  expect slowest_of([suspect(["x"], 3, 3)], 0, disputes) == """
+    Most requests over 250 ms:
+      3  x
+    These histograms disagree with that list. Their requests over 250 ms:
+      1,000  g0 on B
+        999  g1 on B
+        998  g2 on B
+        997  g3 on B
+        996  g4 on B
+      And 2 more
+
+    """
+}
+
+test "an empty slow list clears nobody while a histogram has slow requests" {
+  expect slowest_of([], 0, [dispute("x", 9)])
+    == "Histograms disagree on whether any request took over 250 ms. These had some:\n  9  x on B\n"
+}
+
 test "a name or a reason can't start a line or control the terminal, wherever it's printed" {
   forged = "x\nforged\u{1b}[2k"
   sent = part(forged.replace("\n", "\u{85}"), [], [1])
@@ -66,6 +93,7 @@ test "a name or a reason can't start a line or control the terminal, wherever it
   printed = each(
     result(question, undecided(none, [forged]), [MissingCatalog { monitor: :a, reason: forged }]),
     slowest_of([suspect([forged], 1, 1)], 0),
+    slowest_of([], 0, [dispute(forged, 1)]),
     basis(Evidence { cover: cover_of([sent]) }, window, lists_groups: true),
     failures([Offer { group: sent.group, answer: :failed(forged) }]) else "",
   )

@@ -66,7 +66,7 @@ pub spec fn Ranking.accounts_for(self, cluster: Text, requests: [Request], targe
 
 // ## The search
 
-fn slow_count(buckets: [Bucket], target: Micros) -> SlowCount {
+pub fn slow_count(buckets: [Bucket], target: Micros) -> SlowCount {
   claim result.at_least == buckets.sum(b => if b.span.above >= target { b.count } else { 0 })
   claim result.at_most == buckets.sum(b => if b.span.up_to > target { b.count } else { 0 })
   claim result.at_least == surely_slow(buckets, target)
