@@ -34,6 +34,12 @@ test "a cluster that one monitor leaves out is taken from the other" {
   expect labels(first_cover_of(edit fleet)) == ["w x y on A", "y z on B"]
 }
 
+test "a cluster whose own histogram fails is counted in a group that overlaps the first choice" {
+  var fleet = overlapping()
+  fleet.broken.add("z on B")
+  expect labels(first_cover_of(edit fleet)) == ["y z on B", "w on A", "x on A"]
+}
+
 test "a cluster that nobody has is left out" {
   var fleet = overlapping()
   fleet.absent.add((:a, "x"))
