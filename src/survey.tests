@@ -61,3 +61,22 @@ test "each request is counted once, and no cluster that can answer is left out" 
     }
   }
 }
+
+test "every cluster is counted if one group answers for all whose own histograms fail" (
+  sketch: Sketch,
+) {
+  var fleet = sketch.fleet(is_healthy: false)
+  answers = fleet.groups.filter_map(offered => {
+    :answered(part) = fleet.answer(offered) else return none
+    (offered.clusters.size == 1, copy part.group.clusters)
+  })
+
+  reachable = Set.of(answers.flat_map(((_, clusters)) => clusters.keys()))
+  only_in_groups = reachable.filter(cluster => {
+    not answers.any(((is_own, clusters)) => is_own and clusters.has(cluster))
+  })
+
+  if answers.any(((_, clusters)) => clusters.has_all(only_in_groups)) {
+    expect first_cover_of(edit fleet).clusters == reachable
+  }
+}
