@@ -30,8 +30,10 @@
   that's exactly the target meets it.
 - Two clusters are the same if their names differ only in case, in spaces at either end or in how
   an accent is encoded. They're printed in lower case. Any other difference makes them two.
-- A cluster "didn't answer" if it's in none of the chosen groups, and no monitor gave its own
-  histogram.
+- A cluster "didn't answer" if it's in none of the chosen groups, after every histogram that lists
+  it was tried. If its own fail and a group has it, the groups are chosen again around that one, and
+  that choice is kept if it counts more clusters. Where several such groups overlap, a cluster that
+  one of them had may still be left out.
 - A reply that makes no sense counts as no answer: a histogram for another window, with a cluster
   from outside its group, with edges that don't rise, or a reply of over 16 MiB. One such mistake in
   a catalog rules out the whole catalog.

@@ -56,11 +56,27 @@ pub fn Survey.fleet(self) -> Set<Text> {
 }
 
 // Covers the fleet with large groups, and turns to others for any clusters that those don't bring.
-// A cluster is left out only after each monitor has failed to give its own histogram.
+// A cluster is left out only after every histogram that lists it has been asked for.
 pub fn Survey.first_cover(edit self) -> Cover {
   fleet = @fleet()
+  largest = @cover(fleet, (_, _) => 0)
+
+  // Their own histograms have failed, but a group that overlaps the chosen ones may have them.
+  left_out = fleet.difference(largest.clusters)
+  _ = @ask(@offers_with_any(left_out))
+  if @offers_with_any(left_out).is_empty() { return largest }
+
+  rearranged = @cover(fleet, (known, group) => {
+    group.clusters.count(cluster => not known.is_offered_alone(cluster))
+  })
+
+  if rearranged.clusters.size > largest.clusters.size { rearranged } else { largest }
+}
+
+// Covers as many of the clusters as it can, taking groups in order of priority and then of size.
+fn Survey.cover(edit self, clusters: Set<Text>, priority: fn(Survey, Group) -> Int) -> Cover {
   loop {
-    plan = @pack(@offers_within(fleet))
+    plan = @pack(@offers_within(clusters), group => priority(self, group))
     if not @ask(plan) {
       return Cover.of(@parts(plan)) else panic("a plan has no overlaps")
     }
@@ -89,20 +105,33 @@ pub fn Survey.alternatives(
 // The next level down from a group, from either monitor. It covers as much of it as it can.
 pub fn Survey.subgroups(self, group: Group) -> List<OfferId> {
   within = @offers_within(group.clusters)
-  @pack(within.filter(id => @offers[id].group.clusters.size < group.clusters.size))
+  @pack(within.filter(id => @offers[id].group.clusters.size < group.clusters.size), _ => 0)
 }
 
 // The offers that haven't failed, and that count nothing outside `clusters`.
 pub fn Survey.offers_within(self, clusters: Set<Text>) -> List<OfferId> {
-  var touching = Set<OfferId>()
+  @offers_listing(clusters).filter(id => clusters.has_all(@offers[id].group.clusters))
+}
+
+// The offers that haven't failed, and that count at least one of `clusters`.
+fn Survey.offers_with_any(self, clusters: Set<Text>) -> List<OfferId> {
+  @offers_listing(clusters).filter(id => {
+    @offers[id].group.clusters.any(cluster => clusters.has(cluster))
+  })
+}
+
+fn Survey.is_offered_alone(self, cluster: Text) -> Bool {
+  not @offers_within(Set.of([cluster])).is_empty()
+}
+
+// The offers that haven't failed, of those that a catalog puts any of `clusters` in.
+fn Survey.offers_listing(self, clusters: Set<Text>) -> List<OfferId> {
+  var listing = Set<OfferId>()
   for cluster in clusters {
-    touching.extend(@by_cluster.get(cluster) else panic("an answer has only listed clusters"))
+    listing.extend(@by_cluster.get(cluster) else panic("an answer has only listed clusters"))
   }
 
-  touching.into_list().filter(id => {
-    offer = @offers[id]
-    offer.answer is not some(:failed(_)) and clusters.has_all(offer.group.clusters)
-  })
+  listing.into_list().filter(id => @offers[id].answer is not some(:failed(_)))
 }
 
 // The histograms that have come, of those that count nothing outside `clusters`.
@@ -110,16 +139,16 @@ pub fn Survey.received(self, clusters: Set<Text>) -> List<Part> {
   @parts(@offers_within(clusters).filter(id => @offers[id].answer is not none))
 }
 
-// Picks offers that don't overlap. Larger groups come first, since they take fewer calls, and then
-// those whose edges are closest around the target.
-fn Survey.pack(self, candidates: [OfferId]) -> List<OfferId> {
-  ranked = candidates.sorted_by(id => {
+// Picks offers that don't overlap, in order of priority. After that larger groups come first, since
+// they take fewer calls, and then those whose edges are closest around the target.
+fn Survey.pack(self, candidates: [OfferId], priority: fn(Group) -> Int) -> List<OfferId> {
+  ranks = candidates.map(id => {
     group = @offers[id].group
-    (-group.clusters.size, histogram.gap_around(group.edges, @target), id)
+    (-priority(group), -group.clusters.size, histogram.gap_around(group.edges, @target), id)
   })
 
   var plan = List<OfferId>(), taken = Set<Text>()
-  for id in ranked {
+  for (_, _, _, id) in ranks.sorted() {
     clusters = @offers[id].group.clusters
     if clusters.any(cluster => taken.has(cluster)) { continue }
     taken.add_all(clusters)
