@@ -66,6 +66,23 @@ test "a range that settles the target beats a narrower one that doesn't" {
   expect labels(sharpen_in(edit fleet, 38).sharpest) == ["w on A"]
 }
 
+test "a group with an edge at the target is used beside the clusters of one that lacks it" {
+  var fleet = Fleet {
+    times: Map.of(["w", "x", "y", "z"], cluster => (Text(cluster), [35])),
+    groups: [
+      group(:a, "w x y z", [10, 100]),
+      group(:a, "w x", [50]),
+      group(:a, "y z", [10, 100]),
+      group(:a, "w", [20, 100]),
+      group(:a, "x", [20, 100]),
+      group(:a, "y", [50]),
+      group(:a, "z", [50]),
+    ],
+  }
+
+  expect labels(sharpen_in(edit fleet, 50).sharpest) == ["w x on A", "y on A", "z on A"]
+}
+
 test "whatever fails, the range has the real percentile and is no vaguer than the first" (
   sketch: Sketch,
   is_healthy: Bool,
