@@ -134,3 +134,25 @@ test "the target is settled whenever any choice of the clusters' own histograms 
       and percentile.verdict(range, target) == percentile.verdict(settling, target)
   }
 }
+
+fn do_nest(one: Set<Text>, other: Set<Text>) -> Bool {
+  one.has_all(other) or other.has_all(one) or not one.has_any(other)
+}
+
+test "the target is settled if the groups with an edge at it nest, and have every cluster" (
+  sketch: Sketch,
+  percent: Percent,
+) {
+  healthy = sketch.fleet(is_healthy: true)
+  everyone = Set.of(healthy.groups.flat_map(offered => offered.clusters.keys()))
+  for target in 0..=15 {
+    exact = healthy.groups.filter(offered => offered.edges.has(target)).map(kept => kept.clusters)
+    if Set.of(exact.flat_map(clusters => clusters.keys())) != everyone { continue }
+    if not exact.all(one => exact.all(other => do_nest(one, other))) { continue }
+
+    var fleet = sketch.fleet(is_healthy: true)
+    sharpest = sharpen_in(edit fleet, target, percent).sharpest
+    range = percentile.range(sharpest.buckets(), percent) else return
+    expect percentile.verdict(range, target) != :undecided
+  }
+}
