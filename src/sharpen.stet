@@ -7,6 +7,19 @@ import ./survey { OfferId, Survey }
 
 // Adds a reading for each cover that it tries, until nothing that's left could narrow the range.
 pub fn sharpen(edit survey: Survey, start: Cover, edit readings: Readings) {
+  descend(edit survey, start, edit readings)
+
+  // The best edges for the target may be on different levels, or in groups that no level had.
+  for preference in [Preference.edge_before(survey.target), :edge_after(survey.target)] {
+    if readings.range() is some(range)
+        and percentile.verdict(range, survey.target) is :undecided
+        and could_narrow(survey, range) {
+      readings.add(survey.cover(start.clusters, (_, group) => preference.score(group)))
+    }
+  }
+}
+
+fn descend(edit survey: Survey, start: Cover, edit readings: Readings) {
   // This keeps going down even when a level is no better, since the one below it may be.
   var level = start
   while readings.range() is some(range) and could_narrow(survey, range) {
@@ -48,8 +61,8 @@ fn finer_level(survey: Survey, part: Histogram, range: Span) -> List<OfferId> {
   if is_worthwhile { survey.subgroups(part.group) } else { [] }
 }
 
-// ## Choosing between groups of the same clusters
-// No choice goes by the counts in the two, so that it can't favor the more flattering monitor.
+// ## Choosing between groups that overlap
+// No choice goes by their counts, so that it can't favor the more flattering monitor.
 
 type Preference =
   | edge_before(Micros)  // which can show that the percentile is within that time

@@ -74,7 +74,7 @@ pub fn Survey.first_cover(edit self) -> Cover {
 }
 
 // Covers as many of the clusters as it can, taking groups in order of priority and then of size.
-fn Survey.cover(edit self, clusters: Set<Text>, priority: fn(Survey, Group) -> Int) -> Cover {
+pub fn Survey.cover(edit self, clusters: Set<Text>, priority: fn(Survey, Group) -> Int) -> Cover {
   loop {
     plan = @pack(@offers_within(clusters), group => priority(self, group))
     if not @ask(plan) {
