@@ -443,6 +443,17 @@ test "calls are still tried again when a monitor has been failing for a long tim
   })
 }
 
+test "a Retry-After isn't waited for if it ends long after the time limit" {
+  with_monitors(() => {
+    // The 17th cluster is first asked for after 100 s.
+    Peers.watch(ungrouped(17, [:a]))
+    Peers.fail_first(1, FakeResponse { status: 429, headers: [("retry-after", "100")] })
+    run = fleetp("--target 100ms --time-limit 2m")
+    expect Peers.tries("a0 on A") == 2 and Peers.tries("a16 on A") == 1
+    expect run.stdout.contains("Didn't answer: a16\n")
+  })
+}
+
 test "each monitor gets 16 calls at once, and no more" {
   with_monitors(() => {
     Peers.watch(ungrouped(40, Monitor.all))
