@@ -454,6 +454,28 @@ test "a Retry-After isn't waited for if it ends long after the time limit" {
   })
 }
 
+type Seconds = Int where 0 <= it <= 40
+
+test "however a monitor delays, it gets its time limit and at most one timeout more" (
+  delay: Seconds,
+  retry_after: Seconds,
+  failed_tries: Size,
+) {
+  with_monitors(() => {
+    Peers.watch(ungrouped(40, [:a]))
+    Peers.set_delay(delay * 250)
+    Peers.fail_first(failed_tries % 3, FakeResponse {
+      status: 503,
+      headers: [("retry-after", "{retry_after}")],
+      delay_ms: delay * 250,
+    })
+
+    started = scenarios.now()
+    _ = fleetp("--target 100ms --time-limit 20s --timeout 5s")
+    expect scenarios.now() - started <= 25_500  // The catalogs take a moment too.
+  })
+}
+
 test "each monitor gets 16 calls at once, and no more" {
   with_monitors(() => {
     Peers.watch(ungrouped(40, Monitor.all))
