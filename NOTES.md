@@ -37,9 +37,10 @@
 - A reply that makes no sense counts as no answer: a histogram for another window, with a cluster
   from outside its group, with edges that don't rise, or a reply of over 16 MiB. One such mistake in
   a catalog rules out the whole catalog.
-- A call that's lost, times out, or gets 429, 502, 503 or 504 is tried once more, however many
-  others have failed. A monitor gets at most 16 calls at once, and its own `--time-limit`. Calls
-  under way at that limit may finish.
+- A call that's lost, times out, or gets 429, 502, 503 or 504 is tried once more, after any
+  Retry-After, however many others have failed. A monitor gets at most 16 calls at once, and its own
+  `--time-limit` for histograms. Calls under way at that limit get one more `--timeout`, and a
+  Retry-After that ends later isn't waited for. The catalog gets as long again.
 - Of the ranges that were tried, one that settles the target is reported before a narrower one that
   doesn't.
 - Slow clusters are ordered by the slow requests that they surely had, and then by those that they

@@ -10,7 +10,7 @@ const max_calls_at_once = 16  // for each monitor
 pub data Timeouts { per_attempt: Duration, per_monitor: Duration }
 
 // Each monitor has its own time, so one that hangs can't use up the other's.
-type Link { monitor: Monitor, client: web.Client, time_left: Duration }
+type Link { monitor: Monitor, site: web.Site, timeout: Duration, time_left: Duration }
 
 pub type Remote { a: Link, b: Link, window: Window }
 
@@ -22,10 +22,20 @@ pub fn Remote.new(a: Url, b: Url, window: Window, timeouts: Timeouts) -> Remote 
 }
 
 fn link_to(monitor: Monitor, url: Url, timeouts: Timeouts) -> Link {
+  Link {
+    monitor,
+    site: web.site(url),
+    timeout: timeouts.per_attempt,
+    time_left: timeouts.per_monitor,
+  }
+}
+
+// A call that starts just in time still gets a whole attempt, but no wait or retry goes beyond
+// that.
+fn Link.client(self, time_left: Duration) -> web.Client {
   // A budget would stop the second tries partway through a large fleet. The load is limited anyway.
-  retry = web.Retry { max_attempts: 2, time_limit: timeouts.per_monitor, budget: false }
-  client = web.Client { site: web.site(url), timeout: timeouts.per_attempt, retry }
-  Link { monitor, client, time_left: timeouts.per_monitor }
+  retry = web.Retry { max_attempts: 2, time_limit: time_left + @timeout, budget: false }
+  web.Client { site: @site, timeout: @timeout, retry }
 }
 
 pub fn Remote.catalogs(self) -> Catalogs {
@@ -34,7 +44,7 @@ pub fn Remote.catalogs(self) -> Catalogs {
 }
 
 fn Link.catalog(self) -> Catalogs {
-  groups = api.catalog(@client, @monitor) catch e {
+  groups = api.catalog(@client(@time_left), @monitor) catch e {
     return Catalogs { missing: [MissingCatalog { monitor: @monitor, reason: e.reason }] }
   }
 
@@ -65,7 +75,8 @@ fn Link.ask(self, groups: [Group], window: Window) -> Round {
 }
 
 fn Link.answer(self, group: Group, window: Window, deadline: MonotonicTime) -> Answer {
-  if Clock.monotonic() >= deadline { return :failed("not asked, since --time-limit had passed") }
-  found = api.histogram_of(@client, group, window) catch e { return :failed(e.reason) }
+  time_left = deadline - Clock.monotonic()
+  if time_left <= 0s { return :failed("not asked, since --time-limit had passed") }
+  found = api.histogram_of(@client(time_left), group, window) catch e { return :failed(e.reason) }
   :answered(Frozen.of(found))
 }
