@@ -70,6 +70,17 @@ test "the other monitor isn't asked about a cluster that can't earn a place" {
   expect rank_in(edit fleet, 10, 1).1.top == [exactly(["y"], 5)] and not fleet.asked.has("x on B")
 }
 
+test "a sharper histogram that has lost a cluster's slow requests doesn't clear it" {
+  var fleet = Fleet {
+    times: Map.of_pairs([("x", [1] + List.filled(50, 12))]),
+    groups: [group(:a, "x", [8, 13]), group(:b, "x", [11, 30])],
+    flaws: Map.of_pairs([("x on B", :loses_from(12))]),
+  }
+
+  expect rank_in(edit fleet, 10, 1).1.top
+    == [Suspect { clusters: ["x"], slow: SlowCount { at_least: 0, at_most: 50 } }]
+}
+
 test "counts of one cluster narrow each other, unless no number fits them all" {
   (low, high) = (SlowCount { at_least: 1, at_most: 5 }, SlowCount { at_least: 5, at_most: 9 })
   expect combined([low, high]) == SlowCount { at_least: 5, at_most: 5 }
