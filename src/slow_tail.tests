@@ -1,4 +1,4 @@
-import ./fleet { Fleet, Sketch, Tick, group }
+import ./fleet { Fleet, Sketch, Tick, group, labels }
 import ./samples { part }
 import ./survey { Monitors }
 
@@ -165,5 +165,26 @@ test "no cluster's own histograms would give it a sharper count, or a place that
         none => expect own.at_least <= last_place
       }
     }
+  }
+}
+
+test "a cluster's count stays true whatever its later histograms have lost" (
+  sketch: Sketch,
+  lost_from: Tick,
+  target: Tick,
+) {
+  var fleet = sketch.fleet(is_healthy: true)
+  fleet.groups.retain(offered => offered.clusters.size == 1)
+  var lossy = copy fleet
+  read_first = labels(rank_in(edit fleet, target, 6).0)
+  for offered in fleet.groups {
+    if not read_first.has(offered.label()) { lossy.flaws[offered.label()] = :loses_from(lost_from) }
+  }
+
+  (first, ranking) = rank_in(edit lossy, target, 6)
+  for cluster in first.clusters {
+    slow = ranking.top.first_where(suspect => suspect.clusters.has(cluster))?.slow
+      else SlowCount { at_least: 0, at_most: 0 }
+    expect slow.at_least <= really_slow(fleet, [cluster], target) <= slow.at_most
   }
 }
