@@ -46,5 +46,6 @@
 - Slow clusters are ordered by the slow requests that they surely had, and then by those that they
   may have had. Those whose own histograms fail get what's left of their group's, together.
 - A cluster that may earn a place is looked up on both monitors if its count isn't exact, and gets
-  the numbers that fit both. If none does, its bounds take in both.
+  the numbers that fit both. If none does, its bounds take in both. Requests that one histogram
+  lacks are added to its upper bound first.
 - A window has to be over, and can't start before 1970.

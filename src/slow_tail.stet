@@ -79,6 +79,11 @@ pub fn slow_count(buckets: [Bucket], target: Micros) -> SlowCount {
   }
 }
 
+// Requests that another histogram has and this count's lacks may all have been slow.
+fn SlowCount.with_unseen(self, unseen: Count) -> SlowCount {
+  SlowCount { ..self, at_most: @at_most + unseen }
+}
+
 // What several counts of the same requests say together. If no number fits them all, none is taken
 // to be right, and the result takes in every one.
 fn combined(counts: [SlowCount]) -> SlowCount {
@@ -196,7 +201,7 @@ fn Search.look_into(edit self, leads: [Lead], pieces: [List<Part>]) {
     if lead.part.group.clusters.size > 1 {
       @split(lead, pieces[i])
     } else {
-      @recount(lead, pieces[i])
+      @recount(lead, pieces[i])  // allow(slow-guard): it goes through the same few histograms
     }
   }
 }
@@ -217,7 +222,10 @@ fn Search.recount(edit self, lead: Lead, others: [Part]) {
     }
   }
 
-  slow = combined([lead.slow] + others.map(other => slow_count(other.buckets, @target)))
+  counts = [(lead.slow, total(lead.part.buckets))]
+    + others.map(other => (slow_count(other.buckets, @target), total(other.buckets)))
+  fullest = counts.map(((_, requests)) => requests).max() else panic("there's always the lead's")
+  slow = combined(counts.map(((count, requests)) => count.with_unseen(fullest - requests)))
   @singles.push(lead.part)
   @suspects.push(Suspect { clusters: lead.part.group.clusters.keys(), slow })
 }
