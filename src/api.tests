@@ -55,6 +55,10 @@ test "names that differ in case, in spaces at either end or in an accent's encod
   expect read_histogram(sent, group: group).group.clusters == group.clusters
 }
 
+test "case is folded by Unicode's rules, which spell out a sharp s and a ligature" {
+  expect clusters_named(["Gie\u{df}en", "\u{fb01}ji"]) == [names("giessen"), names("fiji")]
+}
+
 test "any other difference in a name makes two clusters" {
   other = each("sao paulo", "s\u{e1}o paulo", "s\u{e3}opaulo", "s\u{e3}o  paulo", "s\u{e3}o-paulo")
   expect clusters_named([sao_paulo, other]) == [Set.of([Text(sao_paulo)]), Set.of([Text(other)])]

@@ -46,6 +46,23 @@ test "a cluster that nobody has is left out" {
   expect first_cover_of(edit fleet).clusters == names("w y z")
 }
 
+test "a cluster that no group has either doesn't get the groups chosen again" {
+  var fleet = overlapping()
+  fleet.absent.add((:b, "z"))
+  expect labels(first_cover_of(edit fleet)) == ["w x y on A"]
+  expect fleet.asked == ["w x y on A", "z on B", "y z on B"]
+}
+
+test "of two overlapping groups whose clusters fail, the one that saves more is chosen" {
+  var fleet = Fleet {
+    times: Map(),
+    groups: ["v w x", "x y z", "v", "w", "x", "y", "z"].map(clusters => group(:a, clusters)),
+    broken: Set.of(["v", "y", "z"].map(cluster => "{cluster} on A")),
+  }
+
+  expect first_cover_of(edit fleet).clusters == names("w x y z")
+}
+
 test "of two groups of one size, the one with closer edges around the target is chosen" {
   var fleet = Fleet { times: Map(), groups: [group(:a, "x", [5, 20]), group(:b, "x", [8, 12])] }
   expect labels(first_cover_of(edit fleet)) == ["x on B"]
