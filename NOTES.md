@@ -6,15 +6,25 @@
   verdict for the clusters that answered is printed beside it.
 - **What do the monitors speak?** The spec gives no API. Both are taken to speak the one in
   README.md, in which every cluster has a histogram of its own, beside any groups that it's in.
-- **What if the monitors disagree about a cluster?** Neither is taken to be right. Requests that
+- **Should both monitors always be asked about the clusters that they share?** Today the second is
+  only asked if its edges could sharpen the answer, or the first fails. So if A has all of a
+  cluster's requests as fast and B has them all as slow, in the same buckets, the target is "met".
+  Always asking both would notice that, for more calls and more "undecided".
+- **What if histograms that were received disagree?** Neither is taken to be right. Requests that
   one reading has and another lacks may have taken any time, and if two readings' ranges don't
-  meet, the range takes in both. That's only noticed where both were asked for. All that came are
-  then searched, even beside a failed call, for the nonoverlapping ones with the most requests, and
-  the most on either side of the target and of each end of the range. Those count as readings too.
-  The search's work is limited, so where dozens of groups overlap without nesting, it may miss a
-  worse choice. The slow list isn't corrected by the other histograms, but those that go against it
-  are named under it: the five that are furthest off, and how many more there are.
+  meet, the range takes in both. All that came are searched, even beside a failed call, for the
+  nonoverlapping ones with the most requests, and the most on either side of the target and of each
+  end of the range. Those count as readings too. The search's work is limited, so where dozens of
+  groups overlap without nesting, it may miss a worse choice. The slow list isn't corrected by the
+  other histograms, but those that go against it are named under it: the five that are furthest
+  off, and how many more there are.
+- **Is a catalog always complete?** It's taken to be, even if it's empty, so a cluster that both
+  monitors have forgotten is neither counted nor named. Noticing that takes a list from the owner.
 - **Which requests are slow?** They're taken to be those that took longer than the target.
+- **Should a group's count narrow those of its clusters?** Today it's only used for clusters whose
+  own histograms fail. So a cluster with coarse edges may be listed as "0 to 1,000", and below
+  others, though its group shows how many it had. Subtracting would be sharper, but would let a
+  group that lost requests clear a cluster.
 
 ## Rules that always hold
 1. No cluster's requests are counted twice.
@@ -29,7 +39,8 @@
 - The percentile is the shortest time within which at least that share of requests finished. One
   that's exactly the target meets it.
 - Two clusters are the same if their names differ only in case, in spaces at either end or in how
-  an accent is encoded. They're printed in lower case. Any other difference makes them two.
+  an accent is encoded. Case is Unicode's, so "ß" is "ss" and the ligature "ﬁ" is "fi". They're
+  printed in lower case. Any other difference makes them two.
 - A cluster "didn't answer" if it's in none of the chosen groups, after every histogram that lists
   it was tried. If its own fail and a group has it, the groups are chosen again around that one, and
   that choice is kept if it counts more clusters. Where several such groups overlap, a cluster that

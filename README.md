@@ -36,6 +36,13 @@ Target of 250 ms: undecided for the fleet, but met in the counted clusters
 Didn't answer: ams-2
 ```
 
+If a histogram that was received doesn't fit the list of slow clusters, it's named under the list:
+
+```text
+These histograms disagree with that list. Their requests over 250 ms:
+  120  iad-1 on B
+```
+
 It looks at the five minutes up to the last whole minute, unless you pass `--window` or `--end`.
 `--percentile 99.9` asks for another percentile, `--top` sets how many clusters are listed, and
 `--groups` lists the histograms behind the range. `--help` has the rest.
@@ -83,30 +90,34 @@ when they disagree. A *reading* is one choice of histograms that don't overlap.
 - Whichever reading is reported, it counts the same clusters as the first one did.
 - The range allows for as many requests as the fullest reading has, and takes in every reading's
   range that doesn't meet the reported one's. So the target is never called met while a reading
-  shows too many slow requests, nor missed while one shows enough fast ones. Which histograms make
-  up the readings is only tested.
+  shows more slow requests than that many allow, nor missed while one shows enough fast ones. Which
+  histograms make up the readings is only tested.
 - Whichever calls fail, each entry of the slow list has its clusters' real number of slow requests
   within its bounds, even if it's what was left of a group's. No counted cluster outside the list
-  had more than the bound for the others, which is 0 unless the list is full. The list's order, and
-  that it has the slowest clusters, are only tested.
+  had more than the bound for the others, which is 0 unless the list is full. Any wider bounds would
+  pass that proof too. The list's order, that it has the slowest clusters, and that its bounds are
+  as narrow as a cluster's own histograms allow, are only tested.
 
 The proofs start at the parsed replies and stop before the printing. The few lines of src/main.stet
 and src/inquiry.stet that pass one step's result to the next are only tested.
 
 **Checked on every call:** the histograms that were chosen to be added together don't overlap,
-replacing a group by smaller ones leaves the same clusters counted, and the pieces that are
-subtracted from a group are inside it. If one of these failed, the command would panic.
+replacing a group by smaller ones leaves the same clusters counted, the pieces that are subtracted
+from a group are inside it, and the histograms that narrow a cluster's count are of just that
+cluster. If one of these failed, the command would panic.
 
 **Only tested:**
 - Reading the monitors' replies, the retries, and the limits on time, on a reply's size and on calls
   at once.
 - Printing the report, and the exit code.
-- Choosing groups and working around failures.
-- That the verdict never goes against any one histogram that was received, or against the clusters'
-  own histograms together. One that has a cluster which wasn't counted is left out.
+- Choosing groups and working around failures. No cluster that can be counted is left out if one
+  group answers for all those whose own histograms fail.
+- That neither the verdict nor the range goes against any choice of received histograms that don't
+  overlap, and that the slow list goes against none without saying so. A histogram that has a
+  cluster which wasn't counted is left out, and NOTES.md says where the search stops.
 - That the target is settled whenever some choice of the clusters' own histograms would settle it,
-  if they agree and no call fails. The search for the narrowest range is a heuristic, so a narrower
-  one may exist.
+  or the groups with an edge at the target nest and have every cluster, if they agree and no call
+  fails. Beyond that the search is a heuristic, so another choice may settle it or be narrower.
 
 The tests use generated fleets whose real times are known, in which calls fail and histograms lose
 or mistime requests. They also use simulated network faults, and 5,000 clusters over a real socket,
