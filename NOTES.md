@@ -1,30 +1,12 @@
 # Notes
 
 ## Open questions
-- **Can the target be met while a cluster is silent?** The spec doesn't say. A silent cluster may
-  have had any number of requests of any speed, so the fleet's verdict is "undecided" then. The
-  verdict for the clusters that answered is printed beside it.
-- **What do the monitors speak?** The spec gives no API. Both are taken to speak the one in
-  README.md, in which every cluster has a histogram of its own, beside any groups that it's in.
 - **Should both monitors always be asked about the clusters that they share?** Today the second is
   only asked if its edges could sharpen the answer, or the first fails. So if A has all of a
   cluster's requests as fast and B has them all as slow, in the same buckets, the target is "met".
   Always asking both would notice that, for more calls and more "undecided".
-- **What if histograms that were received disagree?** Neither is taken to be right. Requests that
-  one reading has and another lacks may have taken any time, and if two readings' ranges don't
-  meet, the range takes in both. All that came are searched, even beside a failed call, for the
-  nonoverlapping ones with the most requests, and the most on either side of the target and of each
-  end of the range. Those count as readings too. The search's work is limited, so where dozens of
-  groups overlap without nesting, it may miss a worse choice. The slow list isn't corrected by the
-  other histograms, but those that go against it are named under it: the five that are furthest
-  off, and how many more there are.
 - **Is a catalog always complete?** It's taken to be, even if it's empty, so a cluster that both
   monitors have forgotten is neither counted nor named. Noticing that takes a list from the owner.
-- **Which requests are slow?** They're taken to be those that took longer than the target.
-- **Should a group's count narrow those of its clusters?** Today it's only used for clusters whose
-  own histograms fail. So a cluster with coarse edges may be listed as "0 to 1,000", and below
-  others, though its group shows how many it had. Subtracting would be sharper, but would let a
-  group that lost requests clear a cluster.
 
 ## Rules that always hold
 1. No cluster's requests are counted twice.
@@ -37,7 +19,11 @@
 
 ## Other rules
 - The percentile is the shortest time within which at least that share of requests finished. One
-  that's exactly the target meets it.
+  that's exactly the target meets it. A request is slow if it took longer than the target.
+- Both monitors speak the API in README.md, in which every cluster has a histogram of its own,
+  beside any groups that it's in.
+- A silent cluster leaves the fleet undecided, since it may have had any number of requests of any
+  speed. The verdict for the clusters that answered is printed beside it.
 - Two clusters are the same if their names differ only in case, in spaces at either end or in how
   an accent is encoded. Case is Unicode's, so "ß" is "ss" and the ligature "ﬁ" is "fi". They're
   printed in lower case. Any other difference makes them two.
@@ -52,10 +38,21 @@
   Retry-After, however many others have failed. A monitor gets at most 16 calls at once, and its own
   `--time-limit` for histograms. Calls under way at that limit get one more `--timeout`, and a
   Retry-After that ends later isn't waited for. The catalog gets as long again.
+- If histograms that were received disagree, neither is taken to be right. Requests that one reading
+  has and another lacks may have taken any time, and if two readings' ranges don't meet, the range
+  takes in both. All that came are searched, even beside a failed call, for the nonoverlapping ones
+  with the most requests, and the most on either side of the target and of each end of the range.
+  Those count as readings too. The search's work is limited, so where dozens of groups overlap
+  without nesting, it may miss a worse choice.
 - Of the ranges that were tried, one that settles the target is reported before a narrower one that
   doesn't.
 - Slow clusters are ordered by the slow requests that they surely had, and then by those that they
-  may have had. Those whose own histograms fail get what's left of their group's, together.
+  may have had.
+- In the slow list, a group's count is used only for those of its clusters whose own histograms
+  fail, which get what's left of it, together. So a cluster with coarse edges may be listed as
+  "0 to 1,000", and below others, though its group shows how many it had.
+- The slow list isn't corrected by the other histograms, but those that go against it are named
+  under it: the five that are furthest off, and how many more there are.
 - A cluster that may earn a place is looked up on both monitors if its count isn't exact, and gets
   the numbers that fit both. If none does, its bounds take in both. Requests that one histogram
   lacks are added to its upper bound first.
