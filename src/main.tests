@@ -342,6 +342,25 @@ test "a monitor that's down is named, and the other's clusters are still counted
   })
 }
 
+test "a monitor whose catalog is empty is named, and the fleet gets no verdict" {
+  with_monitors(() => {
+    (watching, label) = each((Monitor.a, "B"), (Monitor.b, "A"))
+    Peers.watch(Fleet {
+      times: Map.of_pairs([("x", requests(1000, 0, 0))]),
+      groups: [offer(watching, "x", "x", [100, 250])],
+    })
+
+    run = fleetp("--target 250ms")
+    expect run.exit_code == 3
+      and run.stdout.lines()[..3] == [
+        "p99: at most 100 ms",
+        "Target of 250 ms: undecided for the fleet, but met in the counted clusters",
+        "No catalog from monitor {label}, so any clusters that only it watches are left out: "
+          + "it lists no clusters",
+      ]
+  })
+}
+
 test "with both monitors down there's no range" {
   with_monitors(() => {
     for monitor in Monitor.all { set_peer(monitor.name, :down) }
