@@ -29,6 +29,11 @@ data HistogramBody is Json {
 
 // Returns every group that the monitor offers, with each cluster as a group of one.
 pub fn catalog(client: web.Client, monitor: Monitor) -> List<Group> {
+  claim if succeeds {
+    result.size > 0
+      and result.all(group => group.monitor == monitor and not group.clusters.is_empty())
+  }
+
   body = get<CatalogBody>(client, "/catalog")
   known = cluster_set(body.clusters.map(cluster => cluster.name))
   alone = body.clusters.map(cluster => GroupEntry {

@@ -13,6 +13,7 @@ pub data Timeouts { per_attempt: Duration, per_monitor: Duration }
 type Link { monitor: Monitor, site: web.Site, timeout: Duration, time_left: Duration }
 
 pub type Remote { a: Link, b: Link, window: Window }
+  claim @a.monitor is :a and @b.monitor is :b
 
 pub data MissingCatalog { monitor: Monitor, reason: Text }
 pub data Catalogs { groups: List<Group> = [], missing: List<MissingCatalog> = [] }
@@ -38,12 +39,22 @@ fn Link.client(self, time_left: Duration) -> web.Client {
   web.Client { site: @site, timeout: @timeout, retry }
 }
 
+// The monitor has added a cluster to the fleet, or else it's known that some may be left out.
+spec fn Catalogs.accounts_for(self, monitor: Monitor) -> Bool {
+  @groups.any(group => group.monitor == monitor and not group.clusters.is_empty())
+    or @missing.any(catalog => catalog.monitor == monitor)
+}
+
 pub fn Remote.catalogs(self) -> Catalogs {
+  claim every monitor: Monitor { result.accounts_for(monitor) }
+
   (a, b) = tasks.all(() => @a.catalog(), () => @b.catalog())
   Catalogs { groups: a.groups + b.groups, missing: a.missing + b.missing }
 }
 
 fn Link.catalog(self) -> Catalogs {
+  claim result.accounts_for(@monitor)
+
   groups = api.catalog(@client(@time_left), @monitor) catch e {
     return Catalogs { missing: [MissingCatalog { monitor: @monitor, reason: e.reason }] }
   }
