@@ -5,8 +5,6 @@
   only asked if its edges could sharpen the answer, or the first fails. So if A has all of a
   cluster's requests as fast and B has them all as slow, in the same buckets, the target is "met".
   Always asking both would notice that, for more calls and more "undecided".
-- **Is a catalog always complete?** It's taken to be, even if it's empty, so a cluster that both
-  monitors have forgotten is neither counted nor named. Noticing that takes a list from the owner.
 
 ## Rules that always hold
 1. No cluster's requests are counted twice.
@@ -16,6 +14,7 @@
 4. Every cluster that didn't answer is named beside the result.
 5. Looking at smaller groups never loses a cluster that was already counted.
 6. A cluster's real number of slow requests is within what the report says of it.
+7. The fleet gets no verdict while a monitor's catalog is missing or empty.
 
 ## Other rules
 - The percentile is the shortest time within which at least that share of requests finished. One

@@ -65,6 +65,10 @@ name of its own and a histogram, with bucket edges in milliseconds to at most th
  "groups": [{"name": "ams", "clusters": ["ams-1", "ams-2"], "edges_ms": [100]}]}
 ```
 
+A catalog that lists no cluster counts as missing, and leaves the fleet undecided. One with any
+cluster is taken to be complete, so a cluster that's in neither catalog is neither counted nor
+named. Both options are required, so if you have just one monitor, pass its URL twice.
+
 `GET /histogram?name=ams&start=…&end=…` gives one of those histograms for a window, and repeats the
 window. `clusters` has just those that it counted, so it leaves out any that didn't report. A count
 is of the requests that took longer than the edge before it and no longer than its own, and the last
@@ -86,7 +90,8 @@ when they disagree. A *reading* is one choice of histograms that don't overlap.
 - Whatever the real times inside those histograms' buckets were, their percentile is in the range.
 - The target is called met or missed exactly when the whole range lies on one side of it.
 - Every cluster of the catalogs that were read is reported as silent exactly when it wasn't counted.
-  The fleet gets no verdict while one is, or while a catalog is missing.
+  The fleet gets no verdict while one is, or while a catalog is missing. A catalog that lists no
+  cluster counts as missing.
 - Whichever reading is reported, it counts the same clusters as the first one did.
 - The range allows for as many requests as the fullest reading has, and takes in every reading's
   range that doesn't meet the reported one's. So the target is never called met while a reading

@@ -35,6 +35,10 @@ pub fn catalog(client: web.Client, monitor: Monitor) -> List<Group> {
   }
 
   body = get<CatalogBody>(client, "/catalog")
+
+  // A monitor that has just restarted may not know yet what it watches.
+  if body.clusters.is_empty() { fail Unusable { reason: "it lists no clusters" } }
+
   known = cluster_set(body.clusters.map(cluster => cluster.name))
   alone = body.clusters.map(cluster => GroupEntry {
     name: cluster.name,
@@ -43,7 +47,9 @@ pub fn catalog(client: web.Client, monitor: Monitor) -> List<Group> {
   })
 
   var groups = List<Group>(), names = Set<Text>()
-  for entry in alone + body.groups {
+  for at, entry in alone + body.groups {
+    invariant at == 0 or groups.size > 0
+
     if not names.add(entry.name) { fail Unusable { reason: "it lists {entry.name} twice" } }
     clusters = cluster_set(entry.clusters)
     if not known.has_all(clusters) {
@@ -85,6 +91,8 @@ fn get<T: Json + Owned>(client: web.Client, path: Url) -> T {
 
 // The monitors may spell a name in different cases, and that mustn't make two clusters of one.
 fn cluster_set(names: [Name]) -> Set<Text> {
+  claim if succeeds { result.size == names.size }
+
   var clusters = Set<Text>()
   for name in names {
     if not clusters.add(unicode.name_key(name)) {

@@ -68,6 +68,17 @@ test "an empty group is passed over" {
   expect read_catalog(good_catalog.replace(`["x","Y"]`, "[]")).size == 2
 }
 
+test "a catalog with no clusters is refused as that, whatever groups it has" {
+  groups = each(
+    "",
+    `{"name":"all","clusters":[],"edges_ms":[]}`,
+    `{"name":"all","clusters":["x"],"edges_ms":[]}`,
+  )
+  expect read_catalog(`{"clusters":[],"groups":[` + groups + "]\}") fails Unusable {
+    reason: "it lists no clusters",
+  }
+}
+
 table BadCatalog  | good: Str    | bad: Str     | reason: Str {
   same_cluster    | `"name":"y"` | `"name":"x"` | "it lists x twice"
   same_name       | `"all"`      | `"y"`        | "it lists y twice"

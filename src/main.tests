@@ -58,7 +58,9 @@ Servers is Peers {
     group = groups.first_where(group => request.query.get("name") == group.name)
       else panic("only listed groups are asked for")
     @calls.get_or_insert(group.label(), []).push(request.at)
-    if @mishaps.get(@tries(group.label()) - 1) is some(mishap) { return mishap }
+    if group.name != idle and @mishaps.get(@tries(group.label()) - 1) is some(mishap) {
+      return mishap
+    }
 
     var seen = copy @fleet
     if group.monitor is :b {
@@ -117,6 +119,17 @@ fn offer(monitor: Monitor, name: Str, clusters: Str, millis: [Int]) -> Group {
     clusters: names(clusters),
     edges: Edges(millis.map(ms => histogram.Micros(ms * 1000))),
   }
+}
+
+// A cluster with no requests and no mishaps.
+const idle = "idle"
+
+// A monitor that would have an empty catalog gets the idle cluster, so that there can be a verdict.
+fn Fleet.on_both_monitors(self) -> Fleet {
+  unused = Monitor.all.filter(monitor => @groups.all(group => group.monitor != monitor))
+  var fleet = copy self
+  fleet.groups.extend(unused.map(monitor => offer(monitor, idle, idle, [])))
+  fleet
 }
 
 fn requests(fast: Size, slow: Size, slow_ms: Int) -> List<Int> {
@@ -212,7 +225,10 @@ test "clusters whose own histograms fail share what's left of their group's slow
 }
 
 fn one_cluster(times: [Int], millis: [Int]) -> Fleet {
-  Fleet { times: Map.of_pairs([("ams", copy times)]), groups: [offer(:a, "ams", "ams", millis)] }
+  Fleet {
+    times: Map.of_pairs([("ams", copy times)]),
+    groups: [offer(:a, "ams", "ams", millis)],
+  }.on_both_monitors()
 }
 
 test "a cluster that the monitors spell differently is counted once" {
@@ -382,10 +398,12 @@ test "a monitor that hangs uses up only its own time" {
 test "each monitor's time limit is for all of its rounds together" {
   with_monitors(() => {
     monitor = each(Monitor.all)
-    Peers.watch(Fleet {
-      times: Map.of_pairs([("x", requests(0, 1, 450))]),
-      groups: ["x y z", "x y", "x", "y", "z"].map(name => offer(monitor, name, name, [100])),
-    })
+    Peers.watch(
+      Fleet {
+        times: Map.of_pairs([("x", requests(0, 1, 450))]),
+        groups: ["x y z", "x y", "x", "y", "z"].map(name => offer(monitor, name, name, [100])),
+      }.on_both_monitors()
+    )
 
     // The third round would start after 6 s.
     Peers.set_delay(3000)
@@ -449,7 +467,10 @@ fn ungrouped(size: Size, monitors: [Monitor]) -> Fleet {
     offer(monitor, "{monitor.name}{i}", "{monitor.name}{i}", [100])
   }))
 
-  Fleet { times: Map.of(groups, group => (group.name, requests(1, 0, 0))), groups }
+  Fleet {
+    times: Map.of(groups, group => (group.name, requests(1, 0, 0))),
+    groups,
+  }.on_both_monitors()
 }
 
 test "calls are still tried again when a monitor has been failing for a long time" {
@@ -458,7 +479,7 @@ test "calls are still tried again when a monitor has been failing for a long tim
     Peers.fail_first(1, FakeResponse { status: 503, delay_ms: 4000 })
     run = fleetp("--target 100ms")
     expect Peers.arrivals(:a).size == 400
-    expect run.exit_code == 0 and run.stdout.contains("in 200 clusters")
+    expect run.exit_code == 0 and run.stdout.contains("in 201 clusters")
   })
 }
 
