@@ -574,3 +574,111 @@ test "a report that can't be written isn't taken for a verdict" {
     expect process.wait_for_exit(1m) == 4
   })
 }
+
+// ## Clusters that both monitors watch
+
+// A has x's 1,000 requests within 100 ms.
+fn watch_x_twice(times_on_b: [Int], millis_on_b: [Int] = [100, 250]) {
+  Peers.watch(Fleet {
+    times: Map.of_pairs([("x", requests(1000, 0, 0))]),
+    groups: [offer(:a, "x", "x", [100, 250]), offer(:b, "x", "x", millis_on_b)],
+  })
+
+  Peers.misreport_on_b("x", times_on_b)
+}
+
+fn fleetp_on(first: Str, second: Str, arguments: Str = "") -> CommandResult {
+  run_command(
+    "--monitor-a {peer_address(first)} --monitor-b {peer_address(second)} --target 250ms {arguments}"
+  )
+}
+
+fn fleetp_in_each_order() -> CommandResult {
+  (first, second) = each(("a", "b"), ("b", "a"))
+  fleetp_on(first, second)
+}
+
+test "a monitor that has every request as fast can't hide the other's slow ones" {
+  with_monitors(() => {
+    watch_x_twice(requests(0, 1000, 450))
+    run = fleetp_in_each_order()
+    expect run.exit_code == 3
+      and run.stdout.starts_with("p99: could be anything\nTarget of 250 ms: undecided\n")
+  })
+}
+
+test "the monitor with worse edges is heard too" {
+  with_monitors(() => {
+    watch_x_twice(requests(950, 50, 450), millis_on_b: [128, 256])
+    expect fleetp_in_each_order().exit_code == 3
+  })
+}
+
+test "the target is missed if one monitor has lost the slow requests" {
+  with_monitors(() => {
+    watch_x_twice(requests(1000, 50, 450))
+    run = fleetp_in_each_order()
+    expect run.exit_code == 1 and run.stdout.contains("Counted 1,050 requests in 1 cluster,")
+  })
+}
+
+test "the target is met if one monitor has lost some fast requests" {
+  with_monitors(() => {
+    watch_x_twice(requests(980, 0, 0))
+    run = fleetp_in_each_order()
+    expect run.exit_code == 0 and run.stdout.contains("Counted 1,000 requests in 1 cluster,")
+    expect run.stdout.contains("Histograms of the same clusters differ by 20 requests.")
+  })
+}
+
+test "a second call that fails is listed, and the verdict stands" {
+  with_monitors(() => {
+    watch_x_twice(requests(1000, 0, 0))
+    Peers.break_group("x on B")
+    (first, second, label) = each(("a", "b", "B"), ("b", "a", "A"))
+    run = fleetp_on(first, second)
+    expect run.exit_code == 0 and not run.stdout.contains("Didn't answer")
+    expect run.stdout.contains("Histograms that couldn't be read:\n  x on {label}: ")
+  })
+}
+
+test "a group with coarser edges can't stand in for a cluster" {
+  with_monitors(() => {
+    Peers.watch(Fleet {
+      times: Map.of_pairs([("x", requests(1000, 0, 0)), ("y", requests(1000, 0, 0))]),
+      groups: [
+        offer(:a, "x", "x", [100, 250]),
+        offer(:a, "y", "y", [100, 250]),
+        offer(:a, "g", "x y", [100, 250]),
+        offer(:b, "x", "x", [100, 250]),
+        offer(:b, "y", "y", [100, 250]),
+        offer(:b, "g", "x y", [1000]),
+      ],
+    })
+
+    Peers.misreport_on_b("x", requests(950, 50, 450))
+    expect fleetp_in_each_order().exit_code == 3
+  })
+}
+
+test "one monitor can be given for both options" {
+  with_monitors(() => {
+    watch_x_twice([])
+    run = fleetp_on("a", "a")
+    expect run.exit_code == 0 and run.stdout.contains("Counted 1,000 requests in 1 cluster,")
+  })
+}
+
+test "both options are still required, and a mistake in them is named" {
+  with_monitors(() => {
+    (a, b) = ("--monitor-a http://monitor.example", "--monitor-b http://monitor.example")
+    (arguments, named) = each(
+      (a, "--monitor-b"),
+      (b, "--monitor-a"),
+      ("{a} --monitor-b ''", "--monitor-b"),
+      ("{a} {b} --end 2200-01-01T00:00:00Z", "future"),
+    )
+    run = run_command("{arguments} --target 250ms")
+    expect run.exit_code == 2 and run.stdout == "" and run.stderr.contains(named)
+  })
+}
