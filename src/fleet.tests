@@ -19,6 +19,8 @@ pub shared data Fleet {
   absent: Set<(Monitor, Text)> = Set(),
   // The histograms that are wrong, by their groups' labels.
   flaws: Map<Text, Flaw> = Map(),
+  // What a monitor gets wrong about a cluster, in all its histograms.
+  lapses: Map<(Monitor, Text), Flaw> = Map(),
   asked: List<Text> = [],
 }
 
@@ -38,12 +40,17 @@ pub fn Fleet.answer(self, group: Group) -> Answer {
   if @broken.has(group.label()) or clusters.is_empty() { return :failed("broken") }
 
   var counts = List.filled(group.edges.size + 1, Count(0))
-  for time in @times_of(clusters).filter_map(real => recorded(real, @flaws.get(group.label()))) {
+  seen = clusters.keys().flat_map(cluster => @times_seen_by(group.monitor, cluster))
+  for time in seen.filter_map(real => recorded(real, @flaws.get(group.label()))) {
     counts[group.edges.count(edge => edge < time)] += 1
   }
 
   buckets = histogram.buckets_of(group.edges, counts) else panic("the sizes match")
   :answered(Frozen.of(Histogram { group: Group { ..group, clusters }, buckets }))
+}
+
+fn Fleet.times_seen_by(self, monitor: Monitor, cluster: Text) -> List<Int> {
+  (@times.get(cluster) else []).filter_map(real => recorded(real, @lapses.get((monitor, cluster))))
 }
 
 fn recorded(time: Int, flaw: Flaw?) -> Int? {
@@ -62,6 +69,29 @@ pub fn Fleet.with_flaws(self, flaws: [Flaw?]) -> Fleet {
     if not flaws.is_empty() and flaws[i % flaws.size] is some(flaw) {
       flawed.flaws[offered.label()] = flaw
     }
+  }
+
+  flawed
+}
+
+// The cluster's own histogram, if the monitor lists it.
+pub fn Fleet.own(self, monitor: Monitor, cluster: Str) -> Group? {
+  @groups.first_where(offered => offered.monitor == monitor and offered.name == cluster)
+}
+
+pub fn Fleet.clusters(self) -> List<Text> {
+  Set.of(@groups.flat_map(offered => offered.clusters.keys())).keys()
+}
+
+pub fn Fleet.shared_clusters(self) -> List<Text> {
+  @clusters().filter(cluster => Monitor.all.all(monitor => @own(monitor, cluster) is not none))
+}
+
+// Gives the monitor these lapses for the shared clusters in turn, as far as they go.
+pub fn Fleet.with_lapses(self, monitor: Monitor, lapses: [Flaw?]) -> Fleet {
+  var flawed = copy self
+  for i, cluster in @shared_clusters() {
+    if lapses.get(i) is some(some(lapse)) { flawed.lapses[(monitor, cluster)] = lapse }
   }
 
   flawed

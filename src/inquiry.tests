@@ -1,8 +1,9 @@
 // These tests take generated fleets from the first call to the summary. Some of their calls fail,
 // and some of their histograms are wrong.
-import ./cover { Part }
+import ./cover { Group, Monitor, Part }
 import ./fleet { Flaw, Fleet, Sketch, Tick, group }
 import ./histogram { Micros }
+import ./percentile { Verdict }
 import ./report
 import ./summary { Question, Roster, Summary }
 import ./survey { Monitors }
@@ -141,6 +142,100 @@ test "the slow list goes against no histogram that was received, unless it says 
     inside = top.filter(suspect => part.group.clusters.has_all(Set.of(suspect.clusters)))
     expect inside.sum(suspect => suspect.slow.at_least)
       <= histogram.total(part.buckets) - shown_between([part], histogram.before_zero, target)
+  }
+}
+
+// ## Clusters that both monitors list
+
+// It has an edge between the target and each of the cluster's own, or at one of those two.
+fn is_close_enough(stand_in: Group, own: Group, target: Micros) -> Bool {
+  own.edges.all(edge => {
+    stand_in.edges.any(other => min(edge, target) <= other <= max(edge, target))
+  })
+}
+
+test "whatever fails, each monitor is asked about every cluster that both list" (
+  sketch: Sketch,
+  flaws: List<Flaw?>,
+  target: Tick,
+  percent: Percent,
+) {
+  var fleet = sketch.fleet(is_healthy: false).with_flaws(flaws)
+  _ = inquire_in(edit fleet, target, percent)
+  parts = received(fleet, Set.of(fleet.clusters()))
+  for cluster in fleet.shared_clusters() {
+    for monitor in Monitor.all {
+      own = fleet.own(monitor, cluster) else panic("it's shared")
+      expect fleet.asked.has(own.label()) or parts.any(part => {
+        part.group.monitor == monitor
+          and part.group.clusters.has(cluster)
+          and is_close_enough(part.group, own, target)
+      })
+    }
+  }
+}
+
+// Each cluster's own histogram, whether or not it was asked for. It's the preferred monitor's if
+// that one lists the cluster.
+fn own_histograms(fleet: Fleet, preferred: fn(Text) -> Monitor) -> List<Part> {
+  fleet.clusters().map(cluster => {
+    own = [preferred(cluster), :a, :b].filter_map(monitor => fleet.own(monitor, cluster))[0]
+    :answered(part) = fleet.answer(own) else panic("the fleet is healthy")
+    part
+  })
+}
+
+fn verdict_of(parts: [Part], target: Micros, percent: Percent) -> Verdict {
+  percentile.range(parts.flat_map(part => part.buckets), percent)
+      .map(range => percentile.verdict(range, target))
+    else :undecided
+}
+
+test "one monitor can't get a verdict past the other, unless it has more requests" (
+  sketch: Sketch,
+  lapses: [[Flaw?; 6]; 2],
+  percent: Percent,
+) {
+  flawed = sketch.fleet(is_healthy: true).with_lapses(:a, lapses[0]).with_lapses(:b, lapses[1])
+  for target in 0..=15 {
+    var fleet = copy flawed
+    outcome = inquire_in(edit fleet, target, percent)
+    if outcome.summary.for_fleet is :undecided { continue }
+
+    for monitor in Monitor.all {
+      parts = own_histograms(fleet, _ => monitor)
+      if parts.sum(part => histogram.total(part.buckets))
+          >= histogram.total(outcome.evidence.buckets()) {
+        expect [outcome.summary.for_fleet, :undecided].has(verdict_of(parts, target, percent))
+      }
+    }
+  }
+}
+
+test "if either monitor has merely lost requests, the fuller histograms settle the target" (
+  sketch: Sketch,
+  loser: Monitor,
+  losses: [Tick?; 6],
+  percent: Percent,
+) {
+  lossy = sketch.fleet(is_healthy: true)
+    .with_lapses(loser, losses.map(loss => loss.map(time => Flaw.loses_from(time))))
+  intact: Monitor = if loser is :a { :b } else { :a }
+  for target in 0..=15 {
+    var fleet = copy lossy
+    found = inquire_in(edit fleet, target, percent).summary.for_fleet
+    if percentile_of(fleet.times_of(Set.of(fleet.clusters())), percent) is some(actual) {
+      expect found != if actual <= target { :missed } else { :met }
+    }
+
+    // The loser's histograms of the clusters that it has all of may be the sharper ones.
+    for choice in [intact, loser] {
+      fuller = own_histograms(fleet, cluster => {
+        if fleet.lapses.has((loser, cluster)) { intact } else { choice }
+      })
+
+      expect [found, :undecided].has(verdict_of(fuller, target, percent))
+    }
   }
 }
 
