@@ -1,20 +1,23 @@
 # Notes
 
 ## Open questions
-- **Should both monitors always be asked about the clusters that they share?** Today the second is
-  only asked if its edges could sharpen the answer, or the first fails. So if A has all of a
-  cluster's requests as fast and B has them all as slow, in the same buckets, the target is "met".
-  Always asking both would notice that, for more calls and more "undecided".
+- **Is it enough that the monitors' order only matters at the margins?** Ties between histograms go
+  to monitor A. If the monitors time requests differently, that can still decide between a verdict
+  and "undecided": a contradiction is judged against the range that was chosen, and a group that
+  needn't be asked for may be read in just one order. Ruling that out would take every histogram of
+  both monitors, and another rule for contradictions.
 
 ## Rules that always hold
-1. No cluster's requests are counted twice.
+1. No cluster's requests are counted twice, even if both monitors are heard about it.
 2. The true percentile of the counted requests is inside the range. It's worked out from counts,
    and percentiles are never averaged.
 3. The target is called met or missed only when the whole possible range lies on one side of it.
 4. Every cluster that didn't answer is named beside the result.
-5. Looking at smaller groups never loses a cluster that was already counted.
+5. Neither looking at smaller groups nor a failed second call loses a cluster that was counted.
 6. A cluster's real number of slow requests is within what the report says of it.
 7. The fleet gets no verdict while a monitor's catalog is missing or empty.
+8. The target is never called met or missed before both monitors have been asked about every cluster
+   that they share, unless a monitor's time ran out.
 
 ## Other rules
 - The percentile is the shortest time within which at least that share of requests finished. One
@@ -37,6 +40,19 @@
   Retry-After, however many others have failed. A monitor gets at most 16 calls at once, and its own
   `--time-limit` for histograms. Calls under way at that limit get one more `--timeout`, and a
   Retry-After that ends later isn't waited for. The catalog gets as long again.
+- A group stands in for a shared cluster if it counts it, and its nearest edge on each side of the
+  target is at least as close as in the cluster's own histogram on that monitor. An edge at the
+  target serves for both sides. It's only used if that's so for all its shared clusters, and all its
+  clusters were counted. If it fails, leaves a cluster out or answers with worse edges, the
+  cluster's own histogram is asked for.
+- The calls for that second opinion come after all the others, under the same limits. If one fails
+  or there's no time for it, it's listed, the cluster is still counted, and the verdict stands.
+- What each monitor says of the shared clusters is added to the rest of the fleet, as a reading. That
+  may take calls for clusters that aren't shared, unless nothing has disagreed and the target is met
+  with room for all that the monitor may have as slow.
+- Where one monitor has merely lost requests, the fuller histograms can settle the target, whichever
+  monitor is named first. In a fleet with shared clusters, so can any other choice of received
+  histograms that counts every cluster, if none contradicts it.
 - If histograms that were received disagree, neither is taken to be right. Requests that one reading
   has and another lacks may have taken any time, and if two readings' ranges don't meet, the range
   takes in both. All that came are searched, even beside a failed call, for the nonoverlapping ones

@@ -3,7 +3,8 @@
 `fleetp` finds the time within which 99% of a fleet's requests finished, from the histograms of two
 monitoring servers. Their bucket edges differ and some clusters are on both, so it chooses groups
 that don't overlap, and gives the range that the percentile has to lie in. It descends into smaller
-groups where their edges could narrow that range, and to find who had the most slow requests.
+groups where their edges could narrow that range, and to find who had the most slow requests. Before
+it gives a verdict, it asks both monitors about every cluster that they share.
 
 ## Try it
 

@@ -21,7 +21,7 @@ pub fn add_witnesses(received: [Part], edit readings: Readings) {
 
 // The covers that say the most about which side of `time` the percentile is on: those with the most
 // requests, with the most that were surely slower, and with the most that surely weren't.
-fn witnesses(received: [Part], time: Micros) -> List<Cover> {
+pub fn witnesses(received: [Part], time: Micros) -> [Cover; 3] {
   [
     heaviest(received, part => total(part.buckets)),
     heaviest(received, part => total(part.buckets) - possibly_within(part.buckets, time)),

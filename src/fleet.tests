@@ -97,6 +97,25 @@ pub fn Fleet.with_lapses(self, monitor: Monitor, lapses: [Flaw?]) -> Fleet {
   flawed
 }
 
+fn opposite(monitor: Monitor) -> Monitor {
+  if monitor is :a { :b } else { :a }
+}
+
+// The same fleet, with the monitors named in the other order.
+pub fn Fleet.swapped(self) -> Fleet {
+  var swapped = Fleet { times: @times, groups: [] }
+  for offered in @groups.sorted_by(offered => Int(opposite(offered.monitor))) {
+    renamed = Group { ..offered, monitor: opposite(offered.monitor) }
+    if @broken.has(offered.label()) { swapped.broken.add(renamed.label()) }
+    if @flaws.get(offered.label()) is some(flaw) { swapped.flaws[renamed.label()] = flaw }
+    swapped.groups.push(renamed)
+  }
+
+  for (monitor, cluster) in @absent { swapped.absent.add((opposite(monitor), cluster)) }
+  for (monitor, cluster), lapse in @lapses { swapped.lapses[(opposite(monitor), cluster)] = lapse }
+  swapped
+}
+
 pub fn Fleet.times_of(self, clusters: Set<Text>) -> List<Int> {
   clusters.keys().flat_map(cluster => @times.get(cluster) else [])
 }

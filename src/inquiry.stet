@@ -3,6 +3,7 @@ import ./cross_check
 import ./dispute { Dispute }
 import ./percentile { Percent }
 import ./readings { Evidence, Readings }
+import ./second_opinion
 import ./sharpen
 import ./slow_tail { Places, Ranking }
 import ./survey { Survey }
@@ -18,6 +19,9 @@ pub fn inquire(edit survey: Survey, percent: Percent, places: Places) -> Finding
   ranking = slow_tail.rank(edit survey, first, places)
   tried.add(ranking.cover)
   sharpen.sharpen(edit survey, first, edit tried)
+
+  // This comes last, so that a monitor that's slow over it has no less time for the rest.
+  second_opinion.hear_both(edit survey, first.clusters, edit tried)
 
   received = survey.received(first.clusters)
   cross_check.add_witnesses(received, edit tried)

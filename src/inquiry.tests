@@ -239,6 +239,33 @@ test "if either monitor has merely lost requests, the fuller histograms settle t
   }
 }
 
+test "with no groups, the monitors' order only matters if a contradiction unsettles the target" (
+  sketch: Sketch,
+  flaws: List<Flaw?>,
+  percent: Percent,
+) {
+  var ungrouped = sketch.fleet(is_healthy: false).with_flaws(flaws)
+  ungrouped.groups.retain(offered => offered.clusters.has(offered.name))
+  for target in 0..=15 {
+    var fleet = copy ungrouped, swapped = ungrouped.swapped()
+    outcomes = [inquire_in(edit fleet, target, percent), inquire_in(edit swapped, target, percent)]
+    verdicts = Set.of(outcomes.map(outcome => outcome.summary.for_counted))
+    expect verdicts.size == 1 or outcomes.any(outcome => {
+      outcome.summary.for_counted is :undecided and not outcome.evidence.contradictions.is_empty()
+    })
+  }
+}
+
+test "a group that lost a shared cluster's requests is split, though its own count is no lower" {
+  var fleet = Fleet {
+    times: Map.of_pairs([("x", [1]), ("y", [0])]),
+    groups: [group(:a, "x", [0]), group(:b, "x"), group(:b, "y", [0]), group(:b, "x y", [0])],
+    lapses: Map.of_pairs([((Monitor.b, "x"), Flaw.loses_from(0))]),
+  }
+
+  expect inquire_in(edit fleet, 0, 0.001).summary.for_fleet == :met
+}
+
 // ## Disagreements that only the drill-down meets
 // Each cluster has 250 requests. A slow one takes 14, and the target is 10.
 

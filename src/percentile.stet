@@ -7,7 +7,7 @@ import ./histogram {
 pub type Percent = Decimal(3) where 0 < it <= 100
 
 // The percentile is the shortest time within which at least this many requests finished.
-fn rank(requests: i128, percent: Percent) -> i128 {
+pub fn rank(requests: i128, percent: Percent) -> i128 {
   require requests > 0
   claim 100_000 * (result - 1) < requests * percent.units <= 100_000 * result
   claim 1 <= result <= requests

@@ -197,8 +197,7 @@ pub fn Readings.add(edit self, cover: Cover) {
   @all.push(read_cover(cover, @most_requests, @percent))
 }
 
-// A witness can count against the result, but never be it. So it may lack some of the clusters, and
-// may have been chosen by its counts.
+// A witness can count against the result, but never be it. So it may lack some of the clusters.
 pub fn Readings.add_witness(edit self, cover: Cover) {
   require @all[0].cover.clusters.has_all(cover.clusters)
   claim identical(@witnesses, old @witnesses + [cover])

@@ -1,6 +1,6 @@
 // Chooses groups that don't overlap, and asks for their histograms. No group is asked for twice.
-import ./cover { Cover, Group, Histogram, Part }
-import ./histogram { Micros }
+import ./cover { Cover, Group, Histogram, Monitor, Part }
+import ./histogram { Micros, edge_from, edge_until }
 
 pub type Answer = answered(Part) | failed(reason: Text)
 
@@ -19,6 +19,8 @@ pub type Survey {
   pub readonly offers: List<Offer>,
   // Every cluster that a catalog lists, with the offers that a catalog puts it in.
   by_cluster: Map<Text, List<OfferId>>,
+  // The offer of each cluster's own histogram, on each monitor that lists it.
+  own: Map<(Monitor, Text), OfferId>,
   pub readonly target: Micros,
 }
 
@@ -27,12 +29,17 @@ pub fn Survey.new(groups: [Group], target: Micros) -> Survey {
     result.lists(cluster) == groups.any(group => group.clusters.has(cluster))
   }
 
-  var by_cluster = Map<Text, List<OfferId>>()
+  var by_cluster = Map<Text, List<OfferId>>(), own = Map<(Monitor, Text), OfferId>()
   for id, group in groups {
-    for cluster in group.clusters { by_cluster.get_or_insert(cluster, []).push(id) }
+    for cluster in group.clusters {
+      by_cluster.get_or_insert(cluster, []).push(id)
+
+      // A catalog has its clusters before its groups, some of which may have just one.
+      if group.clusters.size == 1 { _ = own.get_or_insert((group.monitor, cluster), id) }
+    }
   }
 
-  Survey { offers: groups.map(group => Offer { group }), by_cluster, target }
+  Survey { offers: groups.map(group => Offer { group }), by_cluster, own, target }
 }
 
 pub spec fn Survey.lists(self, cluster: Text) -> Bool { @by_cluster.has(cluster) }
@@ -139,6 +146,16 @@ pub fn Survey.received(self, clusters: Set<Text>) -> List<Part> {
   @parts(@offers_within(clusters).filter(id => @offers[id].answer is not none))
 }
 
+// Covers as many of the clusters as it can without a call.
+pub fn Survey.received_cover(self, clusters: Set<Text>) -> Cover {
+  @pack_received(@offers_within(clusters))
+}
+
+fn Survey.pack_received(self, candidates: [OfferId]) -> Cover {
+  received = candidates.filter(id => @offers[id].answer is some(:answered(_)))
+  Cover.of(@parts(@pack(received, _ => 0))) else panic("a plan has no overlaps")
+}
+
 // Picks offers that don't overlap, in order of priority. After that larger groups come first, since
 // they take fewer calls, and then those whose edges are closest around the target.
 fn Survey.pack(self, candidates: [OfferId], priority: fn(Group) -> Int) -> List<OfferId> {
@@ -186,5 +203,50 @@ fn Survey.parts(self, plan: [OfferId]) -> List<Part> {
   plan.map(id => {
     some(:answered(part)) = @offers[id].answer else panic("a finished plan has all its answers")
     part
+  })
+}
+
+// ## Clusters that both monitors list
+
+fn Survey.is_shared(self, cluster: Text) -> Bool {
+  @own.has((:a, cluster)) and @own.has((:b, cluster))
+}
+
+// Asks each monitor about every shared cluster, in a group if one can stand in for it.
+pub fn Survey.ask_about_shared(edit self, counted: Set<Text>) {
+  _ = @ask(Monitor.all.flat_map(monitor => @pack(@stand_ins(monitor, counted), _ => 0)))
+
+  // A group may have failed, left a cluster out or answered with other edges.
+  heard = Monitor.all.map(monitor => @account(monitor, counted).clusters)
+  unheard = @own.filter_map(((monitor, cluster), id) => {
+    if @is_shared(cluster) and not heard[Int(monitor)].has(cluster) { id } else { none }
+  })
+
+  _ = @ask(unheard)
+}
+
+// What the monitor has said of the shared clusters, in histograms that can be added together.
+pub fn Survey.account(self, monitor: Monitor, counted: Set<Text>) -> Cover {
+  @pack_received(@stand_ins(monitor, counted))
+}
+
+// The monitor's offers that have shared clusters, and can stand in for all of those. One that has a
+// cluster which wasn't counted can't be compared with the result.
+fn Survey.stand_ins(self, monitor: Monitor, counted: Set<Text>) -> List<OfferId> {
+  @offers_within(counted).filter(id => {
+    group = @offers[id].group
+    if group.monitor != monitor { return false }
+    shared = group.clusters.filter(cluster => @is_shared(cluster))
+    not shared.is_empty() and @can_stand_in(group, shared)
+  })
+}
+
+// Whether its edges are as close to the target, on each side, as each of these clusters' own.
+pub fn Survey.can_stand_in(self, group: Group, clusters: Set<Text>) -> Bool {
+  (before, after) = (edge_until(group.edges, @target), edge_from(group.edges, @target))
+  clusters.all(cluster => {
+    id = @own.get((group.monitor, cluster)) else panic("a catalog lists its groups' clusters")
+    edges = @offers[id].group.edges
+    edge_until(edges, @target) <= before and after <= edge_from(edges, @target)
   })
 }
