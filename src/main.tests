@@ -669,6 +669,42 @@ test "one monitor can be given for both options" {
   })
 }
 
+// Both monitors list these fast clusters, and have no groups.
+fn watched_twice(size: Size) -> Fleet {
+  clusters = List.filled_by(size, i => "c{i}")
+  Fleet {
+    times: Map.of(clusters, cluster => (cluster, requests(1, 0, 0))),
+    groups: Monitor.all.flat_map(monitor => clusters.map(name => offer(monitor, name, name, [
+      250,
+    ]))),
+  }
+}
+
+test "the second monitor's time goes first to the clusters that only it has" {
+  with_monitors(() => {
+    var fleet = watched_twice(100)
+    fleet.groups.push(offer(:b, "last", "last", [250]))
+    fleet.groups.push(offer(:a, "all", fleet.times.keys().join(" "), [250]))
+    Peers.watch(fleet)
+    Peers.set_delay(3000)
+    run = fleetp_on("a", "b", "--time-limit 5s")
+    expect run.exit_code == 0 and run.stdout.contains("Counted 100 requests in 101 clusters")
+    expect Peers.arrivals(:b).size == 17 and not run.stdout.contains("Didn't answer")
+    expect run.stdout.contains("c99 on B: not asked, since --time-limit had passed")
+  })
+}
+
+test "a second monitor that hangs doesn't take the verdict away" {
+  with_monitors(() => {
+    Peers.watch(watched_twice(40))
+    set_peer_behavior("b", Behavior { path: "/histogram", response: :stall })
+    started = scenarios.now()
+    run = fleetp_on("a", "b", "--time-limit 8s")
+    expect run.exit_code == 0 and run.stdout.contains("Counted 40 requests in 40 clusters")
+    expect scenarios.now() - started <= 13_500
+  })
+}
+
 test "both options are still required, and a mistake in them is named" {
   with_monitors(() => {
     (a, b) = ("--monitor-a http://monitor.example", "--monitor-b http://monitor.example")
