@@ -40,6 +40,8 @@
   Retry-After, however many others have failed. A monitor gets at most 16 calls at once, and its own
   `--time-limit` for histograms. Calls under way at that limit get one more `--timeout`, and a
   Retry-After that ends later isn't waited for. The catalog gets as long again.
+- A URL that's given for both options is asked as A and then as B, so it still gets at most 16 calls
+  at once.
 - A group stands in for a shared cluster if it counts it, and its nearest edge on each side of the
   target is at least as close as in the cluster's own histogram on that monitor. An edge at the
   target serves for both sides. It's only used if that's so for all its shared clusters, and all its

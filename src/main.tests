@@ -95,6 +95,12 @@ fn Servers.arrivals(self, monitor: Monitor) -> List<Moment> {
     .flat_map(times => times)
 }
 
+// The most calls that the monitor had at once, if each took a second.
+fn Servers.most_at_once(self, monitor: Monitor) -> Int? {
+  arrivals = @arrivals(monitor)
+  arrivals.map(now => Int(arrivals.count(came => came <= now < came + 1s))).max()
+}
+
 fn edges_ms(group: Group) -> List<Int> { group.edges.map(edge => edge / 1000) }
 
 fn Servers.leave_out(edit self, monitor: Monitor, cluster: Str) {
@@ -523,9 +529,7 @@ test "each monitor gets 16 calls at once, and no more" {
     expect fleetp("--target 100ms").exit_code == 0
 
     for monitor in Monitor.all {
-      arrivals = Peers.arrivals(monitor)
-      at_once = arrivals.map(now => arrivals.count(came => came <= now < came + 1s))
-      expect arrivals.size == 40 and at_once.max() == 16
+      expect Peers.arrivals(monitor).size == 40 and Peers.most_at_once(monitor) == 16
     }
 
     // Neither monitor waits for the other.
@@ -702,6 +706,17 @@ test "a second monitor that hangs doesn't take the verdict away" {
     run = fleetp_on("a", "b", "--time-limit 8s")
     expect run.exit_code == 0 and run.stdout.contains("Counted 40 requests in 40 clusters")
     expect scenarios.now() - started <= 13_500
+  })
+}
+
+test "a monitor gets 16 calls at once about shared clusters, even if it's given for both options" {
+  with_monitors(() => {
+    // The group settles the target, but can't stand in.
+    var fleet = watched_twice(40)
+    fleet.groups.push(offer(:a, "all", fleet.times.keys().join(" "), [100]))
+    Peers.watch(fleet)
+    Peers.set_delay(1000)
+    expect fleetp_on("a", each("a", "b")).exit_code == 0 and Peers.most_at_once(:a) == 16
   })
 }
 

@@ -12,14 +12,14 @@ pub data Timeouts { per_attempt: Duration, per_monitor: Duration }
 // Each monitor has its own time, so one that hangs can't use up the other's.
 type Link { monitor: Monitor, site: web.Site, timeout: Duration, time_left: Duration }
 
-pub type Remote { a: Link, b: Link, window: Window }
+pub type Remote { a: Link, b: Link, window: Window, is_one_server: Bool }
   claim @a.monitor is :a and @b.monitor is :b
 
 pub data MissingCatalog { monitor: Monitor, reason: Text }
 pub data Catalogs { groups: List<Group> = [], missing: List<MissingCatalog> = [] }
 
 pub fn Remote.new(a: Url, b: Url, window: Window, timeouts: Timeouts) -> Remote {
-  Remote { a: link_to(:a, a, timeouts), b: link_to(:b, b, timeouts), window }
+  Remote { a: link_to(:a, a, timeouts), b: link_to(:b, b, timeouts), window, is_one_server: a == b }
 }
 
 fn link_to(monitor: Monitor, url: Url, timeouts: Timeouts) -> Link {
@@ -64,7 +64,13 @@ fn Link.catalog(self) -> Catalogs {
 
 pub Remote is Monitors {
   fn histograms(edit self, groups: [Group]) -> Monitors.histograms {
-    (a, b) = tasks.all(() => @a.ask(groups, @window), () => @b.ask(groups, @window))
+    // One server that stands for both monitors mustn't get twice the calls at once.
+    (a, b) = if @is_one_server {
+      (@a.ask(groups, @window), @b.ask(groups, @window))
+    } else {
+      tasks.all(() => @a.ask(groups, @window), () => @b.ask(groups, @window))
+    }
+
     @a.time_left -= a.waited
     @b.time_left -= b.waited
     :ok((a.answers + b.answers).sorted_by(entry => entry.0).map(entry => entry.1))
