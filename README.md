@@ -93,6 +93,9 @@ when they disagree. A *reading* is one choice of histograms that don't overlap.
 - Every cluster of the catalogs that were read is reported as silent exactly when it wasn't counted.
   The fleet gets no verdict while one is, or while a catalog is missing. A catalog that lists no
   cluster counts as missing.
+- Before there's a result, each monitor has sent a group that can stand in for each cluster that
+  both list, or else the cluster's own histogram was asked for. That call may have failed, or been
+  dropped at the time limit. That what comes back is held against the result is only tested.
 - Whichever reading is reported, it counts the same clusters as the first one did.
 - The range allows for as many requests as the fullest reading has, and takes in every reading's
   range that doesn't meet the reported one's. So the target is never called met while a reading
@@ -121,6 +124,11 @@ cluster. If one of these failed, the command would panic.
 - That neither the verdict nor the range goes against any choice of received histograms that don't
   overlap, and that the slow list goes against none without saying so. A histogram that has a
   cluster which wasn't counted is left out, and NOTES.md says where the search stops.
+- That, if no call fails and each monitor's groups agree with its clusters, no verdict is the
+  opposite of what one monitor's own histograms give, unless those have fewer requests. And that if
+  one monitor has merely lost requests, the target is settled whenever the other's own histograms
+  settle it. NOTES.md says where the monitors' order can still matter.
+- That a fleet with no shared cluster takes no calls for a second opinion.
 - That the target is settled whenever some choice of the clusters' own histograms would settle it,
   or the groups with an edge at the target nest and have every cluster, if they agree and no call
   fails. Beyond that the search is a heuristic, so another choice may settle it or be narrower.

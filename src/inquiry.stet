@@ -14,6 +14,9 @@ pub fn inquire(edit survey: Survey, percent: Percent, places: Places) -> Finding
   // A cluster whose calls fail stays on the roster, so that it's named.
   claim every cluster: Text { survey.lists(cluster) == (old survey).lists(cluster) }
 
+  // There are no findings until both monitors have been asked about every cluster that they share.
+  claim survey.has_heard_both()
+
   first = survey.first_cover()
   var tried = Readings.new(first, percent, survey.target)
   ranking = slow_tail.rank(edit survey, first, places)

@@ -10,6 +10,8 @@ import ./survey { Survey }
 
 // Asks each monitor about the clusters that both list, and adds readings of `counted` from that.
 pub fn hear_both(edit survey: Survey, counted: Set<Text>, edit readings: Readings) {
+  claim survey.has_heard_both()
+
   survey.ask_about_shared(counted)
   accounts = Monitor.all.map(monitor => (monitor, survey.account(monitor, counted)))
   if accounts.all(((_, account)) => account.parts.is_empty()) { return }

@@ -1,6 +1,6 @@
 // Chooses groups that don't overlap, and asks for their histograms. No group is asked for twice.
 import ./cover { Cover, Group, Histogram, Monitor, Part }
-import ./histogram { Micros, edge_from, edge_until }
+import ./histogram { Edges, Micros, edge_from, edge_until }
 
 pub type Answer = answered(Part) | failed(reason: Text)
 
@@ -23,10 +23,27 @@ pub type Survey {
   own: Map<(Monitor, Text), OfferId>,
   pub readonly target: Micros,
 }
+  claim every offer in @offers {
+    if offer.answer is some(:answered(part)) { identical(offer.group, part.group) }
+  }
 
 pub fn Survey.new(groups: [Group], target: Micros) -> Survey {
   claim every cluster: Text {
     result.lists(cluster) == groups.any(group => group.clusters.has(cluster))
+  }
+
+  // It knows the own histogram of every cluster that a monitor lists.
+  claim every group in groups {
+    every cluster in group.clusters {
+      if group.clusters.size == 1 { result.own.has((group.monitor, cluster)) }
+    }
+  }
+
+  claim every key, id in result.own {
+    id < groups.size
+      and groups[id].monitor == key.0
+      and groups[id].clusters.size == 1
+      and groups[id].clusters.has(key.1)
   }
 
   var by_cluster = Map<Text, List<OfferId>>(), own = Map<(Monitor, Text), OfferId>()
@@ -82,6 +99,8 @@ pub fn Survey.first_cover(edit self) -> Cover {
 
 // Covers as many of the clusters as it can, taking groups in order of priority and then of size.
 pub fn Survey.cover(edit self, clusters: Set<Text>, priority: fn(Survey, Group) -> Int) -> Cover {
+  claim if (old self).has_heard_both() { @has_heard_both() }
+
   loop {
     plan = @pack(@offers_within(clusters), group => priority(self, group))
     if not @ask(plan) {
@@ -152,6 +171,14 @@ pub fn Survey.received_cover(self, clusters: Set<Text>) -> Cover {
 }
 
 fn Survey.pack_received(self, candidates: [OfferId]) -> Cover {
+  claim every cluster in result.clusters {
+    candidates.any(
+      id => id < @offers.size
+        and @offers[id].answer is some(:answered(_))
+        and @offers[id].group.clusters.has(cluster)
+    )
+  }
+
   received = candidates.filter(id => @offers[id].answer is some(:answered(_)))
   Cover.of(@parts(@pack(received, _ => 0))) else panic("a plan has no overlaps")
 }
@@ -159,6 +186,8 @@ fn Survey.pack_received(self, candidates: [OfferId]) -> Cover {
 // Picks offers that don't overlap, in order of priority. After that larger groups come first, since
 // they take fewer calls, and then those whose edges are closest around the target.
 fn Survey.pack(self, candidates: [OfferId], priority: fn(Group) -> Int) -> List<OfferId> {
+  claim every id in result { candidates.has(id) }
+
   ranks = candidates.map(id => {
     group = @offers[id].group
     (-priority(group), -group.clusters.size, histogram.gap_around(group.edges, @target), id)
@@ -178,6 +207,12 @@ fn Survey.pack(self, candidates: [OfferId], priority: fn(Group) -> Int) -> List<
 // Asks for those that haven't been asked for yet, and returns whether there were any.
 fn Survey.ask(edit self, plan: [OfferId]) -> Bool {
   claim @follows(old self)
+  claim if (old self).has_heard_both() { @has_heard_both() }
+  claim identical(@own, old @own) and @offers.size == (old @offers).size
+  claim every id in plan { @offers[id].answer is not none }
+  claim every id, before in old @offers {
+    identical(@offers[id], before) or before.answer is none and @offers[id].answer is not none
+  }
 
   unasked = plan.filter(id => @offers[id].answer is none)
   if unasked.is_empty() { return false }
@@ -188,6 +223,8 @@ fn Survey.ask(edit self, plan: [OfferId]) -> Bool {
     invariant every at, before in old @offers {
       if before.answer is not none { identical(@offers[at], before) }
     }
+
+    invariant every done in unasked[..i] { @offers[done].answer is not none }
 
     edit offer = @offers[id]
     if answers[i] is :answered(part) { offer.group = part.group }
@@ -212,8 +249,41 @@ fn Survey.is_shared(self, cluster: Text) -> Bool {
   @own.has((:a, cluster)) and @own.has((:b, cluster))
 }
 
+// Its edges are at least as close to the target as the other's, on each side.
+spec fn is_as_close(edges: Edges, other: Edges, target: Micros) -> Bool {
+  every edge in other {
+    edges.any(near => min(edge, target) <= near <= max(edge, target))
+  }
+}
+
+spec fn Survey.is_close_for(self, group: Group, cluster: Text) -> Bool {
+  @own.get((group.monitor, cluster)) is some(id)
+    and id < @offers.size
+    and is_as_close(group.edges, @offers[id].group.edges, @target)
+}
+
+// The monitor was asked for the cluster's own histogram, or has sent one that stands in for it.
+spec fn Survey.has_heard(self, monitor: Monitor, cluster: Text, own: Offer) -> Bool {
+  own.answer is not none or @offers.any(offer => {
+    offer.answer is some(:answered(_))
+      and offer.group.monitor == monitor
+      and offer.group.clusters.has(cluster)
+      and is_as_close(offer.group.edges, own.group.edges, @target)
+  })
+}
+
+pub spec fn Survey.has_heard_both(self) -> Bool {
+  every key, id in @own {
+    if @own.has((:a, key.1)) and @own.has((:b, key.1)) and id < @offers.size {
+      @has_heard(key.0, key.1, @offers[id])
+    }
+  }
+}
+
 // Asks each monitor about every shared cluster, in a group if one can stand in for it.
 pub fn Survey.ask_about_shared(edit self, counted: Set<Text>) {
+  claim @has_heard_both()
+
   _ = @ask(Monitor.all.flat_map(monitor => @pack(@stand_ins(monitor, counted), _ => 0)))
 
   // A group may have failed, left a cluster out or answered with other edges.
@@ -227,12 +297,26 @@ pub fn Survey.ask_about_shared(edit self, counted: Set<Text>) {
 
 // What the monitor has said of the shared clusters, in histograms that can be added together.
 pub fn Survey.account(self, monitor: Monitor, counted: Set<Text>) -> Cover {
+  claim every cluster in result.clusters {
+    if @is_shared(cluster) and @own.get((monitor, cluster)) is some(id) and id < @offers.size {
+      @has_heard(monitor, cluster, @offers[id])
+    }
+  }
+
   @pack_received(@stand_ins(monitor, counted))
 }
 
 // The monitor's offers that have shared clusters, and can stand in for all of those. One that has a
 // cluster which wasn't counted can't be compared with the result.
 fn Survey.stand_ins(self, monitor: Monitor, counted: Set<Text>) -> List<OfferId> {
+  claim every id in result {
+    id < @offers.size
+      and @offers[id].group.monitor == monitor
+      and every cluster in @offers[id].group.clusters {
+        if @is_shared(cluster) { @is_close_for(@offers[id].group, cluster) }
+      }
+  }
+
   @offers_within(counted).filter(id => {
     group = @offers[id].group
     if group.monitor != monitor { return false }
@@ -243,6 +327,10 @@ fn Survey.stand_ins(self, monitor: Monitor, counted: Set<Text>) -> List<OfferId>
 
 // Whether its edges are as close to the target, on each side, as each of these clusters' own.
 pub fn Survey.can_stand_in(self, group: Group, clusters: Set<Text>) -> Bool {
+  claim if result {
+    every cluster in clusters { @is_close_for(group, cluster) }
+  }
+
   (before, after) = (edge_until(group.edges, @target), edge_from(group.edges, @target))
   clusters.all(cluster => {
     id = @own.get((group.monitor, cluster)) else panic("a catalog lists its groups' clusters")
