@@ -207,11 +207,10 @@ fn Survey.pack(self, candidates: [OfferId], priority: fn(Group) -> Int) -> List<
 // Asks for those that haven't been asked for yet, and returns whether there were any.
 fn Survey.ask(edit self, plan: [OfferId]) -> Bool {
   claim @follows(old self)
-  claim if (old self).has_heard_both() { @has_heard_both() }
   claim identical(@own, old @own) and @offers.size == (old @offers).size
   claim every id in plan { @offers[id].answer is not none }
-  claim every id, before in old @offers {
-    identical(@offers[id], before) or before.answer is none and @offers[id].answer is not none
+  claim every key, id in @own {
+    if (old self).has_heard(key.0, key.1, id) { @has_heard(key.0, key.1, id) }
   }
 
   unasked = plan.filter(id => @offers[id].answer is none)
@@ -222,6 +221,10 @@ fn Survey.ask(edit self, plan: [OfferId]) -> Bool {
   for i, id in unasked {
     invariant every at, before in old @offers {
       if before.answer is not none { identical(@offers[at], before) }
+    }
+
+    invariant every at, before in old @offers {
+      identical(@offers[at], before) or @offers[at].answer is not none
     }
 
     invariant every done in unasked[..i] { @offers[done].answer is not none }
@@ -263,20 +266,19 @@ spec fn Survey.is_close_for(self, group: Group, cluster: Text) -> Bool {
 }
 
 // The monitor was asked for the cluster's own histogram, or has sent one that stands in for it.
-spec fn Survey.has_heard(self, monitor: Monitor, cluster: Text, own: Offer) -> Bool {
-  own.answer is not none or @offers.any(offer => {
-    offer.answer is some(:answered(_))
-      and offer.group.monitor == monitor
-      and offer.group.clusters.has(cluster)
-      and is_as_close(offer.group.edges, own.group.edges, @target)
-  })
+spec fn Survey.has_heard(self, monitor: Monitor, cluster: Text, own: OfferId) -> Bool {
+  own < @offers.size
+    and (@offers[own].answer is not none or @offers.any(offer => {
+      offer.answer is some(:answered(_))
+        and offer.group.monitor == monitor
+        and offer.group.clusters.has(cluster)
+        and is_as_close(offer.group.edges, @offers[own].group.edges, @target)
+    }))
 }
 
 pub spec fn Survey.has_heard_both(self) -> Bool {
   every key, id in @own {
-    if @own.has((:a, key.1)) and @own.has((:b, key.1)) and id < @offers.size {
-      @has_heard(key.0, key.1, @offers[id])
-    }
+    if @own.has((:a, key.1)) and @own.has((:b, key.1)) { @has_heard(key.0, key.1, id) }
   }
 }
 
@@ -287,19 +289,26 @@ pub fn Survey.ask_about_shared(edit self, counted: Set<Text>) {
   _ = @ask(Monitor.all.flat_map(monitor => @pack(@stand_ins(monitor, counted), _ => 0)))
 
   // A group may have failed, left a cluster out or answered with other edges.
-  heard = Monitor.all.map(monitor => @account(monitor, counted).clusters)
-  unheard = @own.filter_map(((monitor, cluster), id) => {
-    if @is_shared(cluster) and not heard[Int(monitor)].has(cluster) { id } else { none }
-  })
+  _ = @ask(@unheard(:a, counted) + @unheard(:b, counted))
+}
 
-  _ = @ask(unheard)
+// The own histograms of those shared clusters that the monitor's account lacks.
+fn Survey.unheard(self, monitor: Monitor, counted: Set<Text>) -> List<OfferId> {
+  claim every key, id in @own {
+    if key.0 == monitor and @is_shared(key.1) { result.has(id) or @has_heard(monitor, key.1, id) }
+  }
+
+  heard = @account(monitor, counted).clusters
+  @own.filter_map(((owner, cluster), id) => {
+    if owner == monitor and @is_shared(cluster) and not heard.has(cluster) { id } else { none }
+  })
 }
 
 // What the monitor has said of the shared clusters, in histograms that can be added together.
 pub fn Survey.account(self, monitor: Monitor, counted: Set<Text>) -> Cover {
   claim every cluster in result.clusters {
-    if @is_shared(cluster) and @own.get((monitor, cluster)) is some(id) and id < @offers.size {
-      @has_heard(monitor, cluster, @offers[id])
+    if @is_shared(cluster) and @own.get((monitor, cluster)) is some(id) {
+      @has_heard(monitor, cluster, id)
     }
   }
 
