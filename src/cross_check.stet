@@ -21,12 +21,18 @@ pub fn add_witnesses(received: [Part], edit readings: Readings) {
 
 // The covers that say the most about which side of `time` the percentile is on: those with the most
 // requests, with the most that were surely slower, and with the most that surely weren't.
-pub fn witnesses(received: [Part], time: Micros) -> [Cover; 3] {
-  [
-    heaviest(received, part => total(part.buckets)),
-    heaviest(received, part => total(part.buckets) - possibly_within(part.buckets, time)),
-    heaviest(received, part => surely_within(part.buckets, time)),
-  ]
+fn witnesses(received: [Part], time: Micros) -> List<Cover> {
+  [fullest(received), slowest(received, time), fastest(received, time)]
+}
+
+pub fn fullest(received: [Part]) -> Cover { heaviest(received, part => total(part.buckets)) }
+
+pub fn slowest(received: [Part], time: Micros) -> Cover {
+  heaviest(received, part => total(part.buckets) - possibly_within(part.buckets, time))
+}
+
+pub fn fastest(received: [Part], time: Micros) -> Cover {
+  heaviest(received, part => surely_within(part.buckets, time))
 }
 
 data Weighed { part: Part, weight: i128 }

@@ -4,7 +4,7 @@ import ./samples { part }
 
 fn requests_in(cover: Cover) -> i128 { total(cover.buckets()) }
 
-fn fullest(parts: [Part], effort: Int = max_effort) -> Cover {
+fn fullest_within(parts: [Part], effort: Int = max_effort) -> Cover {
   heaviest(parts, each_part => total(each_part.buckets), effort)
 }
 
@@ -22,7 +22,7 @@ test "a request whose bucket has the target inside it is neither slow nor fast f
 
 test "a group that's swapped out leaves all its clusters free" {
   parts = [part("a b", [], [5]), part("b c d", [], [6]), part("a e f g", [], [1])]
-  expect fullest(parts, effort: each(0, max_effort)).parts == parts[1..]
+  expect fullest_within(parts, effort: each(0, max_effort)).parts == parts[1..]
 }
 
 // The most requests of any of the parts that don't overlap, found by trying every choice.
@@ -42,7 +42,7 @@ test "among groups that nest, the heaviest cover is found with any effort" (
   effort: u8,
 ) {
   parts = received.map(((which, count)) => part(nested[which], [], [count]))
-  expect requests_in(fullest(parts, effort)) == most_requests(parts)
+  expect requests_in(fullest_within(parts, effort)) == most_requests(parts)
 }
 
 type Members = Int where 0 < it < 64
@@ -55,11 +55,11 @@ test "however the groups overlap, no cover is heavier than the one that's found"
     part(set_bits(members).map(number => "c{number}").join(" "), [], [count])
   })
 
-  expect requests_in(fullest(parts)) == most_requests(parts)
+  expect requests_in(fullest_within(parts)) == most_requests(parts)
 }
 
 test "a tangle that's too large to search still gets a cover, as heavy as the clusters' own" {
   own = List.filled_by(60, i => part("c{i}", [], [2]))
   pairs = List.filled_by(59, i => part("c{i} c{i + 1}", [], [Count(3 + i % 3)]))
-  expect 120 <= requests_in(fullest(own + pairs, effort: 5000)) <= 150
+  expect 120 <= requests_in(fullest_within(own + pairs, effort: 5000)) <= 150
 }

@@ -16,7 +16,9 @@ pub fn hear_both(edit survey: Survey, counted: Set<Text>, edit readings: Reading
   accounts = Monitor.all.map(monitor => (monitor, survey.account(monitor, counted)))
   if accounts.all(((_, account)) => account.parts.is_empty()) { return }
 
-  cross_check.add_witnesses(survey.received(counted), edit readings)
+  // This shows `could_matter` any requests that the readings so far have lost.
+  fullest = cross_check.fullest(survey.received(counted))
+  readings.add_witness(fullest)  // allow(slow-guard): finding a witness takes longer
   for (monitor, account) in accounts {
     if not account.parts.is_empty() {
       follow(edit survey, monitor, account, counted, edit readings)
@@ -66,14 +68,13 @@ fn could_matter(account: Cover, readings: Readings) -> Bool {
 
 // Lets the fuller histograms settle the target, whichever monitor each one is from.
 fn add_fuller(received: [Part], edit readings: Readings) {
-  [fullest, slowest, fastest] = cross_check.witnesses(received, readings.target)
-  readings.add(fullest)
+  readings.add(cross_check.fullest(received))
 
   // If any choice settles it, one of these does, so it isn't left to how ties were broken. Each
   // suits one verdict, but can't get it past a choice that contradicts it.
   if verdict_of(readings.evidence().buckets(), readings) is :undecided {
-    readings.add(slowest)
-    readings.add(fastest)
+    readings.add(cross_check.slowest(received, readings.target))
+    readings.add(cross_check.fastest(received, readings.target))
   }
 }
 
