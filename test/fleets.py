@@ -15,9 +15,9 @@ monitors = {}
 serve(int(os.environ["PORT"]), monitors)
 
 
-def check(times, target_ms, exit_code, silent=()):
-    url = os.environ["URL"].rstrip("/")
-    options = ["--monitor-a", f"{url}/a", "--monitor-b", f"{url}/b", "--target", f"{target_ms}ms"]
+def report(target_ms, exit_code, order="ab"):
+    a, b = (f"{os.environ['URL'].rstrip('/')}/{name}" for name in order)
+    options = ["--monitor-a", a, "--monitor-b", b, "--target", f"{target_ms}ms"]
     started = time.monotonic()
     run = subprocess.run(
         [os.environ["PROGRAM"], *options, "--timeout", "60s", "--time-limit", "10m"],
@@ -27,17 +27,21 @@ def check(times, target_ms, exit_code, silent=()):
     calls = sum(monitor.calls for monitor in monitors.values())
     print(f"{run.stdout}[{calls} histograms in {time.monotonic() - started:.1f} s]\n")
     assert (run.returncode, run.stderr) == (exit_code, "")
+    return run.stdout
 
+
+def check(times, target_ms, exit_code, silent=()):
+    printed = report(target_ms, exit_code)
     counted = {name: each for name, each in times.items() if name not in silent}
     everything = sorted(t for each in counted.values() for t in each)
     p99 = everything[-(-len(everything) * 99 // 100) - 1]
-    low, high = re.match(r"p99: more than (\S+) ms, at most (\S+) ms", run.stdout).groups()
+    low, high = re.match(r"p99: more than (\S+) ms, at most (\S+) ms", printed).groups()
     assert float(low) < p99 <= float(high), p99
-    assert f"Counted {len(everything):,} requests in {len(counted):,} clusters" in run.stdout
-    assert not silent or f"Didn't answer: {', '.join(silent)}\n" in run.stdout
+    assert f"Counted {len(everything):,} requests in {len(counted):,} clusters" in printed
+    assert not silent or f"Didn't answer: {', '.join(silent)}\n" in printed
 
     slowest = max(counted, key=lambda name: sum(t > target_ms for t in counted[name]))
-    assert re.search(rf"Most requests over .*\n.* {slowest}\n", run.stdout), slowest
+    assert re.search(rf"Most requests over .*\n.* {slowest}\n", printed), slowest
 
 
 for target_ms, exit_code, silent in [(250, 0, []), (150, 1, []), (250, 3, ["ams-2"])]:
@@ -62,3 +66,10 @@ def tree(first, last):
 monitors["a"] = Monitor(times, tree(0, 3750), list(range(10, 1000, 20)), [100, 500])
 monitors["b"] = Monitor(times, tree(1250, 5000), list(range(7, 700, 14)), [120, 480])
 check(times, 300, 0)
+
+# Each shared cluster has five slow requests more, which A has lost. The edges are all the same.
+fuller = {f"c{n}": times[f"c{n}"] + [900] * (5 if n < 3750 else 0) for n in range(1250, 5000)}
+monitors["a"] = Monitor(times, tree(0, 3750), [300], [300])
+monitors["b"] = Monitor(fuller, tree(1250, 5000), [300], [300])
+for order in ("ab", "ba"):
+    assert "Counted 1,012,500 requests in 5,000 clusters" in report(300, 1, order)
