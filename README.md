@@ -53,7 +53,7 @@ It looks at the five minutes up to the last whole minute, unless you pass `--win
 | 0 | The whole fleet met the target |
 | 1 | The whole fleet's percentile missed it |
 | 2 | A mistake in the options |
-| 3 | Undecided: the target is inside the range, someone didn't answer, or there were no requests |
+| 3 | Undecided: the target is inside the range, someone didn't answer, a catalog is missing, or there were no requests |
 | 4 | The report couldn't be written |
 
 ## What a monitor has to answer

@@ -16,6 +16,7 @@ pub fn inquire(edit survey: Survey, percent: Percent, places: Places) -> Finding
 
   // There are no findings until both monitors have been asked about every cluster that they share.
   claim survey.has_heard_both()
+  claim every cluster: Text { survey.is_shared(cluster) == (old survey).is_shared(cluster) }
 
   first = survey.first_cover()
   var tried = Readings.new(first, percent, survey.target)

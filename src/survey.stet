@@ -248,7 +248,7 @@ fn Survey.parts(self, plan: [OfferId]) -> List<Part> {
 
 // ## Clusters that both monitors list
 
-fn Survey.is_shared(self, cluster: Text) -> Bool {
+pub fn Survey.is_shared(self, cluster: Text) -> Bool {
   @own.has((:a, cluster)) and @own.has((:b, cluster))
 }
 
