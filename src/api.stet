@@ -47,9 +47,7 @@ pub fn catalog(client: web.Client, monitor: Monitor) -> List<Group> {
   })
 
   var groups = List<Group>(), names = Set<Text>()
-  for at, entry in alone + body.groups {
-    invariant at == 0 or groups.size > 0
-
+  for entry in alone + body.groups {
     if not names.add(entry.name) { fail Unusable { reason: "it lists {entry.name} twice" } }
     clusters = cluster_set(entry.clusters)
     if not known.has_all(clusters) {
