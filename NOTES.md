@@ -2,10 +2,10 @@
 
 ## Open questions
 - **Is it enough that the monitors' order only matters at the margins?** Ties between histograms go
-  to monitor A. If the monitors time requests differently, that can still decide between a verdict
-  and "undecided": a contradiction is judged against the range that was chosen, and a group that
-  needn't be asked for may be read in just one order. Ruling that out would take every histogram of
-  both monitors, and another rule for contradictions.
+  to monitor A, and that can still decide between a verdict and "undecided" in two ways. A
+  contradiction is judged against the range that was chosen, and a group that needn't be asked for
+  may be read in just one order. Ruling that out would take every histogram of both monitors, and
+  another rule for contradictions.
 
 ## Rules that always hold
 1. No cluster's requests are counted twice, even if both monitors are heard about it.
@@ -49,9 +49,9 @@
   cluster's own histogram is asked for.
 - The calls for that second opinion come after all the others, under the same limits. If one fails
   or there's no time for it, it's listed, the cluster is still counted, and the verdict stands.
-- What each monitor says of the shared clusters is added to the rest of the fleet, as a reading. That
-  may take calls for clusters that aren't shared, unless nothing has disagreed and the target is met
-  with room for all that the monitor may have as slow.
+- What each monitor says of the shared clusters is added to the rest of the fleet, as a reading.
+  That may take calls for clusters that aren't shared, unless nothing has disagreed and the target
+  is met with room for all that the monitor may have as slow.
 - Where one monitor has merely lost requests, the fuller histograms can settle the target, whichever
   monitor is named first. In a fleet with shared clusters, so can any other choice of received
   histograms that counts every cluster, if none contradicts it.

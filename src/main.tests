@@ -592,9 +592,8 @@ fn watch_x_twice(times_on_b: [Int], millis_on_b: [Int] = [100, 250]) {
 }
 
 fn fleetp_on(first: Str, second: Str, arguments: Str = "") -> CommandResult {
-  run_command(
-    "--monitor-a {peer_address(first)} --monitor-b {peer_address(second)} --target 250ms {arguments}"
-  )
+  monitors = "--monitor-a {peer_address(first)} --monitor-b {peer_address(second)}"
+  run_command("{monitors} --target 250ms {arguments}")
 }
 
 fn fleetp_in_each_order() -> CommandResult {
