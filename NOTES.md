@@ -1,11 +1,10 @@
 # Notes
 
 ## Open questions
-- **Is it enough that the monitors' order only matters at the margins?** Ties between histograms go
-  to monitor A, and that can still decide between a verdict and "undecided" in two ways. A
-  contradiction is judged against the range that was chosen, and a group that needn't be asked for
-  may be read in just one order. Ruling that out would take every histogram of both monitors, and
-  another rule for contradictions.
+- **Does a window with no scrape inside it have an answer?** In a window of under two minutes, the
+  two minutes up to the end reach back before the start. The "later" scrape that a cluster needs is
+  taken to be one after the start, so such a cluster "didn't answer". Counting it as idle instead
+  could clear a fleet without a look at that cluster's requests.
 
 ## Rules that always hold
 1. No cluster's requests are counted twice, even if both monitors are heard about it.
@@ -18,12 +17,19 @@
 7. The fleet gets no verdict while a monitor's catalog is missing or empty.
 8. The target is never called met or missed before both monitors have been asked about every cluster
    that they share, unless a monitor's time ran out.
+9. A Prometheus count is never estimated or negative. For a source scraped every minute with fixed
+   edges, two adjoining windows add up to the whole, restarts included.
+10. The same histograms give the same range, verdict and slow list, whichever API they came by.
+11. A token goes only to its own monitor, and is never printed.
 
 ## Other rules
 - The percentile is the shortest time within which at least that share of requests finished. One
   that's exactly the target meets it. A request is slow if it took longer than the target.
-- Both monitors speak the API in README.md, in which every cluster has a histogram of its own,
-  beside any groups that it's in.
+- Each monitor is a Prometheus server or speaks the API in README.md. Either way, every cluster has
+  a histogram of its own, beside any groups that it's in.
+- Ties between histograms go to monitor A, so the monitors' order may decide between a verdict and
+  "undecided". A contradiction is judged against the range that was chosen, and a group that needn't
+  be asked for may be read in just one order.
 - A silent cluster leaves the fleet undecided, since it may have had any number of requests of any
   speed. The verdict for the clusters that answered is printed beside it.
 - Two clusters are the same if their names differ only in case, in spaces at either end or in how
@@ -74,3 +80,28 @@
   the numbers that fit both. If none does, its bounds take in both. Requests that one histogram
   lacks are added to its upper bound first.
 - A window has to be over, and can't start before 1970.
+- A token that's set but empty, has a control character or a space at either end, or starts with
+  "Bearer " is unusable, and exits with 2. So does one for plain http off this machine.
+
+### Prometheus
+- A time span includes its end, but not its beginning. A query's span rounds up to whole seconds.
+- A metric or a cluster label that Prometheus's classic syntax forbids, or the label `le`, exits
+  with 2. What's in a metric's braces isn't checked.
+- A reply that isn't "success", or has warnings, is no answer. The server's own words aren't
+  printed, since they may repeat a token.
+- The catalog has each cluster that was scraped in the window or the hour before it, and no groups.
+  It's ruled out by an entry with no cluster or no usable `le`, or by two spellings of one cluster.
+- Series that differ only in `le` are one source. Its last scrape in the two minutes up to the start
+  is used, with all later ones up to the end. Its requests are the rises between them.
+- Edges round to the nearest microsecond, halves up. Those that then coincide are one edge, with the
+  largest of their totals. A cluster keeps only the edges that all its used scrapes have.
+- If any kept bucket's own count falls, the source restarted, and that whole scrape counts from 0.
+- A source that begins inside the window is new, and counts from 0. Only then is the hour up to the
+  start asked about. If the source was there, or that call fails or comes after the time limit, the
+  cluster has no answer.
+- A cluster needs a scrape in the two minutes up to the start, and one after the start in the two
+  minutes up to the end. Each used scrape needs `+Inf`, and whole totals, from 0, that never fall as
+  edges rise, even at edges that are merged or not kept. Otherwise there's no answer.
+- A source stopped if it has no scrape in the two minutes up to the end. Every histogram received
+  that has a restarted or stopped source is named after "Window:", by cluster and then monitor,
+  whether or not it was counted. The verdict stands.
