@@ -80,8 +80,9 @@
   the numbers that fit both. If none does, its bounds take in both. Requests that one histogram
   lacks are added to its upper bound first.
 - A window has to be over, and can't start before 1970.
-- A token that's set but empty, has a control character or a space at either end, or starts with
-  "Bearer " is unusable, and exits with 2. So does one for plain http off this machine.
+- A token is unusable, and exits with 2, if it has a control character, has a space at either end,
+  starts with "Bearer " or is over 16 KiB. So is one for plain http off this machine. An empty one
+  counts as not set.
 
 ### Prometheus
 - A time span includes its end, but not its beginning. A query's span rounds up to whole seconds.

@@ -6,10 +6,11 @@ import client
 import error
 import io
 import settings
+import web
 import ./api { Window }
 import ./inquiry { Findings }
 import ./percentile { Percent, Verdict }
-import ./remote { Remote, Timeouts }
+import ./remote { Endpoint, Remote, Timeouts }
 import ./report
 import ./slow_tail { Places }
 import ./summary { Question, Roster }
@@ -61,10 +62,21 @@ fn connect(options: Options, window: Window) -> Remote {
     else fail error.other("--monitor-a has to be an http or https URL")
   b = settings.parse_url(options.monitor_b.setting())
     else fail error.other("--monitor-b has to be an http or https URL")
-  Remote.new(a, b, window, Timeouts {
-    per_attempt: options.timeout,
-    per_monitor: options.time_limit,
-  })
+  Remote.new(
+    Endpoint { url: a, token: token("FLEETP_TOKEN_A", a) },
+    Endpoint { url: b, token: token("FLEETP_TOKEN_B", b) },
+    window,
+    Timeouts { per_attempt: options.timeout, per_monitor: options.time_limit },
+  )
+}
+
+fn token(variable: Literal, url: Url) -> web.Auth? {
+  if not settings.has(variable) { return none }
+  web.bearer_from_env(variable, url) catch _ {
+    fail error.other(
+      "{variable} has to be just a bearer token, for a monitor that's https or on this machine"
+    )
+  }
 }
 
 fn run(options: Options) -> u8 {

@@ -9,8 +9,17 @@ const max_calls_at_once = 16  // for each monitor
 
 pub data Timeouts { per_attempt: Duration, per_monitor: Duration }
 
+// How to reach one monitor.
+pub data Endpoint { url: Url, token: web.Auth? }
+
 // Each monitor has its own time, so one that hangs can't use up the other's.
-type Link { monitor: Monitor, site: web.Site, timeout: Duration, time_left: Duration }
+type Link {
+  monitor: Monitor,
+  site: web.Site,
+  token: web.Auth?,
+  timeout: Duration,
+  time_left: Duration,
+}
 
 pub type Remote { a: Link, b: Link, window: Window, is_one_server: Bool }
   claim @a.monitor is :a and @b.monitor is :b
@@ -18,14 +27,20 @@ pub type Remote { a: Link, b: Link, window: Window, is_one_server: Bool }
 pub data MissingCatalog { monitor: Monitor, reason: Text }
 pub data Catalogs { groups: List<Group> = [], missing: List<MissingCatalog> = [] }
 
-pub fn Remote.new(a: Url, b: Url, window: Window, timeouts: Timeouts) -> Remote {
-  Remote { a: link_to(:a, a, timeouts), b: link_to(:b, b, timeouts), window, is_one_server: a == b }
+pub fn Remote.new(a: Endpoint, b: Endpoint, window: Window, timeouts: Timeouts) -> Remote {
+  Remote {
+    a: link_to(:a, a, timeouts),
+    b: link_to(:b, b, timeouts),
+    window,
+    is_one_server: a.url == b.url,
+  }
 }
 
-fn link_to(monitor: Monitor, url: Url, timeouts: Timeouts) -> Link {
+fn link_to(monitor: Monitor, endpoint: Endpoint, timeouts: Timeouts) -> Link {
   Link {
     monitor,
-    site: web.site(url),
+    site: web.site(endpoint.url),
+    token: endpoint.token,
     timeout: timeouts.per_attempt,
     time_left: timeouts.per_monitor,
   }
@@ -36,7 +51,7 @@ fn link_to(monitor: Monitor, url: Url, timeouts: Timeouts) -> Link {
 fn Link.client(self, time_left: Duration) -> web.Client {
   // A budget would stop the second tries partway through a large fleet. The load is limited anyway.
   retry = web.Retry { max_attempts: 2, time_limit: time_left + @timeout, budget: false }
-  web.Client { site: @site, timeout: @timeout, retry }
+  web.Client { site: @site, auth: @token, timeout: @timeout, retry }
 }
 
 // The monitor has added a cluster to the fleet, or else it's known that some may be left out.
