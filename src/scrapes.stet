@@ -1,0 +1,131 @@
+// Turns a cluster's raw series from Prometheus into the counts of one histogram.
+import ./api { Unusable, Window }
+import ./histogram { Count, Edges, Micros, endless }
+import ./rises { Counts, Scrape, lookback }
+
+// A series' `le`, and the edge that it rounds to. That's `endless` for +Inf.
+pub data Bound { seconds: F64, edge: Micros }
+
+type Seconds = Decimal(6)
+
+pub fn Bound.read(le: Str) -> Bound? {
+  seconds = try (le.to_float() else le.bytes.to_inf_or_nan())
+  if seconds == F64.infinity() { return Bound { seconds, edge: endless } }
+  edge = (try Seconds.from_float(seconds, :half_up)).units
+  if 0 <= edge < endless { Bound { seconds, edge } } else { none }
+}
+
+// The labels that a source's series have in common, sorted.
+pub type Source = List<(Text, Text)>
+
+// A sample's value is none if it isn't a whole number. That only matters if its scrape is used.
+pub data Series { source: Source, bound: Bound, samples: List<Scrape<Int?>> }
+
+pub data Tally {
+  edges: Edges,
+  counts: Counts,
+  // These began inside the window, and were counted from zero.
+  new_sources: Set<Source>,
+  // A source restarted or stopped, so some requests may be missing.
+  is_interrupted: Bool,
+}
+
+pub fn tally(series: [Series], window: Window) -> Tally {
+  sources = used_scrapes(series, window)
+  if not sources.any((_, scrapes) => scrapes[0].at <= window.start) {
+    fail Unusable { reason: "it has no scrape in the two minutes up to the window's start" }
+  }
+
+  recent = max(window.start, window.end - lookback)
+  if not sources.any((_, scrapes) => last_time(scrapes) > recent) {
+    fail Unusable { reason: "it has no later scrape in the two minutes up to the window's end" }
+  }
+
+  kept = common_edges(sources)
+  var found = Tally {
+    edges: Edges(copy kept[..kept.size - 1]),
+    counts: List.filled(kept.size, Count(0)),
+    new_sources: Set(),
+    is_interrupted: false,
+  }
+
+  for source, scrapes in sources {
+    counted = scrapes.map(scrape => Scrape { at: scrape.at, value: counts_at(kept, scrape.value) })
+    added = rises.since(window.start, counted, kept.size)
+    for bucket, count in added.counts { found.counts[bucket] += count }
+    if scrapes[0].at > window.start { found.new_sources.add(source) }
+    if added.has_restarted or last_time(scrapes) <= window.end - lookback {
+      found.is_interrupted = true
+    }
+  }
+
+  found
+}
+
+// The requests within each edge of one scrape. The edges rise, and the last is `endless`.
+type Totals = Map<Micros, Int>
+
+data Sample { bound: Bound, total: Int? }
+
+// Leaves out any source that has no scrape to use.
+fn used_scrapes(series: [Series], window: Window) -> Map<Source, List<Scrape<Totals>>> {
+  var by_source = Map<Source, Map<Moment, List<Sample>>>()
+  for one in series {
+    edit by_time = by_source.get_or_insert(one.source, Map())
+    for sample in one.samples {
+      by_time.get_or_insert(sample.at, []).push(Sample { bound: one.bound, total: sample.value })
+    }
+  }
+
+  var sources = Map<Source, List<Scrape<Totals>>>()
+  for source, by_time in by_source {
+    history = by_time.map((at, value) => Scrape { at, value }).sorted_by(scrape => scrape.at)
+    used = rises.used(history, window)
+    if not used.is_empty() {
+      sources[source] = used.map(scrape => Scrape { at: scrape.at, value: totals_of(scrape.value) })
+    }
+  }
+
+  sources
+}
+
+fn totals_of(samples: [Sample]) -> Totals {
+  checked = samples.map(sample => {
+    if sample.total is some(total) and total >= 0 { return (sample.bound, total) }
+    fail Unusable { reason: "a scrape has a total that isn't a whole number from 0" }
+  })
+
+  var totals: Totals = Map(), highest = 0
+  for (bound, total) in checked.sorted_by(((bound, total)) => (bound.seconds, total)) {
+    if total < highest {
+      fail Unusable { reason: "a scrape's totals fall as its edges rise" }
+    }
+
+    highest = total
+
+    // Where edges coincide, the last of them has the requests of them all.
+    totals[bound.edge] = total
+  }
+
+  if not totals.has(endless) { fail Unusable { reason: "a scrape has no +Inf bucket" } }
+  totals
+}
+
+fn last_time(scrapes: [Scrape<Totals>]) -> Moment { scrapes[scrapes.size - 1].at }
+
+fn common_edges(sources: Map<Source, List<Scrape<Totals>>>) -> List<Micros> {
+  var kept: List<Micros>? = none
+  for _, scrapes in sources {
+    for scrape in scrapes {
+      kept = (kept else scrape.value.keys()).filter(edge => scrape.value.has(edge))
+    }
+  }
+
+  kept else panic("a cluster without scrapes has no answer")
+}
+
+// Each bucket's own count, from the running totals at the edges that are kept.
+fn counts_at(kept: [Micros], totals: Totals) -> Counts {
+  within = kept.map(edge => totals.get(edge) else panic("every scrape has the kept edges"))
+  List.filled_by(kept.size, i => Count(within[i] - if i == 0 { 0 } else { within[i - 1] }))
+}
