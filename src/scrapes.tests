@@ -116,3 +116,87 @@ test "a scrape that makes no sense is refused if it's used, even for an edge tha
   expect refusal(steady() + source("p", les, [(each(0, 150), totals)])).contains(reason)
   expect refusal(steady() + source("p", les, [(each(-11, 301), totals)])) == ""
 }
+
+// ## A slow model, from the rules in NOTES.md
+
+// Scrapes come on whole minutes, so many are just at the end of a span.
+type Minute = Int where -3 <= it <= 6
+type Few = Int where 0 <= it <= 3
+type Instance = p | q | r
+
+// `own` has the requests of 100 ms, 200 ms, 200.0001 ms, and longer. A scrape may lack one `le`.
+data Sketch { instance: Instance, minute: Minute, own: [Few; 4], lacks: Few }
+
+const model_les: List<Text> = ["0.1", "0.2", "0.2000001", "+Inf"]
+const model_edges: List<Micros> = [100_000, 200_000, 200_000, endless]
+
+fn Sketch.has_le(self, i: Int) -> Bool { i == 3 or i != @lacks }
+
+fn Sketch.total_at(self, edge: Int) -> Int? {
+  var found: Int? = none
+  for i in 0..4 {
+    if @has_le(i) and model_edges[i] == edge { found = @own[..i + 1].sum(few => Int(few)) }
+  }
+
+  found
+}
+
+fn Sketch.counts(self, kept: [Micros]) -> List<Int> {
+  totals = [0] + kept.map(edge => @total_at(edge) else panic("it's kept"))
+  List.filled_by(kept.size, i => totals[i + 1] - totals[i])
+}
+
+fn Sketch.series(self) -> List<Series> {
+  List.filled_by(4, i => Int(i)).filter(i => @has_le(i)).flat_map(i => {
+    source(@instance.name, model_les[i], [(60 * @minute, [@own[..i + 1].sum(few => Int(few))])])
+  })
+}
+
+fn model(scrapes: [Sketch]) -> Tally? {
+  used = scrapes.filter(scrape => {
+    is_superseded = scrapes.any(other => {
+      other.instance == scrape.instance and scrape.minute < other.minute <= 0
+    })
+
+    -2 < scrape.minute <= 5 and not is_superseded
+  })
+
+  if not used.any(scrape => scrape.minute <= 0) { return none }
+  if not used.any(scrape => scrape.minute > 3) { return none }
+
+  kept = Set.of(model_edges).keys().filter(edge => used.all(s => s.total_at(edge) is not none))
+  var counts = List.filled(kept.size, Count(0)), new_sources = Set<Source>(), is_interrupted = false
+  for scrape in used {
+    own = used.filter(other => other.instance == scrape.instance)
+    if own.all(other => other.minute <= 3) { is_interrupted = true }
+    if scrape.minute <= 0 { continue }
+
+    var rise = scrape.counts(kept)
+    if own.filter(other => other.minute < scrape.minute).max_by(other => other.minute)
+        is some(last) {
+      difference = List.filled_by(kept.size, i => rise[i] - last.counts(kept)[i])
+      if difference.all(count => count >= 0) { rise = difference } else { is_interrupted = true }
+    } else {
+      new_sources.add([("instance", scrape.instance.name)])
+    }
+
+    for i, count in rise { counts[i] += count }
+  }
+
+  Tally { edges: Edges(kept.filter(edge => edge != endless)), counts, new_sources, is_interrupted }
+}
+
+test "any scrapes, in any order, are counted as the model counts them" (
+  sketches: List<Sketch>,
+  is_covered: Bool,
+) {
+  ends: List<Minute> = if is_covered { [-1, 4] } else { [] }
+  cover = ends.map(minute => Sketch { instance: :p, minute, own: [1, 1, 1, 1], lacks: 3 })
+  scrapes = Map.of(cover + sketches, sketch => ((sketch.instance, sketch.minute), sketch)).values()
+  series = scrapes.flat_map(scrape => scrape.series())
+  match model(scrapes) {
+    some(expected) =>
+      expect tally(series, window) == expected and tally(series.reversed(), window) == expected
+    none => expect tally(series, window) fails Unusable { .. }
+  }
+}
