@@ -13,7 +13,7 @@ pub data Unusable { reason: Text }
 
 type Milliseconds = Decimal(3)
 type SentCount = Int where it >= 0
-type Name = Text where not unicode.trim(it).is_empty(), "can't be blank"
+pub type Name = Text where not unicode.trim(it).is_empty(), "can't be blank"
 
 data CatalogBody is Json { clusters: List<ClusterEntry>, groups: List<GroupEntry> = [] }
 data ClusterEntry is Json { name: Name, edges_ms: List<Milliseconds> }
@@ -83,12 +83,12 @@ pub fn histogram_of(client: web.Client, group: Group, window: Window) -> Histogr
   Histogram { group: Group { monitor: group.monitor, name: group.name, clusters, edges }, buckets }
 }
 
-fn get<T: Json + Owned>(client: web.Client, path: Url) -> T {
+pub fn get<T: Json + Owned>(client: web.Client, path: Url) -> T {
   client.get_json<T>(path) catch e { fail Unusable { reason: e.operator_message() } }
 }
 
 // The monitors may spell a name in different cases, and that mustn't make two clusters of one.
-fn cluster_set(names: [Name]) -> Set<Text> {
+pub fn cluster_set(names: [Name]) -> Set<Text> {
   claim if succeeds { result.size == names.size }
 
   var clusters = Set<Text>()
