@@ -11,8 +11,9 @@ pub data Group { monitor: Monitor, name: Text, clusters: Set<Text>, edges: Edges
 
 pub fn Group.label(self) -> Text { "{@name} on {@monitor.label}" }
 
-// The group's clusters and edges are those that the monitor's answer had.
-pub data Histogram { group: Group, buckets: List<Bucket> }
+// The group's clusters and edges are those that the monitor's answer had. It's interrupted if a
+// source restarted or stopped, so that some requests may be missing.
+pub data Histogram { group: Group, buckets: List<Bucket>, is_interrupted: Bool = false }
 
 pub type Part = Frozen<Histogram>
 

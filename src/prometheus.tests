@@ -1,5 +1,5 @@
 import ./promql { Metric }
-import ./samples { names }
+import ./samples { names, part }
 
 const window = Window { start: Moment.from_seconds(1000), end: Moment.from_seconds(1300) }
 const site = web.site("https://monitor.example")
@@ -86,4 +86,86 @@ test "a catalog that makes no sense is refused" {
   }
 
   panic("it was accepted")
+}
+
+// ## A cluster's histogram
+
+const x = Group { monitor: :a, name: "x", clusters: names("x"), edges: [1, 2] }
+
+const steady: List<Text> = [
+  `{"metric":{"cluster":"x","i":"p","le":"+Inf"},"values":[[990.25,"60"],[1290.25,"1.6e2"]]}`,
+  `{"metric":{"le":"0.1","i":"p","cluster":"x"},"values":[[990.25,"50"],[1290.25,"145"]]}`,
+]
+
+const newcomer: List<Text> = [
+  `{"metric":{"__name__":"rt_bucket","cluster":"x","i":"q","le":"0.1"},"values":[[1200,"1"]]}`,
+  `{"metric":{"__name__":"rt_bucket","cluster":"x","i":"q","le":"+Inf"},"values":[[1200,"3"]]}`,
+]
+
+fn matrix(series: [Text]) -> Text { success("matrix", [series.join(",")]) }
+
+fn replying(bodies: [Str]) -> web.FakeHttp {
+  web.FakeHttp { replies: bodies.map(body => web.reply(200, body)) }
+}
+
+fn read_histogram(edit http: web.FakeHttp) -> Histogram {
+  with Http = edit http { histogram_of(() => web.Client { site }, schema(), x, window) }
+}
+
+fn refusal(bodies: [Str]) -> Text {
+  var http = replying(bodies)
+  _ = read_histogram(edit http) catch e { return e.reason }
+  ""
+}
+
+test "a cluster with no new source takes one call, and has the edges that its scrapes had" {
+  var http = replying([matrix(steady)])
+  expect Frozen.of(read_histogram(edit http)) == part("x", [100_000], [95, 5])
+  expect queries(http) == [`rt_bucket{job="web",cluster="x"}[420s]&time=1300`]
+}
+
+test "a source that begins inside the window is counted if the hour before lacks it" {
+  earlier = `{"metric":{"cluster":"x","i":"p","le":"+Inf"},"value":[1000,"60"]}`
+  var http = replying([matrix(steady + newcomer), success("vector", [earlier])])
+  expect read_histogram(edit http).buckets == part("x", [100_000], [96, 7]).buckets
+  expect queries(http)[1..] == [`last_over_time(rt_bucket{job="web",cluster="x"}[1h])&time=1000`]
+}
+
+test "there's no answer if the hour before has that source, with any edge" {
+  name = each("", `"__name__":"rt_bucket",`)
+  earlier = `{"metric":{"i":"q",` + name + `"cluster":"x","le":"7"},"value":[1000,"0"]}`
+  expect refusal([matrix(steady + newcomer), success("vector", [earlier])])
+    .contains("can't be placed")
+}
+
+test "there's no answer if the hour before can't be read" {
+  reply = each(
+    Text(`{"status":"error"}`),
+    success("matrix", []),
+    success("vector", []).replace(`"data"`, `"warnings":["partial"],"data"`),
+  )
+  expect refusal([matrix(steady + newcomer), reply]).contains("the hour before is unknown")
+}
+
+test "the hour before isn't asked about if there's no answer anyway" {
+  var http = replying([matrix(steady + newcomer[..1])])
+  expect read_histogram(edit http) fails Unusable { .. }
+  expect http.sent.size == 1
+}
+
+table BadScrapes | good: Str     | bad: Str                        | reason: Str {
+  warned         | `"data"`      | `"warnings":["partial"],"data"` | "has warnings"
+  other_type     | "matrix"      | "vector"                        | "no matrix"
+  stranger       | `"x"`         | `"y"`                           | "another cluster"
+  no_edge        | `"le":"0.1",` | ""                              | "no le label"
+  fraction       | `"145"`       | `"145.5"`                       | "whole number"
+  not_a_number   | `"145"`       | `"NaN"`                         | "whole number"
+  endless_total  | `"1.6e2"`     | `"+Inf"`                        | "whole number"
+  too_large      | `"1.6e2"`     | `"1e19"`                        | "whole number"
+  far_future     | "1290.25"     | "1e15"                          | "out of range"
+}
+
+test "scrapes that make no sense are refused" {
+  case = each(BadScrapes.all)
+  expect refusal([matrix(steady).replace(case.good, case.bad)]).contains(case.reason)
 }

@@ -6,14 +6,17 @@ import ./rises { Counts, Scrape, lookback }
 // A series' `le`, and the edge that it rounds to. That's `endless` for +Inf.
 pub data Bound { seconds: F64, edge: Micros }
 
-type Seconds = Decimal(6)
-
 pub fn Bound.read(le: Str) -> Bound? {
   seconds = try (le.to_float() else le.bytes.to_inf_or_nan())
   if seconds == F64.infinity() { return Bound { seconds, edge: endless } }
-  edge = (try Seconds.from_float(seconds, :half_up)).units
+  edge = try micros_of(seconds)
   if 0 <= edge < endless { Bound { seconds, edge } } else { none }
 }
+
+type Seconds = Decimal(6)
+
+// This rounds the digits that the float prints as, so a half is exactly a half.
+pub fn micros_of(seconds: F64) -> Int? { Seconds.from_float(seconds, :half_up)?.units }
 
 // The labels that a source's series have in common, sorted.
 pub type Source = List<(Text, Text)>
