@@ -10,6 +10,7 @@ import web
 import ./api { Window }
 import ./inquiry { Findings }
 import ./percentile { Percent, Verdict }
+import ./promql { Label, Metric, Schema }
 import ./remote { Endpoint, Remote, Timeouts }
 import ./report
 import ./slow_tail { Places }
@@ -19,21 +20,27 @@ import ./survey { Monitors, Survey }
 // Bounds a percentile of a fleet's response times, from two monitors' histograms.
 // Exits with 0 if the target was met, 1 if it was missed, and 3 if that's undecided.
 data Options {
-  monitor_a: cli.Setting,    // the first monitor
-  monitor_b: cli.Setting,    // the second monitor
-  target: Length,            // the most that the percentile should be, such as 250ms
+  monitor_a: cli.Setting,  // the first monitor
+  monitor_b: cli.Setting,  // the second monitor
+  metric_a: Metric?,  // read the first as Prometheus, with this histogram
+  metric_b: Metric?,  // the same for the second
+  cluster_label: Label = "cluster",  // the Prometheus label that names a cluster
+  target: Length,  // the most that the percentile should be, such as 250ms
   percentile: Percent = 99,  // the share of requests that should finish within the target
-  window: Length = 5m,       // how long a time to look at
-  end: Moment?,              // when that time ends (default: the last whole minute)
-  top: Places = 5,           // how many of the slowest clusters to list
-  groups: Bool,              // list the groups that the range comes from
-  timeout: Length = 5s,      // how long to wait for one reply
-  time_limit: Length = 2m,   // stop asking a monitor for histograms after waiting this long on it
+  window: Length = 5m,  // how long a time to look at
+  end: Moment?,  // when that time ends (default: the last whole minute)
+  top: Places = 5,  // how many of the slowest clusters to list
+  groups: Bool,  // list the groups that the range comes from
+  timeout: Length = 5s,  // how long to wait for one reply
+  time_limit: Length = 2m,  // stop asking a monitor for histograms after waiting this long on it
 }
 
 Options is cli.Cli {
   monitor_a as "--monitor-a URL",
   monitor_b as "--monitor-b URL",
+  metric_a as "--metric-a METRIC",
+  metric_b as "--metric-b METRIC",
+  cluster_label as "--cluster-label LABEL",
   percentile as "--percentile PERCENT"
 }
 
@@ -62,12 +69,17 @@ fn connect(options: Options, window: Window) -> Remote {
     else fail error.other("--monitor-a has to be an http or https URL")
   b = settings.parse_url(options.monitor_b.setting())
     else fail error.other("--monitor-b has to be an http or https URL")
+  (schema_a, schema_b) = (options.schema(options.metric_a), options.schema(options.metric_b))
   Remote.new(
-    Endpoint { url: a, token: token("FLEETP_TOKEN_A", a) },
-    Endpoint { url: b, token: token("FLEETP_TOKEN_B", b) },
+    Endpoint { url: a, token: token("FLEETP_TOKEN_A", a), schema: schema_a },
+    Endpoint { url: b, token: token("FLEETP_TOKEN_B", b), schema: schema_b },
     window,
     Timeouts { per_attempt: options.timeout, per_monitor: options.time_limit },
   )
+}
+
+fn Options.schema(self, given: Metric?) -> Schema? {
+  given.map(metric => Schema { metric, cluster_label: @cluster_label })
 }
 
 fn token(variable: Literal, url: Url) -> web.Auth? {

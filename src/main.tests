@@ -6,6 +6,7 @@ import server/scenarios {
   set_peer, set_peer_behavior, start_command,
 }
 import ./cover { Group, Monitor }
+import ./fake_prometheus { FakePrometheus }
 import ./fleet { Fleet }
 import ./histogram { Edges }
 import ./samples { names }
@@ -23,6 +24,9 @@ shared type Servers {
   delay_ms: Int = 0,
   // When each histogram was asked for, by its group's label.
   calls: Map<Text, List<Moment>> = Map(),
+  // What each peer has if it's asked as a Prometheus server.
+  prometheus: Map<Text, FakePrometheus> = Map(),
+  queries: List<PeerRequest> = [],
 }
 
 data Entry is json.Json { name: Text, clusters: List<Text>, edges_ms: List<Int> }
@@ -38,6 +42,8 @@ data HistogramReply is json.Json {
 
 Servers is Peers {
   fn respond(edit self, request: PeerRequest) -> FakeResponse {
+    if request.route == ["GET", "api", "v1", "query"] { return @respond_to_query(request) }
+
     groups = @fleet.groups.filter(group => group.monitor.name == request.peer)
     if request.route == ["GET", "catalog"] {
       entries = groups.map(group => Entry {
@@ -797,5 +803,176 @@ test "a token that's unusable, or for plain http off this machine, exits with 2 
     run = run_command("{variable}='{token}' {monitors} --target 500ms")
     expect run.exit_code == 2 and run.stdout == "" and start.outgoing_calls("").is_empty()
     expect run.stderr.contains(variable) and not run.stderr.contains("s3cret")
+  })
+}
+
+// ## Prometheus
+
+fn Servers.respond_to_query(edit self, request: PeerRequest) -> FakeResponse {
+  @queries.push(request)
+  server = @prometheus.get(request.peer) else return FakeResponse { status: 404 }
+  body = server.answer(query_of(request), request.query.get("time") else panic("it has a time"))
+  FakeResponse { body }
+}
+
+fn query_of(request: PeerRequest) -> Text { request.query.get("query") else panic("it's a query") }
+
+fn Servers.serve(edit self, peer: Str, take server: FakePrometheus) { @prometheus[peer] = server }
+
+fn Servers.asked(self, prefix: Str) -> List<Text> {
+  @queries.map(request => query_of(request)).filter(query => query.starts_with(prefix))
+}
+
+// Its cluster has 1,000 requests in the window, and 5 are over 250 ms.
+fn steady(cluster: Str = "x") -> FakePrometheus {
+  FakePrometheus {}.with_source(cluster, "p", [
+    (-70, [4000, 4000, 4000]),
+    (-10, [5000, 5000, 5100]),
+    (140, [5500, 5520, 5622]),
+    (290, [5950, 5995, 6100]),
+  ])
+}
+
+fn with_newcomer() -> FakePrometheus {
+  steady().with_source("x", "q", [(140, [0, 0, 50]), (290, [0, 0, 50])])
+}
+
+// Gives the one server for both monitors.
+fn fleetp_of(server: FakePrometheus, arguments: Str = "") -> CommandResult {
+  Peers.serve("a", server)
+  fleetp_on("a", "a", "--metric-a rt --metric-b rt {arguments}")
+}
+
+fn has_counted(run: CommandResult, requests: Str, slow: Int, cluster: Str = "x") -> Bool {
+  run.stdout.contains("Counted {requests} requests in 1 cluster,")
+    and run.stdout.contains("Most requests over 250 ms:\n  {slow}  {cluster}\n")
+}
+
+test "a Prometheus cluster is counted from its raw scrapes" {
+  with_monitors(() => {
+    expect fleetp_of(steady()) == CommandResult {
+      stdout: """
+        p99: more than 100 ms, at most 250 ms
+        Target of 250 ms: met
+
+        Most requests over 250 ms:
+          5  x
+
+        Counted 1,000 requests in 1 cluster, from 1 histogram
+        Window: 2027-03-01T08:55:00.000Z to 2027-03-01T09:00:00.000Z
+
+        """,
+    }
+
+    expect Set.of(Peers.asked("")).keys() == [
+      "count by (cluster, le) (count_over_time(rt_bucket[3900s]))",
+      `rt_bucket{cluster="x"}[420s]`,
+    ]
+  })
+}
+
+test "a new source counts from zero, unless it was scraped in the hour before" {
+  with_monitors(() => {
+    run = fleetp_of(with_newcomer())
+    expect run.exit_code == 1 and has_counted(run, "1,050", 55)
+
+    back = fleetp_of(with_newcomer().with_source("x", "q", [(-900, [0, 0, 10])]))
+    expect back.exit_code == 3 and back.stdout.contains("\nDidn't answer: x\n")
+    expect back.stdout.contains("  x on A: a source came back after a gap")
+  })
+}
+
+test "a cluster keeps the edges that all its sources have, once they're rounded" {
+  with_monitors(() => {
+    scrapes: [(Int, List<Int>)] = [(0, [0, 0, 0]), (300, [700, 998, 1000])]
+    run = fleetp_of(steady().with_source("x", "q", scrapes, "0.05 0.25000000000000006 +Inf"))
+    expect run.exit_code == 0 and has_counted(run, "2,000", 7)
+    expect run.stdout.starts_with("p99: at most 250 ms\nTarget of 250 ms: met\n")
+  })
+}
+
+test "clusters that are no longer scraped are named, with the reason" {
+  with_monitors(() => {
+    run = fleetp_of(
+      steady()
+        .with_source("y", "p", [(-10, [1, 1, 1]), (180, [2, 2, 2])])
+        .with_source("z", "p", [(-1500, [1, 1, 1])])
+    )
+    expect run.exit_code == 3
+      and run.stdout.lines()[1..3] == [
+        "Target of 250 ms: undecided for the fleet, but met in the counted clusters",
+        "Didn't answer: y, z",
+      ]
+    expect run.stdout.contains("  y on A: it has no later scrape in the two minutes up to the")
+    expect run.stdout.contains("  z on B: it has no scrape in the two minutes up to the")
+  })
+}
+
+test "a Prometheus server and another monitor can share a cluster" {
+  with_monitors(() => {
+    Peers.serve("a", steady())
+    Peers.watch(Fleet {
+      times: Map.of_pairs([("X", requests(950, 45, 200) + requests(0, 5, 450))]),
+      groups: [offer(:b, "X", "X", [100, 250])],
+    })
+
+    start = checkpoint()
+    command = "FLEETP_TOKEN_A=s3cret {monitor_options()} --metric-a rt --target 250ms"
+    run = run_command(command)
+    expect run.exit_code == 0 and has_counted(run, "1,000", 5)
+    expect start.outgoing_calls("").size == 4
+    for call in start.outgoing_calls("") {
+      expect call.contains("authorization") == (call.peer == "a")
+      expect call.peer == "b" or call.header("authorization") == "Bearer s3cret"
+    }
+
+    Peers.misreport_on_b("X", requests(0, 1000, 450))
+    disputed = run_command(command)
+    expect disputed.exit_code == 3 and disputed.stdout.contains("Target of 250 ms: undecided\n")
+  })
+}
+
+test "a catalog with warnings is missing" {
+  with_monitors(() => {
+    run = fleetp_of(FakePrometheus { ..steady(), warnings: ["partial response"] })
+    expect run.exit_code == 3
+    expect run.stdout.contains("\nNo catalog from monitor {each("A", "B")}, ")
+  })
+}
+
+test "the cluster's label can be chosen, and its name is escaped" {
+  with_monitors(() => {
+    (name, written) = each((`a"b\c`, `a\"b\\c`), ("a+b &c=%41/..", "a+b &c=%41/.."))
+    run = fleetp_of(FakePrometheus { ..steady(name), label: "site" }, "--cluster-label site")
+    expect run.exit_code == 0 and has_counted(run, "1,000", 5, name)
+    expect Peers.asked("rt_bucket")[0] == `rt_bucket{site="` + written + `"}[420s]`
+  })
+}
+
+test "each monitor is asked for its own metric" {
+  with_monitors(() => {
+    for peer in ["a", "b"] { Peers.serve(peer, steady()) }
+    expect fleetp_on("a", "b", `--metric-a 'rt{job="web"}' --metric-b other`).exit_code == 0
+    expect Peers.queries.size == 4
+    for request in Peers.queries {
+      series = if request.peer == "a" { `rt_bucket{job="web"` } else { "other_bucket" }
+      expect query_of(request).contains(series)
+    }
+  })
+}
+
+test "a metric or a cluster label that isn't valid exits with 2" {
+  with_monitors(() => {
+    mistake = each(
+      "--metric-a 9rt",
+      `--metric-b 'rt{job="web"'`,
+      "--metric-a 'sum(rt)'",
+      "--metric-a ''",
+      "--metric-a rt --cluster-label le",
+      "--metric-b rt --cluster-label data-center",
+    )
+    monitors = "--monitor-a http://monitor.example --monitor-b http://monitor.example"
+    run = run_command("{monitors} --target 250ms {mistake}")
+    expect run.exit_code == 2 and run.stdout == "" and run.stderr.contains("isn't valid")
   })
 }

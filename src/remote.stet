@@ -1,22 +1,25 @@
 // The two real monitors, which are asked side by side.
 import tasks
 import web
-import ./api { Window }
+import ./api { Unusable, Window }
 import ./cover { Group, Monitor }
+import ./prometheus
+import ./promql { Schema }
 import ./survey { Answer, Monitors }
 
 const max_calls_at_once = 16  // for each monitor
 
 pub data Timeouts { per_attempt: Duration, per_monitor: Duration }
 
-// How to reach one monitor.
-pub data Endpoint { url: Url, token: web.Auth? }
+// How to reach one monitor. It has a schema if it's a Prometheus server.
+pub data Endpoint { url: Url, token: web.Auth?, schema: Schema? }
 
 // Each monitor has its own time, so one that hangs can't use up the other's.
 type Link {
   monitor: Monitor,
   site: web.Site,
   token: web.Auth?,
+  schema: Schema?,
   timeout: Duration,
   time_left: Duration,
 }
@@ -41,6 +44,7 @@ fn link_to(monitor: Monitor, endpoint: Endpoint, timeouts: Timeouts) -> Link {
     monitor,
     site: web.site(endpoint.url),
     token: endpoint.token,
+    schema: endpoint.schema,
     timeout: timeouts.per_attempt,
     time_left: timeouts.per_monitor,
   }
@@ -63,14 +67,18 @@ spec fn Catalogs.accounts_for(self, monitor: Monitor) -> Bool {
 pub fn Remote.catalogs(self) -> Catalogs {
   claim every monitor: Monitor { result.accounts_for(monitor) }
 
-  (a, b) = tasks.all(() => @a.catalog(), () => @b.catalog())
+  (a, b) = tasks.all(() => @a.catalog(@window), () => @b.catalog(@window))
   Catalogs { groups: a.groups + b.groups, missing: a.missing + b.missing }
 }
 
-fn Link.catalog(self) -> Catalogs {
+fn Link.catalog(self, window: Window) -> Catalogs {
   claim result.accounts_for(@monitor)
 
-  groups = api.catalog(@client(@time_left), @monitor) catch e {
+  client = @client(@time_left)
+  groups = match @schema {
+    some(schema) => prometheus.catalog(client, schema, @monitor, window)
+    none => api.catalog(client, @monitor)
+  } catch e {
     return Catalogs { missing: [MissingCatalog { monitor: @monitor, reason: e.reason }] }
   }
 
@@ -107,8 +115,21 @@ fn Link.ask(self, groups: [Group], window: Window) -> Round {
 }
 
 fn Link.answer(self, group: Group, window: Window, deadline: MonotonicTime) -> Answer {
-  time_left = deadline - Clock.monotonic()
-  if time_left <= 0s { return :failed("not asked, since --time-limit had passed") }
-  found = api.histogram_of(@client(time_left), group, window) catch e { return :failed(e.reason) }
+  found = match @schema {
+    some(schema) => prometheus.histogram_of(() => @client_until(deadline), schema, group, window)
+    none => api.histogram_of(@client_until(deadline), group, window)
+  } catch e {
+    return :failed(e.reason)
+  }
+
   :answered(Frozen.of(found))
+}
+
+fn Link.client_until(self, deadline: MonotonicTime) -> web.Client {
+  time_left = deadline - Clock.monotonic()
+  if time_left <= 0s {
+    fail Unusable { reason: "not asked, since --time-limit had passed" }
+  }
+
+  @client(time_left)
 }
