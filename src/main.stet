@@ -110,7 +110,7 @@ fn run(options: Options) -> u8 {
     paragraphs.push(report.slowest(ranking, disputes, question.target))
   }
 
-  paragraphs.push(report.basis(evidence, window, options.groups))
+  paragraphs.push(report.basis(evidence, window, survey.offers, options.groups))
   if report.failures(survey.offers) is some(failures) { paragraphs.push(failures) }
   io.write_stdout(paragraphs.join("\n")) catch e {
     return io.report(output_lost, "fleetp: the report was lost: {e}")

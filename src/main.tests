@@ -871,6 +871,29 @@ test "a Prometheus cluster is counted from its raw scrapes" {
   })
 }
 
+test "a source that restarted counts from zero, and each histogram that has it is named" {
+  with_monitors(() => {
+    run = fleetp_of(FakePrometheus {}.with_source("x", "p", [
+      (-10, [100, 110, 120]),
+      (140, [150, 150, 155]),
+      (290, [980, 980, 1000]),
+    ]))
+    expect run.exit_code == 1 and has_counted(run, "1,000", 20)
+    expect run.stdout.ends_with(
+      "09:00:00.000Z\nRestarted or stopped, so some requests may be missing: x on A, x on B\n"
+    )
+  })
+}
+
+test "a stopped source is named even if its histogram isn't counted, and the verdict stands" {
+  with_monitors(() => {
+    Peers.serve("a", steady())
+    Peers.serve("b", steady().with_source("x", "q", [(-10, [1, 1, 1]), (180, [1, 1, 1])]))
+    run = fleetp_on("a", "b", "--metric-a rt --metric-b rt --groups")
+    expect run.exit_code == 0 and run.stdout.ends_with("may be missing: x on B\n  x on A: x\n")
+  })
+}
+
 test "a new source counts from zero, unless it was scraped in the hour before" {
   with_monitors(() => {
     run = fleetp_of(with_newcomer())

@@ -84,7 +84,7 @@ fn slow_count(slow: SlowCount) -> Text {
 }
 
 // What the result was worked out from.
-pub fn basis(evidence: Evidence, window: Window, lists_groups: Bool) -> Text {
+pub fn basis(evidence: Evidence, window: Window, offers: [Offer], lists_groups: Bool) -> Text {
   cover = evidence.cover
   var lines: List<Text> = [
     "Counted {requests(histogram.total(cover.buckets()))} in "
@@ -92,6 +92,10 @@ pub fn basis(evidence: Evidence, window: Window, lists_groups: Bool) -> Text {
       + "from {cover.parts.size.with_noun("histogram", "histograms")}",
     "Window: {time.format(window.start)} to {time.format(window.end)}",
   ]
+  if interrupted(offers) is some(labels) {
+    lines.push("Restarted or stopped, so some requests may be missing: {labels}")
+  }
+
   if evidence.spread > 0 {
     lines.push(
       "Histograms of the same clusters differ by {requests(evidence.spread)}. "
@@ -110,6 +114,17 @@ pub fn basis(evidence: Evidence, window: Window, lists_groups: Bool) -> Text {
   }
 
   paragraph(lines)
+}
+
+// Every histogram that came with a restarted or stopped source, even one that wasn't counted.
+fn interrupted(offers: [Offer]) -> Text? {
+  groups = offers.filter_map(offer => {
+    if offer.answer is some(:answered(part)) and part.is_interrupted { offer.group } else { none }
+  })
+
+  if groups.is_empty() { return none }
+  in_order = groups.sorted_by(group => (group.clusters.keys(), group.monitor.label))
+  in_order.map(group => group.label()).join(", ")
 }
 
 // The groups whose histograms couldn't be had, with a line for each monitor and reason.

@@ -1,9 +1,10 @@
-import ./cover { Group }
+import ./cover { Group, Histogram }
 import ./percentile { Verdict }
 import ./samples { cover_of, part }
 import ./slow_tail { Suspect }
 
 const question = Question { percent: 99, target: 250_000 }
+const window = Window { start: Moment.epoch(), end: Moment.from_seconds(60) }
 
 fn undecided(range: Span?, silent: [Text] = []) -> Summary {
   Summary { range, for_counted: :undecided, for_fleet: :undecided, silent }
@@ -86,15 +87,35 @@ test "an empty slow list clears nobody while a histogram has slow requests" {
     == "Histograms disagree on whether any request took over 250 ms. These had some:\n  9  x on B\n"
 }
 
+fn received(monitor: Monitor, name: Str, is_interrupted: Bool) -> Offer {
+  group = Group { monitor, name, clusters: Set.of([name.lower_ascii()]), edges: [] }
+  Offer { group, answer: :answered(Frozen.of(Histogram { group, buckets: [], is_interrupted })) }
+}
+
+test "interrupted histograms are named right after the window, by cluster and then monitor" {
+  offers = [
+    received(:a, "Z", true),
+    received(:b, "Y", true),
+    received(:a, "y", true),
+    received(:a, "x", false),
+    received(:b, "x", true),
+  ]
+  evidence = Evidence { cover: cover_of([part("x", [], [1])]), spread: 1 }
+  lines = basis(evidence, window, offers, lists_groups: true).lines().map(line => Text(line))
+  expect lines[1].starts_with("Window: ")
+  expect lines[2]
+    == "Restarted or stopped, so some requests may be missing: x on B, y on A, Y on B, Z on A"
+}
+
 test "a name or a reason can't start a line or control the terminal, wherever it's printed" {
   forged = "x\nforged\u{1b}[2k"
   sent = part(forged.replace("\n", "\u{85}"), [], [1])
-  window = Window { start: Moment.epoch(), end: Moment.from_seconds(60) }
   printed = each(
     result(question, undecided(none, [forged]), [MissingCatalog { monitor: :a, reason: forged }]),
     slowest_of([suspect([forged], 1, 1)], 0),
     slowest_of([], 0, [dispute(forged, 1)]),
-    basis(Evidence { cover: cover_of([sent]) }, window, lists_groups: true),
+    basis(Evidence { cover: cover_of([sent]) }, window, [], lists_groups: true),
+    basis(Evidence { cover: cover_of([]) }, window, [received(:a, forged, true)], false),
     failures([Offer { group: sent.group, answer: :failed(forged) }]) else "",
   )
   expect printed.contains("forged")
