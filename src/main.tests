@@ -810,9 +810,13 @@ test "a token that's unusable, or for plain http off this machine, exits with 2 
 
 fn Servers.respond_to_query(edit self, request: PeerRequest) -> FakeResponse {
   @queries.push(request)
+  tries = @queries.count(other => other.peer == request.peer and other.query == request.query)
+  is_catalog = query_of(request).starts_with("count by")
+  if not is_catalog and @mishaps.get(tries - 1) is some(mishap) { return mishap }
+
   server = @prometheus.get(request.peer) else return FakeResponse { status: 404 }
   body = server.answer(query_of(request), request.query.get("time") else panic("it has a time"))
-  FakeResponse { body }
+  FakeResponse { body, delay_ms: if is_catalog { 0 } else { @delay_ms } }
 }
 
 fn query_of(request: PeerRequest) -> Text { request.query.get("query") else panic("it's a query") }
@@ -997,5 +1001,122 @@ test "a metric or a cluster label that isn't valid exits with 2" {
     monitors = "--monitor-a http://monitor.example --monitor-b http://monitor.example"
     run = run_command("{monitors} --target 250ms {mistake}")
     expect run.exit_code == 2 and run.stdout == "" and run.stderr.contains("isn't valid")
+  })
+}
+
+// ## Failures and limits, with Prometheus
+
+// A is the Prometheus server, and B has just an idle cluster.
+fn fleetp_beside_idle(server: FakePrometheus, arguments: Str = "") -> CommandResult {
+  Peers.serve("a", server)
+  Peers.watch(Fleet { times: Map(), groups: [] }.on_both_monitors())
+  run_command("FLEETP_TOKEN_A=s3cret {monitor_options()} --metric-a rt --target 250ms {arguments}")
+}
+
+test "both of a cluster's queries are tried again by the usual rule, and carry the token" {
+  with_monitors(() => {
+    mishap = each(Mishap.all)
+    Peers.fail_first(1, mishap.response())
+    run = fleetp_beside_idle(with_newcomer())
+    expect (Peers.asked("rt_bucket").size, Peers.asked("last_over_time").size, Int(run.exit_code))
+      == if mishap.is_retried { (2, 2, 1) } else { (1, 0, 3) }
+    expect Peers.queries.all(request => request.header("authorization") == "Bearer s3cret")
+  })
+}
+
+test "a token isn't printed when Prometheus repeats it" {
+  with_monitors(() => {
+    matrix = `{"status":"success","data":{"resultType":"matrix","result":[`
+    Peers.fail_first(1, FakeResponse {
+      status: each(200, 401),
+      body: each(
+        Text(`{"status":"error","errorType":"s3cret","error":"bad token s3cret"}`),
+        Text(`{"status":"success","warnings":["s3cret expires soon"]}`),
+        Text(`{"status":"s3cret"}`),
+        matrix.replace("matrix", "s3cret") + "]\}\}",
+        matrix + `{"metric":{"cluster":"s3cret","le":"1"},"values":[]}]}}`,
+        matrix + `{"metric":{"cluster":"x","le":"s3cret"},"values":[]}]}}`,
+        matrix + `{"metric":{"s3cret":1},"values":[]}]}}`,
+      ),
+    })
+
+    run = fleetp_beside_idle(steady())
+    expect run.stdout.contains("Didn't answer: x\n")
+    expect not (run.stdout + run.stderr).contains("s3cret")
+  })
+}
+
+test "the hour before isn't asked about once the time limit has passed" {
+  with_monitors(() => {
+    Peers.set_delay(3000)
+    run = fleetp_beside_idle(with_newcomer(), "--time-limit 2s")
+    expect run.exit_code == 3 and Peers.asked("last_over_time").is_empty()
+    expect run.stdout.contains("is unknown: not asked, since --time-limit had passed")
+  })
+}
+
+// Each of its clusters takes two queries.
+fn with_newcomers(clusters: Size) -> FakePrometheus {
+  var server = FakePrometheus {}
+  for i in 0..clusters {
+    server = server
+      .with_source("c{i}", "p", [(0, [0])], "+Inf")
+      .with_source("c{i}", "q", [(300, [1])], "+Inf")
+  }
+
+  server
+}
+
+test "however Prometheus delays, it gets its time limit and at most one timeout more" (
+  delay: Seconds,
+  retry_after: Seconds,
+  failed_tries: Size,
+) {
+  with_monitors(() => {
+    Peers.set_delay(delay * 250)
+    Peers.fail_first(failed_tries % 3, FakeResponse {
+      status: 503,
+      headers: [("retry-after", "{retry_after}")],
+      delay_ms: delay * 250,
+    })
+
+    started = scenarios.now()
+    _ = fleetp_beside_idle(with_newcomers(20), "--time-limit 20s --timeout 5s")
+    expect scenarios.now() - started <= 25_500  // The catalogs take a moment too.
+  })
+}
+
+test "a Prometheus server that's given for both options gets 16 queries at once, and no more" {
+  with_monitors(() => {
+    Peers.set_delay(1000)
+    expect fleetp_of(with_newcomers(20)).stdout.contains("Counted 20 requests in 20 clusters")
+    arrivals = Peers.queries[2..].map(request => request.at)
+    expect arrivals.size == 80
+    expect arrivals.map(now => arrivals.count(came => came <= now < came + 1s)).max() == 16
+  })
+}
+
+test "whatever fails, a Prometheus cluster is counted exactly or not at all" {
+  with_monitors(() => {
+    is_new = each(true, false)
+    returned = with_newcomer().with_source("x", "q", [(-900, [0, 0, 10])])
+    set_peer("a", :flaky(30))
+
+    // The simulation may set the clock back, which would move the default window.
+    scenarios.wait(48h)
+    server = if is_new { with_newcomer() } else { returned }
+    run = simulate(() => fleetp_of(server, "--end 2027-03-01T09:00:00Z"))
+    if run.exit_code is 137 | 143 { return }  // The simulation ended it by SIGKILL or SIGTERM.
+    if run.stderr.contains("the report was lost") {
+      expect run.exit_code == 4
+      return
+    }
+
+    if is_new and has_counted(run, "1,050", 55) {
+      expect run.exit_code == if run.stdout.contains("No catalog") { 3 } else { 1 }
+    } else {
+      expect run.exit_code == 3 and run.stdout.contains("Counted 0 requests")
+      expect run.stdout.contains("Didn't answer: x") or run.stdout.count("No catalog") == 2
+    }
   })
 }
