@@ -1120,3 +1120,64 @@ test "whatever fails, a Prometheus cluster is counted exactly or not at all" {
     }
   })
 }
+
+// ## The same histograms by either API
+
+type Few = Int where 0 <= it <= 3
+type EdgeBits = Int where 0 <= it < 32
+
+// A monitor's histogram of a cluster. `counts` has the requests of 100 ms, 200 ms and so on.
+// Prometheus also had `old_edges` earlier in the hour.
+data Watched { counts: [Few; 6], edges: EdgeBits, old_edges: EdgeBits }
+
+// Unless the monitors differ, B's counts are A's.
+data Watchers { a: Watched?, b: Watched?, differ: Bool }
+type Clusters = List<Watchers> where it.size <= 5
+
+fn millis_of(bits: EdgeBits) -> List<Int> { fleet.set_bits(bits).map(bit => 100 * (bit + 1)) }
+
+fn les_of(millis: [Int]) -> Text { millis.map(ms => "{ms}e-3 ").join("") + "+Inf" }
+
+// Has the monitor give this histogram by both APIs.
+fn Servers.offer_twice(edit self, monitor: Monitor, cluster: Str, watched: Watched) {
+  times = List.filled_by(6, i => List.filled(watched.counts[i], 100_000 * (i + 1))).join([])
+  millis = millis_of(watched.edges)
+  @fleet.groups.push(offer(monitor, cluster, cluster, millis))
+  if monitor is :a { @fleet.times[cluster] = times } else { @times_on_b[cluster] = times }
+
+  within = (millis + [600]).map(ms => Int(times.count(time => time <= ms * 1000)))
+  scrapes = [(-10, within.map(_ => 7)), (290, within.map(total => total + 7))]
+  old_millis = millis_of(watched.old_edges)
+  edit server = @prometheus.get_or_insert(monitor.name, FakePrometheus {})
+  server = server
+    .with_source(cluster, "p", scrapes, les_of(millis))
+    .with_source(cluster, "p", [(-900, List.filled(old_millis.size + 1, 0))], les_of(old_millis))
+}
+
+test "the same histograms give the same report, whichever API they came by" (
+  clusters: Clusters,
+  target: Few,
+  share: Few,
+  top: Few,
+) {
+  with_monitors(() => {
+    Peers.watch(Fleet { times: Map(), groups: [] })
+    for i, cluster in clusters {
+      if cluster.a is some(a) { Peers.offer_twice(:a, "c{i}", a) }
+      if cluster.b is some(b) {
+        counts = if cluster.a is some(a) and not cluster.differ { a.counts } else { b.counts }
+        Peers.offer_twice(:b, "c{i}", Watched { ..b, counts })
+      }
+    }
+
+    for monitor in Monitor.all {
+      Peers.offer_twice(monitor, idle, Watched { counts: [0; 6], edges: 0, old_edges: 0 })
+    }
+
+    question = "--target {200 + 50 * target}ms --percentile {30 + 20 * share} --top {top + 1}"
+    expected = fleetp(question)
+    for metrics in ["--metric-a rt", "--metric-b rt", "--metric-a rt --metric-b rt"] {
+      expect fleetp("{question} {metrics}") == expected
+    }
+  })
+}
