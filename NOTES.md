@@ -5,6 +5,9 @@
   two minutes up to the end reach back before the start. The "later" scrape that a cluster needs is
   taken to be one after the start, so such a cluster "didn't answer". Counting it as idle instead
   could clear a fleet without a look at that cluster's requests.
+- **Should a catalog's order still break ties?** It does in the API of README.md, such as between
+  two disagreeing histograms, and that wasn't to change. Prometheus has no order, so its clusters
+  are taken by name. Ties then fall as they do for a catalog that lists its clusters by name.
 
 ## Rules that always hold
 1. No cluster's requests are counted twice, even if both monitors are heard about it.

@@ -4,7 +4,8 @@
 monitoring servers. Their bucket edges differ and some clusters are on both, so it chooses groups
 that don't overlap, and gives the range that the percentile has to lie in. It descends into smaller
 groups where their edges could narrow that range, and to find who had the most slow requests. Before
-it gives a verdict, it asks both monitors about every cluster that they share.
+it gives a verdict, it asks both monitors about every cluster that they share. Either monitor, or
+both, may be a Prometheus server.
 
 ## Try it
 
@@ -52,11 +53,58 @@ It looks at the five minutes up to the last whole minute, unless you pass `--win
 |-|-|
 | 0 | The whole fleet met the target |
 | 1 | The whole fleet's percentile missed it |
-| 2 | A mistake in the options |
+| 2 | A mistake in the options, or a token that can't be used |
 | 3 | Undecided: the target is inside the range, someone didn't answer, a catalog is missing, or there were no requests |
 | 4 | The report couldn't be written |
 
-## What a monitor has to answer
+If `FLEETP_TOKEN_A` or `FLEETP_TOKEN_B` is set, it's sent to that monitor as a bearer token. The
+monitor's URL then has to be https, or on this machine.
+
+## Prometheus
+
+`--metric-a` makes A a Prometheus server, and names a classic histogram there, in seconds, without
+its `_bucket`. Matchers in braces are optional, and are passed on. `--metric-b` does the same for B.
+The label `cluster` tells clusters apart, unless you pass `--cluster-label`. The demo has a
+Prometheus server with A's clusters, so this prints the same report as above:
+
+    tmp/fleetp --monitor-a http://127.0.0.1:9100/prometheus --metric-a 'rt{job="web"}' \
+      --monitor-b http://127.0.0.1:9100/b --target 250ms
+
+Prometheus's own `increase` is an estimate, so `fleetp` counts from the raw scrapes. It sends these
+to `GET /api/v1/query`:
+
+| For | Query | At the window's |
+|-|-|-|
+| The catalog | `count by (cluster, le) (count_over_time(rt_bucket{job="web"}[3900s]))` | end |
+| Each cluster | `rt_bucket{job="web",cluster="x"}[420s]` | end |
+| A source that seems new | `last_over_time(rt_bucket{job="web",cluster="x"}[1h])` | start |
+
+Series that differ only in `le` are one *source*, and its requests are the rises between its
+scrapes. A cluster has to have been scraped in the two minutes up to each end of the window, or it
+"didn't answer", and the report says why. NOTES.md has all the rules. If a source restarted or
+stopped, the verdict stands, and the report says:
+
+```text
+Restarted or stopped, so some requests may be missing: x on A, x on B
+```
+
+The limits:
+- **The window follows the scrapes.** A source is counted from its last scrape up to the start, to
+  its last up to the end. Each may be as much as two minutes early.
+- **Edges are rounded** to the nearest microsecond. A cluster keeps only those that all its used
+  scrapes have.
+- **Unscraped requests are lost,** such as those just before a process restarts or stops.
+- **A restart can go unnoticed,** if every bucket is back to its old count by the next scrape. Too
+  few requests are then counted.
+- **An hour's absence is forgotten.** A cluster with no scrape in the window or the hour before it
+  isn't named. A source that was away for that hour looks new, so all its requests since it started
+  are put in the window.
+- **A process scraped under two sets of labels looks like two,** and is counted twice. Use the
+  matchers to pick one.
+- **Long windows can pass the reply limit** of 16 MiB, and the cluster then has no answer. That's
+  some 600,000 samples, or an hour of 200 sources with 12 buckets that are scraped every 15 s.
+
+## What any other monitor has to answer
 
 `GET /catalog` lists its clusters, and any groups of them, which may nest or overlap. Each has a
 name of its own and a histogram, with bucket edges in milliseconds to at most three decimal places.

@@ -1,11 +1,14 @@
-"""Two pretend monitors, for trying fleetp: python3 demo/monitors.py [PORT [SILENT_CLUSTER...]]
+"""Pretend monitors, for trying fleetp: python3 demo/monitors.py [PORT [SILENT_CLUSTER...]]
 
-They answer at http://127.0.0.1:PORT/a and /b, and stop by themselves after ten minutes.
+They answer at http://127.0.0.1:PORT/a and /b, and stop by themselves after ten minutes. A Prometheus
+server at /prometheus has the same clusters as /a.
 """
 import bisect
 import http.server
 import json
+import math
 import random
+import re
 import sys
 import threading
 import urllib.parse
@@ -26,6 +29,9 @@ class Monitor:
         }
         self.entries = {entry["name"]: entry for part in self.catalog.values() for entry in part}
 
+    def reply(self, call, query):
+        return self.catalog if call == "catalog" else self.histogram(**query)
+
     def histogram(self, name, start, end):
         self.calls += 1
         entry = self.entries[name]
@@ -43,6 +49,50 @@ class Monitor:
         }
 
 
+class Prometheus:
+    """Each cluster is scraped every minute, and serves all of its `times` every five minutes."""
+
+    def __init__(self, times, edges, silent=()):
+        self.silent, self.calls = set(silent), 0
+        self.les = [f"{edge / 1000:g}" for edge in edges] + ["+Inf"]
+        self.counts = {}
+        for cluster, own in times.items():
+            within = [bisect.bisect_right(own, edge) for edge in edges] + [len(own)]
+            self.counts[cluster] = [now - before for now, before in zip(within, [0] + within)]
+
+    def reply(self, call, query):
+        if call != "api/v1/query":
+            raise KeyError(call)
+        asked, now = query["query"], float(query["time"])
+        if asked.startswith("count by (cluster, le) (count_over_time(rt_bucket"):
+            kind, result = "vector", [
+                {"metric": {"cluster": cluster, "le": le}, "value": [now, "1"]}
+                for cluster in self.counts
+                for le in self.les
+            ]
+        elif found := re.fullmatch(r'rt_bucket\{.*cluster="(.*)"\}\[(\d+)s\]', asked):
+            kind, result = "matrix", self.scrapes(found[1], now - int(found[2]), now)
+        else:
+            raise ValueError(asked)
+        return {"status": "success", "data": {"resultType": kind, "result": result}}
+
+    def scrapes(self, cluster, after, up_to):
+        self.calls += 1
+        if cluster in self.silent:
+            return []
+
+        # A scrape comes 9.75 s before each whole minute.
+        minutes = range(math.floor((after + 9.75) / 60) + 1, math.floor((up_to + 9.75) / 60) + 1)
+        series, totals = [], [0] * len(minutes)
+        for le, count in zip(self.les, self.counts[cluster]):
+            totals = [total + count * minute // 5 for total, minute in zip(totals, minutes)]
+            series.append({
+                "metric": {"__name__": "rt_bucket", "job": "web", "cluster": cluster, "le": le},
+                "values": [[60 * m - 9.75, str(total)] for m, total in zip(minutes, totals)],
+            })
+        return series
+
+
 def serve(port, monitors):
     """Serves each monitor under its name, in the background."""
 
@@ -54,9 +104,8 @@ def serve(port, monitors):
             url = urllib.parse.urlsplit(self.path)
             query = dict(urllib.parse.parse_qsl(url.query))
             try:
-                _, name, call = url.path.split("/")
-                monitor = monitors[name]
-                reply = monitor.catalog if call == "catalog" else monitor.histogram(**query)
+                _, name, call = url.path.split("/", 2)
+                reply = monitors[name].reply(call, query)
             except (KeyError, TypeError, ValueError):
                 return self.send_error(404)
             body = json.dumps(reply).encode()
@@ -96,6 +145,7 @@ def demo_fleet(silent=()):
     return times, {
         "a": Monitor(times, groups("atlantic", "ams", "fra", "iad"), edges_a, [100, 500], silent),
         "b": Monitor(times, groups("america", "iad", "sfo"), edges_b, [120, 480], silent),
+        "prometheus": Prometheus({c: times[c] for c in times if c[:3] != "sfo"}, edges_a, silent),
     }
 
 
