@@ -154,6 +154,11 @@ when they disagree. A *reading* is one choice of histograms that don't overlap.
   had more than the bound for the others, which is 0 unless the list is full. Any wider bounds would
   pass that proof too. The list's order, that it has the slowest clusters, and that its bounds are
   as narrow as a cluster's own histograms allow, are only tested.
+- A Prometheus source's count for a bucket is exactly the sum of the rises between the scrapes that
+  are used, with a scrape counted from zero if it's the source's first or if any bucket fell. It's
+  never negative. For a source that's scraped every minute with fixed edges, two adjoining windows
+  add up to the whole, restarts included. Sorting series into sources, rounding and choosing edges,
+  telling whether a source is new, and adding a cluster's sources together are only tested.
 
 The proofs start at the parsed replies and stop before the printing. The few lines of src/main.stet
 and src/inquiry.stet that pass one step's result to the next are only tested.
@@ -167,6 +172,13 @@ cluster. If one of these failed, the command would panic.
 - Reading the monitors' replies, the retries, and the limits on time, on a reply's size and on calls
   at once.
 - Printing the report, and the exit code.
+- Prometheus's queries, when a cluster has no answer there, and which histograms are named as
+  restarted or stopped. The counting is compared with a slow model.
+- That the same histograms give the same report by either API, if the catalog lists its clusters by
+  name. In another order, ties may fall differently.
+- That a token goes only to its own monitor, and isn't printed even if an error or a warning repeats
+  it. The names of clusters and groups are printed as the monitor gives them. The limits in
+  package.stet also keep each token to its monitor's host.
 - Choosing groups and working around failures. No cluster that can be counted is left out if one
   group answers for all those whose own histograms fail.
 - That neither the verdict nor the range goes against any choice of received histograms that don't
@@ -183,4 +195,4 @@ cluster. If one of these failed, the command would panic.
 
 The tests use generated fleets whose real times are known, in which calls fail and histograms lose
 or mistime requests. They also use simulated network faults, and 5,000 clusters over a real socket,
-which take a few seconds.
+which take a few seconds. Prometheus is played by fakes, and no real server has been tried.

@@ -1,4 +1,6 @@
 // Counts one source's requests in a window, from the rises between its scrapes.
+part proofs/rises
+
 import ./api { Window }
 import ./histogram { Count }
 
@@ -19,15 +21,45 @@ pub fn used<T>(history: [Scrape<T>], window: Window) -> [Scrape<T>] {
   so_far[if has_baseline { inside - 1 } else { inside }..]
 }
 
+// A source has restarted if any bucket's own count fell.
+pub spec fn restarted_at(scrapes: [Scrape<Counts>], i: Int) -> Bool {
+  0 < i < scrapes.size
+    and any bucket, count in scrapes[i].value { count < count_at(scrapes, i - 1, bucket) }
+}
+
+pub spec fn count_at(scrapes: [Scrape<Counts>], i: Int, bucket: Int) -> Int {
+  scrapes.get(i)?.value.get(bucket) else 0
+}
+
+// The requests that the scrapes before position `end` show, of those that came after `start`.
+pub spec fn risen(scrapes: [Scrape<Counts>], start: Moment, end: Int, bucket: Int) -> Int {
+  if not (0 < end <= scrapes.size) { return 0 }
+  i = end - 1
+  before = if restarted_at(scrapes, i) { 0 } else { count_at(scrapes, i - 1, bucket) }
+  risen(scrapes, start, i, bucket)
+    + if scrapes[i].at > start { count_at(scrapes, i, bucket) - before } else { 0 }
+}
+
 pub data Rises { counts: Counts, has_restarted: Bool = false }
 
 // Adds up the rises to each scrape after `start`. If the first is one of those, the source is new.
 pub fn since(start: Moment, scrapes: [Scrape<Counts>], buckets: Size) -> Rises {
   require scrapes.all(scrape => scrape.value.size == buckets)
 
+  // Each count is exactly what the scrapes show, and so is never estimated.
+  claim result.counts.size == buckets and every bucket, count in result.counts {
+    count == risen(scrapes, start, scrapes.size, bucket) and count >= 0
+  }
+
+  claim result.has_restarted
+    == any i, scrape in scrapes { scrape.at > start and restarted_at(scrapes, i) }
+
   zeros = List.filled(buckets, Count(0))
   var rises = Rises { counts: zeros }
   for i, scrape in scrapes {
+    invariant rises.counts.size == buckets
+      and every bucket, count in rises.counts { count == risen(scrapes, start, i, bucket) }
+
     if scrape.at <= start { continue }
     previous = if i == 0 { zeros[..] } else { scrapes[i - 1].value[..] }
     has_restarted = any bucket in 0..buckets { scrape.value[bucket] < previous[bucket] }
