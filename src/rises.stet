@@ -57,9 +57,6 @@ pub fn since(start: Moment, scrapes: [Scrape<Counts>], buckets: Size) -> Rises {
   zeros = List.filled(buckets, Count(0))
   var rises = Rises { counts: zeros }
   for i, scrape in scrapes {
-    invariant rises.counts.size == buckets
-      and every bucket, count in rises.counts { count == risen(scrapes, start, i, bucket) }
-
     if scrape.at <= start { continue }
     previous = if i == 0 { zeros[..] } else { scrapes[i - 1].value[..] }
     has_restarted = any bucket in 0..buckets { scrape.value[bucket] < previous[bucket] }

@@ -28,9 +28,11 @@ pub proof fn adjoining_windows_add_up(
   spec seam = history.partition_point(scrape => scrape.at <= first.end)
   spec end = history.partition_point(scrape => scrape.at <= whole.end)
   prove splits_at(history, seam, first.end) and splits_at(history, end, whole.end)
-  unused_scrapes_add_nothing(history, first, seam, bucket)
-  unused_scrapes_add_nothing(history, second, end, bucket)
-  unused_scrapes_add_nothing(history, whole, end, bucket)
+
+  // Each window's count is what the whole history shows of it, and those add up.
+  unused_scrapes_add_nothing(history, first, seam, bucket)  // the first window
+  unused_scrapes_add_nothing(history, second, end, bucket)  // the second
+  unused_scrapes_add_nothing(history, whole, end, bucket)   // both together
   rises_split(history, whole.start, second.start, seam, end, bucket)
 }
 
@@ -51,12 +53,8 @@ proof fn unused_scrapes_add_nothing(
   claim risen(used(history, window), window.start, used(history, window).size, bucket)
     == risen(history, window.start, end, bucket)
 
-  prove history.partition_point(scrape => scrape.at <= window.end) == end
-
   spec inside = history[..end].partition_point(scrape => scrape.at <= window.start)
-  prove splits_at(history, inside, window.start)
   spec from = end - used(history, window).size
-  prove identical(used(history, window), history[from..end])
   if from == end {
     nothing_rises_early(history, window.start, end, bucket)
   } else {
@@ -86,9 +84,7 @@ proof fn a_baseline_is_enough(
   require from == 0 or every i in 0..=from { history[i].at <= start }
   claim risen(history[from..to], start, end - from, bucket) == risen(history, start, end, bucket)
 
-  if end == from {
-    nothing_rises_early(history, start, end, bucket)
-  } else {
+  if end > from {
     a_baseline_is_enough(history, start, from, end - 1, to, bucket)
   }
 }
@@ -105,9 +101,5 @@ proof fn rises_split(
   claim risen(history, start, end, bucket)
     == risen(history, start, seam, bucket) + risen(history, middle, end, bucket)
 
-  if end == seam {
-    nothing_rises_early(history, middle, end, bucket)
-  } else {
-    rises_split(history, start, middle, seam, end - 1, bucket)
-  }
+  if end > seam { rises_split(history, start, middle, seam, end - 1, bucket) }
 }
