@@ -1,7 +1,7 @@
 """Pretend monitors, for trying fleetp: python3 demo/monitors.py [PORT [SILENT_CLUSTER...]]
 
-They answer at http://127.0.0.1:PORT/a and /b, and stop by themselves after ten minutes. A Prometheus
-server at /prometheus has the same clusters as /a.
+They answer at http://127.0.0.1:PORT/a and /b, and stop by themselves after ten minutes.
+A Prometheus server at /prometheus has the same clusters as /a.
 """
 import bisect
 import http.server
@@ -113,6 +113,12 @@ def serve(port, monitors):
             self.send_header("Content-Length", str(len(body)))
             self.end_headers()
             self.wfile.write(body)
+
+        def handle(self):
+            try:
+                super().handle()
+            except ConnectionError:
+                pass  # fleetp hangs up on a reply that's too large.
 
         def log_message(self, *_):
             pass
