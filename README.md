@@ -154,11 +154,11 @@ when they disagree. A *reading* is one choice of histograms that don't overlap.
   had more than the bound for the others, which is 0 unless the list is full. Any wider bounds would
   pass that proof too. The list's order, that it has the slowest clusters, and that its bounds are
   as narrow as a cluster's own histograms allow, are only tested.
-- A Prometheus source's count for a bucket is exactly the sum of the rises between the scrapes that
-  are used, with a scrape counted from zero if it's the source's first or if any bucket fell. It's
-  never negative. For a source that's scraped every minute with fixed edges, two adjoining windows
-  add up to the whole, restarts included. Sorting series into sources, rounding and choosing edges,
-  telling whether a source is new, and adding a cluster's sources together are only tested.
+- A Prometheus source's count for a bucket is exactly the sum of its rises to each used scrape in
+  the window, from zero if no used scrape came before or if any bucket fell. It's never negative.
+  For a source that's scraped every minute with fixed edges, two adjoining windows add up to the
+  whole, restarts included. Sorting series into sources, rounding and choosing edges, telling
+  whether a source is new, and adding a cluster's sources together are only tested.
 
 The proofs start at the parsed replies and stop before the printing. The few lines of src/main.stet
 and src/inquiry.stet that pass one step's result to the next are only tested.
