@@ -1,13 +1,11 @@
 # Notes
 
 ## Open questions
-- **Does a window with no scrape inside it have an answer?** In a window of under two minutes, the
-  two minutes up to the end reach back before the start. The "later" scrape that a cluster needs is
-  taken to be one after the start, so such a cluster "didn't answer". Counting it as idle instead
-  could clear a fleet without a look at that cluster's requests.
-- **Should a catalog's order still break ties?** It does in the API of README.md, such as between
-  two disagreeing histograms, and that wasn't to change. Prometheus has no order, so its clusters
-  are taken by name. Ties then fall as they do for a catalog that lists its clusters by name.
+- **Should `--max-names` shorten the "Didn't answer" line too?** Its ticket says that no line lists
+  more than N names. But SPEC.md and rule 4 have every cluster that didn't answer named beside the
+  result, and the ticket doesn't mention them. So that one line is still printed whole, and is long
+  when many clusters are silent. Shortening it means giving up rule 4. It could also be split into
+  lines of N names, which keeps both rules but makes the report longer.
 
 ## Rules that always hold
 1. No cluster's requests are counted twice, even if both monitors are heard about it.
@@ -24,6 +22,9 @@
    edges, two adjoining windows add up to the whole, restarts included.
 10. The same histograms give the same range, verdict and slow list, whichever API they came by.
 11. A token goes only to its own monitor, and is never printed.
+12. No line of the report lists more than `--max-names` names, except "Didn't answer", by rule 4.
+13. The names that a list shows and the number that it leaves out add up to the whole list.
+14. `--max-names` changes no range, verdict, count, exit code or call to a monitor.
 
 ## Other rules
 - The percentile is the shortest time within which at least that share of requests finished. One
@@ -33,6 +34,8 @@
 - Ties between histograms go to monitor A, so the monitors' order may decide between a verdict and
   "undecided". A contradiction is judged against the range that was chosen, and a group that needn't
   be asked for may be read in just one order.
+- A catalog's order may break ties too, such as between two disagreeing histograms. Prometheus has
+  no order, so its clusters are taken by name.
 - A silent cluster leaves the fleet undecided, since it may have had any number of requests of any
   speed. The verdict for the clusters that answered is printed beside it.
 - Two clusters are the same if their names differ only in case, in spaces at either end or in how
@@ -82,6 +85,9 @@
 - A cluster that may earn a place is looked up on both monitors if its count isn't exact, and gets
   the numbers that fit both. If none does, its bounds take in both. Requests that one histogram
   lacks are added to its upper bound first.
+- A list of more than `--max-names` names shows that many from its start, and then ", and K more".
+  Each list is shortened by itself, and the rest of its line stays. "x on A" is one name, and so is
+  a name with a comma in it. A group's own name isn't part of its list of clusters.
 - A window has to be over, and can't start before 1970.
 - A token is unusable, and exits with 2, if it has a control character, has a space at either end,
   starts with "Bearer " or is over 16 KiB. So is one for plain http off this machine. An empty one
@@ -105,7 +111,8 @@
   cluster has no answer.
 - A cluster needs a scrape in the two minutes up to the start, and one after the start in the two
   minutes up to the end. Each used scrape needs `+Inf`, and whole totals, from 0, that never fall as
-  edges rise, even at edges that are merged or not kept. Otherwise there's no answer.
+  edges rise, even at edges that are merged or not kept. Otherwise there's no answer. So a cluster
+  with no scrape inside the window has none, however short the window is.
 - A source stopped if it has no scrape in the two minutes up to the end. Every histogram received
-  that has a restarted or stopped source is named after "Window:", by cluster and then monitor,
-  whether or not it was counted. The verdict stands.
+  that has a restarted or stopped source is in the list after "Window:", by cluster and then
+  monitor, whether or not it was counted. `--max-names` shortens that list. The verdict stands.
