@@ -49,6 +49,15 @@ It looks at the five minutes up to the last whole minute, unless you pass `--win
 `--percentile 99.9` asks for another percentile, `--top` sets how many clusters are listed, and
 `--groups` lists the histograms behind the range. `--help` has the rest.
 
+A line shows the first ten names of a list, or as many as you pass to `--max-names`, and counts the
+rest. Only "Didn't answer" is never shortened, so that it names every silent cluster. With
+`--max-names 2`:
+
+```text
+Histograms that couldn't be read:
+  c01, c02, and 10 more on B: the peer responded with 500
+```
+
 | Exit code | Meaning |
 |-|-|
 | 0 | The whole fleet met the target |

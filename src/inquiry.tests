@@ -22,7 +22,7 @@ fn inquire_in(edit fleet: Fleet, target: Micros, percent: Percent = 99) -> Outco
 }
 
 fn Outcome.admits_dispute(self, target: Micros) -> Bool {
-  report.slowest(@ranking, @disputes, target).contains("disagree")
+  report.slowest(@ranking, @disputes, target, max_names: 10).contains("disagree")
 }
 
 fn percentile_of(times: [Int], percent: Percent) -> Int? {

@@ -12,7 +12,7 @@ import ./inquiry { Findings }
 import ./percentile { Percent, Verdict }
 import ./promql { Label, Metric, Schema }
 import ./remote { Endpoint, Remote, Timeouts }
-import ./report
+import ./report { MaxNames }
 import ./slow_tail { Places }
 import ./summary { Question, Roster }
 import ./survey { Monitors, Survey }
@@ -30,6 +30,7 @@ data Options {
   window: Length = 5m,  // how long a time to look at
   end: Moment?,  // when that time ends (default: the last whole minute)
   top: Places = 5,  // how many of the slowest clusters to list
+  max_names: MaxNames = 10,  // how many names to show on a line, except for "Didn't answer"
   groups: Bool,  // list the groups that the range comes from
   timeout: Length = 5s,  // how long to wait for one reply
   time_limit: Length = 2m,  // stop asking a monitor for histograms after waiting this long on it
@@ -107,11 +108,14 @@ fn run(options: Options) -> u8 {
 
   var paragraphs: List<Text> = [report.result(question, found, catalogs.missing)]
   if found.range is not none {
-    paragraphs.push(report.slowest(ranking, disputes, question.target))
+    paragraphs.push(report.slowest(ranking, disputes, question.target, options.max_names))
   }
 
-  paragraphs.push(report.basis(evidence, window, survey.offers, options.groups))
-  if report.failures(survey.offers) is some(failures) { paragraphs.push(failures) }
+  paragraphs.push(report.basis(evidence, window, survey.offers, options.groups, options.max_names))
+  if report.failures(survey.offers, options.max_names) is some(failures) {
+    paragraphs.push(failures)
+  }
+
   io.write_stdout(paragraphs.join("\n")) catch e {
     return io.report(output_lost, "fleetp: the report was lost: {e}")
   }

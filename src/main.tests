@@ -696,7 +696,7 @@ test "the second monitor's time goes first to the clusters that only it has" {
     fleet.groups.push(offer(:a, "all", fleet.times.keys().join(" "), [250]))
     Peers.watch(fleet)
     Peers.set_delay(3000)
-    run = fleetp_on("a", "b", "--time-limit 5s")
+    run = fleetp_on("a", "b", "--time-limit 5s --max-names 100")
     expect run.exit_code == 0 and run.stdout.contains("Counted 100 requests in 101 clusters")
     expect Peers.arrivals(:b).size == 17 and not run.stdout.contains("Didn't answer")
     expect run.stdout.contains("c99 on B: not asked, since --time-limit had passed")
@@ -1179,5 +1179,146 @@ test "the same histograms give the same report, whichever API they came by" (
     for metrics in ["--metric-a rt", "--metric-b rt", "--metric-a rt --metric-b rt"] {
       expect fleetp("{question} {metrics}") == expected
     }
+  })
+}
+
+// ## Long lists of names
+
+// These are c01 to c12, or c0001 to c1200.
+fn numbered(size: Size) -> List<Text> {
+  List.filled_by(size, i => "c{(i + 1).zero_pad(max("{size}".size, 2))}")
+}
+
+// Both monitors list the clusters. Each has 1,000 requests, and 5 are over 250 ms.
+fn numbered_fleet(size: Size) -> Fleet {
+  clusters = numbered(size)
+  Fleet {
+    times: Map.of(clusters, cluster => (cluster, requests(995, 5, 450))),
+    groups: Monitor.all.flat_map(monitor => {
+      clusters.map(name => offer(monitor, name, name, [100, 250]))
+    }),
+  }
+}
+
+fn break_histograms(peer: Str) {
+  set_peer_behavior(peer, Behavior { path: "/histogram", response: :status(500) })
+}
+
+test "a list shows ten names, or as many as --max-names says, and counts the rest" {
+  with_monitors(() => {
+    Peers.watch(numbered_fleet(12))
+    break_histograms("b")
+    (option, rest) = each(
+      ("", "and 2 more"),
+      ("--max-names 11", "c11, and 1 more"),
+      ("--max-names 12", "c11, c12"),
+    )
+    expect fleetp("--target 250ms {option}") == CommandResult {
+      stdout: """
+        p99: at most 100 ms
+        Target of 250 ms: met
+
+        Most requests over 250 ms:
+          5  c01
+          5  c02
+          5  c03
+          5  c04
+          5  c05
+          No other counted cluster had more than 5
+
+        Counted 12,000 requests in 12 clusters, from 12 histograms
+        Window: 2027-03-01T08:55:00.000Z to 2027-03-01T09:00:00.000Z
+
+        Histograms that couldn't be read:
+          c01, c02, c03, c04, c05, c06, c07, c08, c09, c10, {rest} on B: the peer responded with 500
+
+        """,
+    }
+  })
+}
+
+test "the number left out has commas, and the slow list keeps its rows" {
+  with_monitors(() => {
+    Peers.watch(numbered_fleet(1200))
+    break_histograms("b")
+    run = fleetp("--target 250ms --max-names 1")
+    expect run.exit_code == 0 and run.stdout.count("\n  5  c") == 5
+    expect run.stdout.ends_with("\n  c0001, and 1,199 more on B: the peer responded with 500\n")
+  })
+}
+
+test "a shared count, a group's clusters and each monitor's failures are all shortened" {
+  with_monitors(() => {
+    var fleet = numbered_fleet(12)
+    fleet.broken = Set.of(fleet.groups.map(group => group.label()))
+    fleet.groups.push(offer(:a, "all", numbered(12).join(" "), [100, 250]))
+    Peers.watch(fleet)
+    expect fleetp("--target 250ms --max-names 2 --groups") == CommandResult {
+      stdout: """
+        p99: at most 100 ms
+        Target of 250 ms: met
+
+        Most requests over 250 ms:
+          60  c01, c02, and 10 more (together)
+
+        Counted 12,000 requests in 12 clusters, from 1 histogram
+        Window: 2027-03-01T08:55:00.000Z to 2027-03-01T09:00:00.000Z
+          all on A: c01, c02, and 10 more
+
+        Histograms that couldn't be read:
+          c01, c02, and 10 more on A: the peer responded with 500
+          c01, c02, and 10 more on B: the peer responded with 500
+
+        """,
+    }
+  })
+}
+
+test "the list of restarted histograms is shortened, and each is one name" {
+  with_monitors(() => {
+    var server = FakePrometheus {}
+    for cluster in numbered(6) {
+      server = server.with_source(cluster, "p", [
+        (-10, [100, 110, 120]),
+        (140, [150, 150, 155]),
+        (290, [980, 980, 1000]),
+      ])
+    }
+
+    for peer in ["a", "b"] { Peers.serve(peer, server) }
+    run = fleetp_on("a", "b", "--metric-a rt --metric-b rt --max-names 3")
+    expect run.exit_code == 1 and run.stdout.contains("Counted 6,000 requests")
+    expect run.stdout.ends_with(
+      "09:00:00.000Z\nRestarted or stopped, so some requests may be missing: "
+        + "c01 on A, c01 on B, c02 on A, and 9 more\n"
+    )
+  })
+}
+
+test "every cluster that didn't answer is still named beside the result" {
+  with_monitors(() => {
+    Peers.watch(numbered_fleet(12))
+    for peer in ["a", "b"] { break_histograms(peer) }
+    (option, more) = each(("", 2), ("--max-names 1", 11))
+    run = fleetp("--target 250ms {option}")
+    expect run.exit_code == 3
+    expect run.stdout.lines()[2] == "Didn't answer: {numbered(12).join(", ")}"
+    expect run.stdout.ends_with(", and {more} more on B: the peer responded with 500\n")
+  })
+}
+
+test "--max-names has to be a whole number from 1" {
+  with_monitors(() => {
+    (value, named) = each(
+      ("0", "least"),
+      ("-1", "least"),
+      ("ten", "integer"),
+      ("2.5", "integer"),
+      ("", "value"),
+      ("1 --end 2200-01-01T00:00:00Z", "future"),
+    )
+    monitors = "--monitor-a http://monitor.example --monitor-b http://monitor.example"
+    run = run_command("{monitors} --target 250ms --max-names {value}")
+    expect run.exit_code == 2 and run.stdout == "" and run.stderr.contains(named)
   })
 }

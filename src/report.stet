@@ -12,6 +12,8 @@ import ./slow_tail { Ranking, SlowCount }
 import ./summary { Question, Summary }
 import ./survey { Offer }
 
+pub type MaxNames = Int where it >= 1
+
 // The result itself, with whoever it leaves out.
 pub fn result(question: Question, summary: Summary, missing: [MissingCatalog]) -> Text {
   range = summary.range.map(span => describe(span)) else "unknown, since no requests were counted"
@@ -19,6 +21,8 @@ pub fn result(question: Question, summary: Summary, missing: [MissingCatalog]) -
     "p{question.percent.text().without_trailing_zeros()}: {range}",
     "Target of {milliseconds(question.target)}: {verdict(summary)}",
   ]
+
+  // This list is never shortened, since every cluster that didn't answer has to be named here.
   if not summary.silent.is_empty() { lines.push("Didn't answer: {summary.silent.join(", ")}") }
   for catalog in missing {
     lines.push(
@@ -36,24 +40,24 @@ fn verdict(summary: Summary) -> Text {
 }
 
 // Who had the most requests that took longer than the target.
-pub fn slowest(ranking: Ranking, disputes: [Dispute], target: Micros) -> Text {
+pub fn slowest(ranking: Ranking, disputes: [Dispute], target: Micros, max_names: MaxNames) -> Text {
   limit = milliseconds(target)
   match (ranking.top.is_empty(), disputes.is_empty()) {
     (true, true) => "No counted request took over {limit}\n"
     (true, false) =>
       "Histograms disagree on whether any request took over {limit}. These had some:\n"
         + dispute_list(disputes)
-    (false, true) => slow_list(ranking, target)
-    (false, false) => slow_list(ranking, target)
+    (false, true) => slow_list(ranking, target, max_names)
+    (false, false) => slow_list(ranking, target, max_names)
       + "These histograms disagree with that list. Their requests over {limit}:\n"
       + dispute_list(disputes)
   }
 }
 
-fn slow_list(ranking: Ranking, target: Micros) -> Text {
+fn slow_list(ranking: Ranking, target: Micros, max_names: MaxNames) -> Text {
   rows: List<List<Text>> = ranking.top.map(suspect => {
     together = if suspect.clusters.size > 1 { " (together)" } else { "" }
-    ["", slow_count(suspect.slow), suspect.clusters.join(", ") + together]
+    ["", slow_count(suspect.slow), name_list(suspect.clusters, max_names) + together]
   })
 
   var text = "Most requests over {milliseconds(target)}:\n"
@@ -84,7 +88,13 @@ fn slow_count(slow: SlowCount) -> Text {
 }
 
 // What the result was worked out from.
-pub fn basis(evidence: Evidence, window: Window, offers: [Offer], lists_groups: Bool) -> Text {
+pub fn basis(
+  evidence: Evidence,
+  window: Window,
+  offers: [Offer],
+  lists_groups: Bool,
+  max_names: MaxNames,
+) -> Text {
   cover = evidence.cover
   var lines: List<Text> = [
     "Counted {requests(histogram.total(cover.buckets()))} in "
@@ -92,7 +102,7 @@ pub fn basis(evidence: Evidence, window: Window, offers: [Offer], lists_groups: 
       + "from {cover.parts.size.with_noun("histogram", "histograms")}",
     "Window: {time.format(window.start)} to {time.format(window.end)}",
   ]
-  if interrupted(offers) is some(labels) {
+  if interrupted(offers, max_names) is some(labels) {
     lines.push("Restarted or stopped, so some requests may be missing: {labels}")
   }
 
@@ -109,7 +119,8 @@ pub fn basis(evidence: Evidence, window: Window, offers: [Offer], lists_groups: 
 
   if lists_groups {
     for part in cover.parts {
-      lines.push("  {part.group.label()}: {part.group.clusters.keys().sorted().join(", ")}")
+      clusters = part.group.clusters.keys().sorted()
+      lines.push("  {part.group.label()}: {name_list(clusters, max_names)}")
     }
   }
 
@@ -117,18 +128,18 @@ pub fn basis(evidence: Evidence, window: Window, offers: [Offer], lists_groups: 
 }
 
 // Every histogram that came with a restarted or stopped source, even one that wasn't counted.
-fn interrupted(offers: [Offer]) -> Text? {
+fn interrupted(offers: [Offer], max_names: MaxNames) -> Text? {
   groups = offers.filter_map(offer => {
     if offer.answer is some(:answered(part)) and part.is_interrupted { offer.group } else { none }
   })
 
   if groups.is_empty() { return none }
   in_order = groups.sorted_by(group => (group.clusters.keys(), group.monitor.label))
-  in_order.map(group => group.label()).join(", ")
+  name_list(in_order.map(group => group.label()), max_names)
 }
 
 // The groups whose histograms couldn't be had, with a line for each monitor and reason.
-pub fn failures(offers: [Offer]) -> Text? {
+pub fn failures(offers: [Offer], max_names: MaxNames) -> Text? {
   var by_cause = Map<(Monitor, Text), List<Text>>()
   for offer in offers {
     if offer.answer is some(:failed(reason)) {
@@ -139,10 +150,30 @@ pub fn failures(offers: [Offer]) -> Text? {
   if by_cause.is_empty() { return none }
   var lines: List<Text> = ["Histograms that couldn't be read:"]
   for (monitor, reason), names in by_cause {
-    lines.push("  {names.join(", ")} on {monitor.label}: {reason}")
+    lines.push("  {name_list(names, max_names)} on {monitor.label}: {reason}")
   }
 
   paragraph(lines)
+}
+
+fn name_list(names: [Text], max_names: MaxNames) -> Text {
+  Shortened { shown, left_out } = shorten(names, max_names)
+  more = if left_out > 0 { ", and {number(left_out)} more" } else { "" }
+  shown.join(", ") + more
+}
+
+data Shortened { shown: [Text], left_out: Size }
+
+fn shorten(names: [Text], max_names: MaxNames) -> Shortened {
+  claim result.shown.size <= max_names
+  claim result.shown.size + result.left_out == names.size
+  claim result.shown == names[..result.shown.size]
+
+  // No name is left out while there's room for it.
+  claim result.left_out == 0 or result.shown.size == max_names
+
+  shown = names.first_items(max_names)
+  Shortened { shown, left_out: names.size - shown.size }
 }
 
 // Names and reasons come from other servers, so they mustn't start a line or control the terminal.

@@ -42,7 +42,7 @@ fn suspect(clusters: List<Text>, at_least: Int, at_most: Int) -> Suspect {
 }
 
 fn slowest_of(top: [Suspect], others_at_most: Int, disputes: [Dispute] = []) -> Text {
-  slowest(Ranking { top, others_at_most, cover: cover_of([]) }, disputes, 250_000)
+  slowest(Ranking { top, others_at_most, cover: cover_of([]) }, disputes, 250_000, max_names: 10)
 }
 
 test "the slow list has each count or its bounds, and marks a count that clusters share" {
@@ -101,10 +101,39 @@ test "interrupted histograms are named right after the window, by cluster and th
     received(:b, "x", true),
   ]
   evidence = Evidence { cover: cover_of([part("x", [], [1])]), spread: 1 }
-  lines = basis(evidence, window, offers, lists_groups: true).lines().map(line => Text(line))
+  lines = basis(evidence, window, offers, lists_groups: true, max_names: 10)
+    .lines()
+    .map(line => Text(line))
   expect lines[1].starts_with("Window: ")
   expect lines[2]
     == "Restarted or stopped, so some requests may be missing: x on B, y on A, Y on B, Z on A"
+}
+
+test "a list is only shortened if it has too many names, and a comma doesn't make two of one" {
+  names: List<Text> = ["z, y", "x on A", "w"]
+  expect name_list(names, 1) == "z, y, and 2 more"
+  expect name_list(names, 2) == "z, y, x on A, and 1 more"
+  expect name_list(names, each(3, 4, Int.max_value())) == "z, y, x on A, w"
+}
+
+test "the slow list's rows are shortened one by one, and no row or disagreeing histogram is lost" {
+  top = [suspect(["x", "y", "z"], 9, 9), suspect(["v", "w"], 8, 8), suspect(["u"], 7, 7)]
+  ranking = Ranking { top, others_at_most: 0, cover: cover_of([]) }
+  disputes = List.filled_by(6, i => dispute("g{i}", 1))
+  expect slowest(ranking, disputes, 250_000, max_names: 1) == """
+    Most requests over 250 ms:
+      9  x, and 2 more (together)
+      8  v, and 1 more (together)
+      7  u
+    These histograms disagree with that list. Their requests over 250 ms:
+      1  g0 on B
+      1  g1 on B
+      1  g2 on B
+      1  g3 on B
+      1  g4 on B
+      And 1 more
+
+    """
 }
 
 test "a name or a reason can't start a line or control the terminal, wherever it's printed" {
@@ -114,9 +143,9 @@ test "a name or a reason can't start a line or control the terminal, wherever it
     result(question, undecided(none, [forged]), [MissingCatalog { monitor: :a, reason: forged }]),
     slowest_of([suspect([forged], 1, 1)], 0),
     slowest_of([], 0, [dispute(forged, 1)]),
-    basis(Evidence { cover: cover_of([sent]) }, window, [], lists_groups: true),
-    basis(Evidence { cover: cover_of([]) }, window, [received(:a, forged, true)], false),
-    failures([Offer { group: sent.group, answer: :failed(forged) }]) else "",
+    basis(Evidence { cover: cover_of([sent]) }, window, [], lists_groups: true, max_names: 10),
+    basis(Evidence { cover: cover_of([]) }, window, [received(:a, forged, true)], false, 10),
+    failures([Offer { group: sent.group, answer: :failed(forged) }], max_names: 10) else "",
   )
   expect printed.contains("forged")
   expect not printed.contains("\nforged") and not printed.contains("\u{85}")

@@ -3,6 +3,7 @@
 set -eu
 
 "$PROGRAM" --help | grep -q usage
+"$PROGRAM" --help | grep -q -e '--max-names N .*(10 by default)'
 
 code=0
 "$PROGRAM" --monitor-a "$URL" --monitor-b "$URL" --target 250ms > out || code=$?
