@@ -7,7 +7,7 @@ import server/scenarios {
 }
 import ./cover { Group, Monitor }
 import ./fake_prometheus { FakePrometheus }
-import ./fleet { Fleet }
+import ./fleet { Fleet, Sketch, Tick }
 import ./histogram { Edges }
 import ./samples { names }
 
@@ -1320,5 +1320,50 @@ test "--max-names has to be a whole number from 1" {
     monitors = "--monitor-a http://monitor.example --monitor-b http://monitor.example"
     run = run_command("{monitors} --target 250ms --max-names {value}")
     expect run.exit_code == 2 and run.stdout == "" and run.stderr.contains(named)
+  })
+}
+
+// A tick becomes a millisecond. The fake catalog can't list a group of one, so those are left out.
+fn Sketch.servable_fleet(self) -> Fleet {
+  var fleet = @fleet(is_healthy: false)
+  fleet.times = Map.of_pairs(fleet.times.map((name, ticks) => (name, ticks.map(at => at * 1000))))
+  fleet.groups = fleet.groups
+    .filter(group => group.clusters.size > 1 or group.clusters.has(group.name))
+    .map(group => offer(group.monitor, group.name, group.clusters.keys().join(" "), group.edges))
+  fleet
+}
+
+// Shortens a line of a report that was printed whole. In a sketch's report, the lists that may be
+// shortened are the indented lines, and a name is a letter and its digits.
+fn shortened_by_model(line: Str, max_names: Size) -> Text {
+  pieces = line.split_text(", ").map(piece => Text(piece))
+  if not line.starts_with("  ") or pieces.size <= max_names { return line }
+  after_list = pieces[pieces.size - 1].cut(' ').1.map(words => " {words}") else ""
+  "{pieces[..max_names].join(", ")}, and {pieces.size - max_names} more{after_list}"
+}
+
+test "--max-names changes only the lists, and no other word, exit code or call" (
+  sketch: Sketch,
+  target: Tick,
+  limit: Few,
+  failing: Few,
+) {
+  with_monitors(() => {
+    Peers.watch(sketch.servable_fleet())
+
+    // A sketch alone seldom has several clusters that are silent, or that share a count.
+    for i in 0..2 * failing {
+      for monitor in Monitor.all { Peers.break_group("c{i} on {monitor.label}") }
+    }
+
+    question = "--target {target + 1}ms --percentile 60 --groups --end 2027-03-01T09:00:00Z"
+    whole = fleetp("{question} --max-names 1000000")
+    calls = Peers.calls.map((label, times) => (label, times.size))
+
+    lines = whole.stdout.lines().map(line => shortened_by_model(line, limit + 1) + "\n")
+    expect fleetp("{question} --max-names {limit + 1}")
+      == CommandResult { ..whole, stdout: lines.join("") }
+    expect Peers.calls.map((label, times) => (label, times.size))
+      == calls.map(((label, tries)) => (label, 2 * tries))
   })
 }

@@ -15,9 +15,9 @@ monitors = {}
 serve(int(os.environ["PORT"]), monitors)
 
 
-def report(target_ms, exit_code, order="ab"):
+def report(target_ms, exit_code, order="ab", more=()):
     a, b = (f"{os.environ['URL'].rstrip('/')}/{name}" for name in order)
-    options = ["--monitor-a", a, "--monitor-b", b, "--target", f"{target_ms}ms"]
+    options = ["--monitor-a", a, "--monitor-b", b, "--target", f"{target_ms}ms", *more]
     started = time.monotonic()
     run = subprocess.run(
         [os.environ["PROGRAM"], *options, "--timeout", "60s", "--time-limit", "10m"],
@@ -73,3 +73,17 @@ monitors["a"] = Monitor(times, tree(0, 3750), [300], [300])
 monitors["b"] = Monitor(fuller, tree(1250, 5000), [300], [300])
 for order in ("ab", "ba"):
     assert "Counted 1,012,500 requests in 5,000 clusters" in report(300, 1, order)
+
+# Only A's group of all 5,000 answers, so every list is as long as it can be.
+names = sorted(times)
+for letter in "ab":
+    monitors[letter] = Monitor(times, {"all": names}, [300], [300])
+    monitors[letter].entries = {"all": monitors[letter].entries["all"]} if letter == "a" else {}
+printed = report(300, 0, more=["--groups"])
+assert printed.count(f"{', '.join(names[:10])}, and 4,990 more") == 3
+assert f"{', '.join(names[:10])}, and 4,991 more on B: " in printed  # B's group failed too.
+assert max(len(line) for line in printed.splitlines()) < 160
+
+# With that gone too, all 5,000 are still named beside the result.
+monitors["a"].entries = {}
+assert f"Didn't answer: {', '.join(names)}\n" in report(300, 3)
