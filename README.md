@@ -168,6 +168,9 @@ when they disagree. A *reading* is one choice of histograms that don't overlap.
   For a source that's scraped every minute with fixed edges, two adjoining windows add up to the
   whole, restarts included. Sorting series into sources, rounding and choosing edges, telling
   whether a source is new, and adding a cluster's sources together are only tested.
+- Shortening a list keeps its first `--max-names` names, or all of them if there are no more, and
+  those and the number left out add up to the whole list. Which of the report's lists are shortened,
+  and how they're printed, are only tested.
 
 The proofs start at the parsed replies and stop before the printing. The few lines of src/main.stet
 and src/inquiry.stet that pass one step's result to the next are only tested.
@@ -181,6 +184,7 @@ cluster. If one of these failed, the command would panic.
 - Reading the monitors' replies, the retries, and the limits on time, on a reply's size and on calls
   at once.
 - Printing the report, and the exit code.
+- That `--max-names` changes nothing but the lists, and that "Didn't answer" is printed whole.
 - Prometheus's queries, when a cluster has no answer there, and which histograms are named as
   restarted or stopped. The counting is compared with a slow model.
 - That the same histograms give the same report by either API, if the catalog lists its clusters by
