@@ -139,35 +139,37 @@ is of those past every edge.
 
 ## How sure it is
 
-What's said here of real requests supposes that the histograms are true. NOTES.md says what happens
-when they disagree. A *reading* is one choice of histograms that don't overlap.
+What's said here of real requests supposes that the histograms are true. The limits under
+"Prometheus" say when one made from scrapes isn't, and NOTES.md says what happens when they disagree.
+A *reading* is one choice of histograms that don't overlap. Several are tried, and one is reported.
 
 **Proved,** for the calls that return:
 - No two of the histograms that are added together list the same cluster, and each one's requests
   are added once. Telling that two spellings are one cluster is only tested.
 - Whatever the real times inside those histograms' buckets were, their percentile is in the range.
-- The target is called met or missed exactly when the whole range lies on one side of it.
-- Every cluster of the catalogs that were read is reported as silent exactly when it wasn't counted.
-  The fleet gets no verdict while one is, or while a catalog is missing. A catalog that lists no
-  cluster counts as missing.
-- Before there's a result, each monitor has sent a group that can stand in for each cluster that
-  both list, or else the cluster's own histogram was asked for. That call may have failed, or been
-  dropped at the time limit. That what comes back is held against the result is only tested.
+- For the counted clusters, the target is called met or missed exactly when the whole range lies on
+  one side of it.
+- A cluster of the fleet is reported as silent exactly when it wasn't counted. The fleet gets no
+  verdict while one is, or while a catalog is missing or lists no cluster. That the fleet has every
+  cluster in the catalogs is only tested.
+- Before there's a result, each monitor is asked about every cluster that both list, by itself or in
+  a group whose edges are as close to the target. It needn't have answered: the verdict stands if
+  that call fails, or is dropped at the time limit. That the answers are compared with the result is
+  only tested.
 - Whichever reading is reported, it counts the same clusters as the first one did.
-- The range allows for as many requests as the fullest reading has, and takes in every reading's
-  range that doesn't meet the reported one's. So the target is never called met while a reading
-  shows more slow requests than that many allow, nor missed while one shows enough fast ones. Which
-  histograms make up the readings is only tested.
+- If the reported reading has fewer requests than another, the range allows for the missing ones to
+  have taken any time. If another reading's range doesn't meet the reported one's, the range takes
+  in both. So no verdict is given that a reading rules out, even with its own missing requests
+  allowed for. Which histograms make up the readings is only tested.
 - Whichever calls fail, each entry of the slow list has its clusters' real number of slow requests
-  within its bounds, even if it's what was left of a group's. No counted cluster outside the list
-  had more than the bound for the others, which is 0 unless the list is full. Any wider bounds would
-  pass that proof too. The list's order, that it has the slowest clusters, and that its bounds are
-  as narrow as a cluster's own histograms allow, are only tested.
-- A Prometheus source's count for a bucket is exactly the sum of its rises to each used scrape in
-  the window, from zero if no used scrape came before or if any bucket fell. It's never negative.
-  For a source that's scraped every minute with fixed edges, two adjoining windows add up to the
-  whole, restarts included. Sorting series into sources, rounding and choosing edges, telling
-  whether a source is new, and adding a cluster's sources together are only tested.
+  within its bounds. No counted cluster outside the list had more than the bound for the others,
+  which is 0 unless the list is full. The list's order, that it has the slowest clusters, and that
+  its bounds are as narrow as a cluster's own histograms allow, are only tested.
+- A Prometheus source's count for a bucket is exactly the sum of its rises between scrapes, and is
+  never negative. It counts from zero if the source is new, or if any bucket fell. For a source
+  that's scraped every minute, two adjoining windows add up to the whole, restarts included, if its
+  cluster keeps the same edges in all three. Turning series into each source's scrapes and buckets,
+  telling whether a source is new, and adding a cluster's sources together are only tested.
 - Shortening a list keeps its first `--max-names` names, or all of them if there are no more, and
   those and the number left out add up to the whole list. Which of the report's lists are shortened,
   and how they're printed, are only tested.
