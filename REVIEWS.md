@@ -69,3 +69,71 @@ The first five gave **met, exit 0, with no warning**.
    though another choice settled the target.
 9. **"Didn't answer" ignores `--max-names`,** against its ticket. With 120 silent clusters and
    `--max-names 2`, the line had 733 characters. This is the open question in NOTES.md.
+
+## 2027-01-09, a second review, at 92c4f1a
+
+The code is as the first review saw it, so its findings stand and aren't repeated. I tried:
+- Calls that hang or are slow, until the default `--time-limit` runs out.
+- 30,000 random small fleets with failed calls and disagreeing histograms, against a search of every
+  choice of those received. That tried rule 8, and what README.md calls only tested about settling
+  the target, disagreement and leaving clusters out. None broke those, and one led to gap 3 below.
+- 100,000 clusters in nested groups, which took 28 s and 460 MB, and thousands of overlapping groups.
+- HTTPS with good and bad certificates, gzip, a gzip bomb, HTTP/1.0, proxy variables, odd JSON,
+  tokens echoed in headers and in JSON values, and extreme times. None leaked a token or panicked.
+
+All monitors were fakes. Below, the target is 250 ms at p99, and unless a case says otherwise, each
+cluster has edges of 100 and 250 ms and counts of 995, 0, 5, and each group has its clusters' sum.
+
+### Bugs, worst first
+
+**1. Groups that hang get healthy clusters named as "Didn't answer", without their being asked.**
+- Input: A has c01 to c20, and 15 groups, of which the nth has every cluster but the nth. On A, any
+  histogram that includes c20 hangs, and all others come at once. B has just c20, and answers.
+- Right answer: met, exit 0, in 20 clusters, since each one's own histogram comes at once from A or
+  B. NOTES.md says that a cluster didn't answer only "after every histogram that lists it was tried".
+- What it did: it waited on 12 groups, one after another, with at most two calls open. After 121 s it
+  gave "Didn't answer: c13, c14, c15, c16, c17, c18, c19" and exit 3. Their own histograms were
+  never asked for, and were listed as "not asked, since --time-limit had passed".
+- With `--timeout 20s`, three nested levels are enough. With a group of all 20, two of 10 and four
+  of 5, it named c16 to c19 after 120 s.
+- With no groups, it took 200 hung clusters on A, all of which B answered for. A's 200 healthy
+  clusters came later in its catalog, and were all named.
+
+**2. A few failed clusters cost minutes of computing if there are thousands of overlapping groups.**
+- Input: A has 200 clusters and 4,000 groups, as for one per service, each a random 50 to 150 of
+  them. The catalog is 3.4 MB. Every tenth cluster's own histogram fails with 500, and all other
+  calls are answered at once. B has one other cluster.
+- Right answer: a report in seconds. With no failures such a fleet takes under a second, and 156,000
+  calls for the 100,000 clusters above took 7 s of CPU.
+- What it did: 4,110 calls and 122 s, of which 117 s were fleetp's own CPU time. With 2,000 groups
+  it took 26 s. With 4,000 and just one failing cluster, three of the six that I tried took over
+  40 s, and the others 0.5 s.
+
+### For the owner to decide
+
+README.md or NOTES.md allows each of these, but each could hurt a user.
+
+1. **Filling the slow list can use up the time for the second opinion, and so turn missed into met.**
+   B had 4,000 clusters in one group, and answered every call in 0.5 s. Both monitors also had x, with
+   1,000 fast requests and 100,000 slow ones, which A had lost. B's two minutes went on its clusters
+   with 5 slow requests each, and it was never asked about x. The report said **met, exit 0**, and x
+   appeared nowhere, since it was among the "167 more" that weren't asked. With `--time-limit 3m` it
+   was missed. Should a verdict stand without the second opinion? It also does if that call fails.
+2. **A scrape that's off by one request brings in the process's whole lifetime.** A source with
+   10,000,000 old fast requests had 1,000 in the window, of which 200 were slow, and missed the
+   target. Then I raised one scrape's total for `le` 0.1 by 1, as if it had caught a request that
+   wasn't yet in the higher buckets. No series fell, but it was taken for a restart: 10,001,560
+   requests, **met, exit 0**. The only warning was that "some requests may be missing".
+3. **The range can be wrong, with no warning, though the histograms to show that were on offer.** A
+   had x (975, 25, 0), y (1000, 0, 0) and their group. B had y (1000, 25, 0), z (1000, 0, 0) and
+   their group. So A had lost 25 of y's requests, and the real p99 was over 100 ms. The report said
+   "at most 100 ms", and nothing of a difference, though it had read both groups. The verdict was
+   right. NOTES.md spares the other calls when the target is met with room.
+4. **A monitor that counts too many fast requests outvotes the other.** B had x with 985 fast and 15
+   slow, which misses the target. A had 1,970 fast and none slow. It was **met, exit 0**, though the
+   report did mention B's 15 and the difference.
+5. **One Retry-After can cost all of a monitor's clusters.** A's group of all 20 got 503 with
+   `Retry-After: 120`. That was waited for, and then all 20 were named as "Didn't answer", unasked.
+6. **A source that stopped before the window still takes away edges.** Its last scrape was 100 s
+   before the start, with `le` 0.5 and +Inf. The live source, with 0.1, 0.25 and +Inf, showed 500 of
+   1,000 requests as slow. The report said "could be anything", and undecided.
