@@ -1004,6 +1004,57 @@ test "a metric or a cluster label that isn't valid exits with 2" {
   })
 }
 
+// ## Scrapes that may hold old requests
+
+const lifetime = 10_000_000
+
+// Each total is so many more than the requests of a long life.
+fn aged(totals: [Int]) -> List<Int> { totals.map(total => lifetime + total) }
+
+fn has_no_answer(run: CommandResult, reason: Str) -> Bool {
+  run.exit_code == 3
+    and run.stdout.contains("\nDidn't answer: x\n")
+    and Monitor.all.all(monitor => run.stdout.contains("\n  x on {monitor.label}: {reason}"))
+}
+
+const too_many_new = "most of its requests are in new sources' first scrapes"
+
+test "a process whose labels change doesn't bring in its whole lifetime" {
+  with_monitors(() => {
+    run = fleetp_of(
+      FakePrometheus {}
+        .with_source("x", "p", [(-10, aged([0, 0, 0])), (200, aged([0, 0, 200]))])
+        .with_source("x", "q", [(230, aged([0, 0, 250])), (290, aged([0, 0, 300]))])
+    )
+    expect has_no_answer(run, too_many_new)
+  })
+}
+
+// The source p has this many fast requests, and q has just one scrape.
+fn fleetp_with_first_scrape(fast: Int, totals: List<Int>) -> CommandResult {
+  fleetp_of(
+    FakePrometheus {}
+      .with_source("x", "p", [(-10, [0, 0, 0]), (290, [fast, fast, fast])])
+      .with_source("x", "q", [(290, totals)])
+  )
+}
+
+test "a new source may begin with as many requests as the rest of its cluster had" {
+  with_monitors(() => {
+    run = fleetp_with_first_scrape(2000, [1900, 1900, 2000])
+    expect run.exit_code == 1 and has_counted(run, "4,000", 100)
+    expect has_no_answer(fleetp_with_first_scrape(2000, [1900, 1900, 2001]), too_many_new)
+  })
+}
+
+test "a new source may begin with 1,000 requests, even in an idle cluster" {
+  with_monitors(() => {
+    run = fleetp_with_first_scrape(0, [1000, 1000, 1000])
+    expect run.exit_code == 0 and run.stdout.contains("Counted 1,000 requests in 1 cluster,")
+    expect has_no_answer(fleetp_with_first_scrape(0, [1001, 1001, 1001]), too_many_new)
+  })
+}
+
 // ## Failures and limits, with Prometheus
 
 // A is the Prometheus server, and B has just an idle cluster.
