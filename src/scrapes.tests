@@ -124,18 +124,29 @@ type Minute = Int where -3 <= it <= 6
 type Few = Int where 0 <= it <= 3
 type Instance = p | q | r
 
+// Sizes come to just 1,000, and to just over it.
+table Scale | factor: Int {
+  ones      | 1
+  quarters  | 250
+  thirds    | 334
+}
+
 // `own` has the requests of 100 ms, 200 ms, 200.0001 ms, and longer. A scrape may lack one `le`.
-data Sketch { instance: Instance, minute: Minute, own: [Few; 4], lacks: Few }
+data Sketch { instance: Instance, minute: Minute, own: [Few; 4], scale: Scale, lacks: Few }
 
 const model_les: List<Text> = ["0.1", "0.2", "0.2000001", "+Inf"]
 const model_edges: List<Micros> = [100_000, 200_000, 200_000, endless]
 
 fn Sketch.has_le(self, i: Int) -> Bool { i == 3 or i != @lacks }
 
+fn Sketch.within(self, i: Int) -> Int { @own[..i + 1].sum(few => few * @scale.factor) }
+
+fn Sketch.size(self) -> Int { @within(3) }
+
 fn Sketch.total_at(self, edge: Int) -> Int? {
   var found: Int? = none
   for i in 0..4 {
-    if @has_le(i) and model_edges[i] == edge { found = @own[..i + 1].sum(few => Int(few)) }
+    if @has_le(i) and model_edges[i] == edge { found = @within(i) }
   }
 
   found
@@ -148,7 +159,7 @@ fn Sketch.counts(self, kept: [Micros]) -> List<Int> {
 
 fn Sketch.series(self) -> List<Series> {
   List.filled_by(4, i => Int(i)).filter(i => @has_le(i)).flat_map(i => {
-    source(@instance.name, model_les[i], [(60 * @minute, [@own[..i + 1].sum(few => Int(few))])])
+    source(@instance.name, model_les[i], [(60 * @minute, [@within(i)])])
   })
 }
 
@@ -166,6 +177,7 @@ fn model(scrapes: [Sketch]) -> Tally? {
 
   kept = Set.of(model_edges).keys().filter(edge => used.all(s => s.total_at(edge) is not none))
   var counts = List.filled(kept.size, Count(0)), new_sources = Set<Source>(), is_interrupted = false
+  var first_sizes = 0
   for scrape in used {
     own = used.filter(other => other.instance == scrape.instance)
     if own.all(other => other.minute <= 3) { is_interrupted = true }
@@ -178,11 +190,13 @@ fn model(scrapes: [Sketch]) -> Tally? {
       if difference.all(count => count >= 0) { rise = difference } else { is_interrupted = true }
     } else {
       new_sources.add([("instance", scrape.instance.name)])
+      first_sizes += scrape.size()
     }
 
     for i, count in rise { counts[i] += count }
   }
 
+  if first_sizes > 1000 and first_sizes > counts.sum() - first_sizes { return none }
   Tally { edges: Edges(kept.filter(edge => edge != endless)), counts, new_sources, is_interrupted }
 }
 
@@ -191,12 +205,58 @@ test "any scrapes, in any order, are counted as the model counts them" (
   is_covered: Bool,
 ) {
   ends: List<Minute> = if is_covered { [-1, 4] } else { [] }
-  cover = ends.map(minute => Sketch { instance: :p, minute, own: [1, 1, 1, 1], lacks: 3 })
+  cover = ends.map(minute => {
+    Sketch { instance: :p, minute, own: [1, 1, 1, 1], scale: :ones, lacks: 3 }
+  })
+
   scrapes = Map.of(cover + sketches, sketch => ((sketch.instance, sketch.minute), sketch)).values()
+  expect_as_model(scrapes.map(scrape => Sketch { ..scrape, scale: :ones }))
+  expect_as_model(scrapes)
+}
+
+fn expect_as_model(scrapes: [Sketch]) {
   series = scrapes.flat_map(scrape => scrape.series())
   match model(scrapes) {
     some(expected) =>
       expect tally(series, window) == expected and tally(series.reversed(), window) == expected
     none => expect tally(series, window) fails Unusable { .. }
   }
+}
+
+// ## Processes whose real requests are known
+
+type Lifetime = Int where 0 <= it <= 10_000_000
+type Load = Int where 0 <= it <= 400
+
+// It's scraped at the window's start and after each of its five minutes, and never restarts.
+data Process { old_requests: Lifetime, minutes: [Interval; 5] }
+data Interval { fast: Load, slow: Load, changes_labels: Bool }
+
+fn Process.requests(self) -> Int { @minutes.sum(minute => minute.fast + minute.slow) }
+
+fn Process.series(self, name: Str) -> List<Series> {
+  var fast = Int(@old_requests), slow = 0, labels = Text(name)
+  var series = source(labels, "0.1 0.25 +Inf", [(0, [fast, fast, fast])])
+  for i, minute in @minutes {
+    fast += minute.fast
+    slow += minute.slow
+    if minute.changes_labels { labels += "'" }
+    series += source(labels, "0.1 0.25 +Inf", [(60 * (i + 1), [fast, fast + slow, fast + slow])])
+  }
+
+  series
+}
+
+fn counted_of(processes: [Process]) -> i128? {
+  series = List.filled_by(processes.size, i => processes[i].series("p{i}")).join([])
+  found = tally(series, window) catch _ { return none }
+  found.counts.sum()
+}
+
+test "however labels change, old requests are at most 1,000 or as many as the real ones" (
+  processes: List<Process>,
+) {
+  real = processes.sum(process => process.requests())
+  counted = counted_of(processes) else return
+  expect counted - real <= max(1000, real)
 }
