@@ -25,6 +25,7 @@
 12. No line of the report lists more than `--max-names` names, except "Didn't answer", by rule 4.
 13. The names that a list shows and the number that it leaves out add up to the whole list.
 14. `--max-names` changes no range, verdict, count, exit code or call to a monitor.
+15. A doubtful scrape never brings in more requests than the rules under "Prometheus" allow.
 
 ## Other rules
 - The percentile is the shortest time within which at least that share of requests finished. One
@@ -109,6 +110,9 @@
 - A source that begins inside the window is new, and counts from 0. Only then is the hour up to the
   start asked about. If the source was there, or that call fails or comes after the time limit, the
   cluster has no answer.
+- A scrape's size is its total for `+Inf`. If the sizes of the new sources' first scrapes add up to
+  more than 1,000, and to more than the cluster's other requests in the window, it has no answer.
+  What a new source adds in its later scrapes is among those others.
 - A cluster needs a scrape in the two minutes up to the start, and one after the start in the two
   minutes up to the end. Each used scrape needs `+Inf`, and whole totals, from 0, that never fall as
   edges rise, even at edges that are merged or not kept. Otherwise there's no answer. So a cluster

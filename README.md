@@ -106,8 +106,12 @@ The limits:
 - **A restart can go unnoticed,** if every bucket is back to its old count by the next scrape. Too
   few requests are then counted.
 - **An hour's absence is forgotten.** A cluster with no scrape in the window or the hour before it
-  isn't named. A source that was away for that hour looks new, so all its requests since it started
-  are put in the window.
+  isn't named. A source that was away for that hour looks new.
+- **A source that looks new may be old,** such as a process whose labels changed, and its first
+  scrape then holds old requests. So if the new sources' first scrapes have more than 1,000 requests
+  together, and more than all the cluster's others in the window, the cluster has no answer there.
+  That's so even if they really are new. Up to that limit they're counted, so old requests can still
+  be half of a cluster's count, or 1,000 if that's more.
 - **A process scraped under two sets of labels looks like two,** and is counted twice. Use the
   matchers to pick one.
 - **Long windows can pass the reply limit** of 16 MiB, and the cluster then has no answer. That's

@@ -7,6 +7,9 @@ import ./histogram { Count }
 // A source that's running is taken to be scraped at least this often.
 pub const lookback = 2m
 
+// Scrapes can't always show when their requests came. This many are counted even so.
+pub const benefit_of_doubt = 1000
+
 pub data Scrape<T> { at: Moment, value: T }
 
 // The requests in each bucket since the source last started.

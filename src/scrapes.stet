@@ -1,7 +1,7 @@
 // Turns a cluster's raw series from Prometheus into the counts of one histogram.
 import ./api { Unusable, Window }
 import ./histogram { Count, Edges, Micros, endless }
-import ./rises { Counts, Scrape, lookback }
+import ./rises { Counts, Scrape, benefit_of_doubt, lookback }
 
 // A series' `le`, and the edge that it rounds to. That's `endless` for +Inf.
 pub data Bound { seconds: F64, edge: Micros }
@@ -52,13 +52,25 @@ pub fn tally(series: [Series], window: Window) -> Tally {
     is_interrupted: false,
   }
 
+  // These are old requests if a source only looks new, as when a process's labels change.
+  var in_first_scrapes = Count(0)
   for source, scrapes in sources {
     counted = scrapes.map(scrape => Scrape { at: scrape.at, value: counts_at(kept, scrape.value) })
     added = rises.since(window.start, counted, kept.size)
     for bucket, count in added.counts { found.counts[bucket] += count }
-    if scrapes[0].at > window.start { found.new_sources.add(source) }
+    if scrapes[0].at > window.start {
+      in_first_scrapes += counted[0].value.sum()
+      found.new_sources.add(source)
+    }
+
     if added.has_restarted or last_time(scrapes) <= window.end - lookback {
       found.is_interrupted = true
+    }
+  }
+
+  if in_first_scrapes > max(benefit_of_doubt, found.counts.sum() - in_first_scrapes) {
+    fail Unusable {
+      reason: "most of its requests are in new sources' first scrapes, and may be old",
     }
   }
 
