@@ -1055,6 +1055,43 @@ test "a new source may begin with 1,000 requests, even in an idle cluster" {
   })
 }
 
+fn fleetp_of_source(scrapes: [(Int, List<Int>)]) -> CommandResult {
+  fleetp_of(FakePrometheus {}.with_source("x", "p", scrapes))
+}
+
+const maybe_restarted = "a bucket's count fell but no total did"
+
+test "a scrape that's off by one request doesn't bring in a process's whole lifetime" {
+  with_monitors(() => {
+    first = (-10, aged([0, 50, 50]))
+    last = (290, aged([800, 850, 1050]))
+    run = fleetp_of_source([first, (140, aged([400, 450, 550])), last])
+    expect run.exit_code == 1 and has_counted(run, "1,000", 200)
+
+    torn = fleetp_of_source([first, (140, aged([401, 450, 550])), last])
+    expect has_no_answer(torn, maybe_restarted)
+  })
+}
+
+test "a running total that falls is a restart at any size" {
+  with_monitors(() => {
+    run = fleetp_of_source([(-10, aged([0, 0, 0])), (290, [4900, 4900, 5000])])
+    expect run.exit_code == 1 and has_counted(run, "5,000", 100)
+    expect run.stdout.ends_with("may be missing: x on A, x on B\n")
+  })
+}
+
+test "a fall in just a bucket's own count is a restart up to a size of 1,000" {
+  with_monitors(() => {
+    run = fleetp_of_source([(-10, [100, 110, 120]), (290, [980, 980, 1000])])
+    expect run.exit_code == 1 and has_counted(run, "1,000", 20)
+    expect run.stdout.ends_with("may be missing: x on A, x on B\n")
+
+    larger = fleetp_of_source([(-10, [100, 110, 120]), (290, [980, 980, 1001])])
+    expect has_no_answer(larger, maybe_restarted)
+  })
+}
+
 // ## Failures and limits, with Prometheus
 
 // A is the Prometheus server, and B has just an idle cluster.
