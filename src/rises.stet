@@ -34,6 +34,23 @@ pub spec fn count_at(scrapes: [Scrape<Counts>], i: Int, bucket: Int) -> Int {
   scrapes.get(i)?.value.get(bucket) else 0
 }
 
+// The running total at a bucket's edge, which is what Prometheus stores.
+pub spec fn total_at(scrapes: [Scrape<Counts>], i: Int, bucket: Int) -> Int {
+  if 0 <= i < scrapes.size and 0 <= bucket < scrapes[i].value.size {
+    scrapes[i].value[..bucket + 1].sum()
+  } else {
+    0
+  }
+}
+
+// Either the process surely restarted, or the scrape has too few requests to do much harm.
+pub spec fn may_count_from_zero(scrapes: [Scrape<Counts>], i: Int) -> Bool {
+  0 <= i < scrapes.size
+    and (scrapes[i].value.sum() <= 1000 or any bucket in 0..scrapes[i].value.size {
+      total_at(scrapes, i, bucket) < total_at(scrapes, i - 1, bucket)
+    })
+}
+
 // The requests that the scrapes before position `end` show, of those that came after `start`.
 pub spec fn risen(scrapes: [Scrape<Counts>], start: Moment, end: Int, bucket: Int) -> Int {
   if not (0 < end <= scrapes.size) { return 0 }
@@ -48,6 +65,11 @@ pub data Rises { counts: Counts, has_restarted: Bool = false }
 // Adds up the rises to each scrape after `start`. If the first is one of those, the source is new.
 pub fn since(start: Moment, scrapes: [Scrape<Counts>], buckets: Size) -> Rises {
   require scrapes.all(scrape => scrape.value.size == buckets)
+
+  // A scrape that was only caught halfway through an update can't bring in a whole lifetime.
+  claim succeeds == every i, scrape in scrapes {
+    if scrape.at > start and restarted_at(scrapes, i) { may_count_from_zero(scrapes, i) }
+  }
 
   // Each count is exactly what the scrapes show, and so is never estimated.
   claim result.counts.size == buckets and every bucket, count in result.counts {

@@ -152,6 +152,10 @@ fn Sketch.total_at(self, edge: Int) -> Int? {
   found
 }
 
+fn Sketch.is_below(self, other: Sketch, edge: Int) -> Bool {
+  @total_at(edge) is some(own) and other.total_at(edge) is some(others) and own < others
+}
+
 fn Sketch.counts(self, kept: [Micros]) -> List<Int> {
   totals = [0] + kept.map(edge => @total_at(edge) else panic("it's kept"))
   List.filled_by(kept.size, i => totals[i + 1] - totals[i])
@@ -187,7 +191,13 @@ fn model(scrapes: [Sketch]) -> Tally? {
     if own.filter(other => other.minute < scrape.minute).max_by(other => other.minute)
         is some(last) {
       difference = List.filled_by(kept.size, i => rise[i] - last.counts(kept)[i])
-      if difference.all(count => count >= 0) { rise = difference } else { is_interrupted = true }
+      if difference.all(count => count >= 0) {
+        rise = difference
+      } else if scrape.size() <= 1000 or kept.any(edge => scrape.is_below(last, edge)) {
+        is_interrupted = true
+      } else {
+        return none
+      }
     } else {
       new_sources.add([("instance", scrape.instance.name)])
       first_sizes += scrape.size()
@@ -259,4 +269,29 @@ test "however labels change, old requests are at most 1,000 or as many as the re
   real = processes.sum(process => process.requests())
   counted = counted_of(processes) else return
   expect counted - real <= max(1000, real)
+}
+
+// A scrape has `early` requests in its lowest bucket that its higher ones don't have yet.
+data Snapshot { fast: Load, slow: Load, early: Few }
+
+test "a scrape that's caught halfway through an update brings in at most 1,000 requests" (
+  old_requests: Lifetime,
+  snapshots: [Snapshot; 5],
+) {
+  var fast = Int(old_requests), slow = 3
+  var scrapes: List<(Int, List<Int?>)> = [(0, [fast, fast + slow, fast + slow])]
+  for i, snapshot in snapshots {
+    fast += snapshot.fast
+    slow += snapshot.slow
+    scrapes.push((60 * (i + 1), [fast + snapshot.early, fast + slow, fast + slow]))
+  }
+
+  torn = snapshots.count(snapshot => snapshot.early > 0)
+  found = tally(source("p", "0.1 0.25 +Inf", scrapes), window) catch _ {
+    expect torn > 0
+    return
+  }
+
+  real = snapshots.sum(snapshot => snapshot.fast + snapshot.slow)
+  expect found.counts.sum() - real <= 1000 * torn
 }
