@@ -18,8 +18,9 @@
 7. The fleet gets no verdict while a monitor's catalog is missing or empty.
 8. The target is never called met or missed before both monitors have been asked about every cluster
    that they share, unless a monitor's time ran out.
-9. A Prometheus count is never estimated or negative. For a source scraped every minute with fixed
-   edges, two adjoining windows add up to the whole, restarts included.
+9. A Prometheus count is never estimated or negative. For a source scraped every minute, two
+   adjoining windows add up to the whole, restarts included, if all three have an answer and keep
+   the same edges.
 10. The same histograms give the same range, verdict and slow list, whichever API they came by.
 11. A token goes only to its own monitor, and is never printed.
 12. No line of the report lists more than `--max-names` names, except "Didn't answer", by rule 4.
@@ -106,13 +107,16 @@
   is used, with all later ones up to the end. Its requests are the rises between them.
 - Edges round to the nearest microsecond, halves up. Those that then coincide are one edge, with the
   largest of their totals. A cluster keeps only the edges that all its used scrapes have.
-- If any kept bucket's own count falls, the source restarted, and that whole scrape counts from 0.
+- A scrape's size is its total for `+Inf`.
+- If the running total at any kept edge or at `+Inf` falls, the source restarted, and that whole
+  scrape counts from 0. If only a kept bucket's own count falls, the same goes for a later scrape of
+  size 1,000 or less, and with a larger one the cluster has no answer.
 - A source that begins inside the window is new, and counts from 0. Only then is the hour up to the
   start asked about. If the source was there, or that call fails or comes after the time limit, the
   cluster has no answer.
-- A scrape's size is its total for `+Inf`. If the sizes of the new sources' first scrapes add up to
-  more than 1,000, and to more than the cluster's other requests in the window, it has no answer.
-  What a new source adds in its later scrapes is among those others.
+- If the sizes of the new sources' first scrapes add up to more than 1,000, and to more than the
+  cluster's other requests in the window, it has no answer. What a new source adds in its later
+  scrapes is among those others.
 - A cluster needs a scrape in the two minutes up to the start, and one after the start in the two
   minutes up to the end. Each used scrape needs `+Inf`, and whole totals, from 0, that never fall as
   edges rise, even at edges that are merged or not kept. Otherwise there's no answer. So a cluster

@@ -105,6 +105,10 @@ The limits:
 - **Unscraped requests are lost,** such as those just before a process restarts or stops.
 - **A restart can go unnoticed,** if every bucket is back to its old count by the next scrape. Too
   few requests are then counted.
+- **A scrape that's off by a request looks like a restart,** since a bucket's own count falls though
+  no running total does. If the later scrape has up to 1,000 requests, it's taken for one, which can
+  bring in that many old requests each time. If it has more, the cluster has no answer there, even
+  if it was a restart. A running total that falls is a restart at any size.
 - **An hour's absence is forgotten.** A cluster with no scrape in the window or the hour before it
   isn't named. A source that was away for that hour looks new.
 - **A source that looks new may be old,** such as a process whose labels changed, and its first
@@ -170,10 +174,12 @@ A *reading* is one choice of histograms that don't overlap. Several are tried, a
   which is 0 unless the list is full. The list's order, that it has the slowest clusters, and that
   its bounds are as narrow as a cluster's own histograms allow, are only tested.
 - A Prometheus source's count for a bucket is exactly the sum of its rises between scrapes, and is
-  never negative. It counts from zero if the source is new, or if any bucket fell. For a source
-  that's scraped every minute, two adjoining windows add up to the whole, restarts included, if its
-  cluster keeps the same edges in all three. Turning series into each source's scrapes and buckets,
-  telling whether a source is new, and adding a cluster's sources together are only tested.
+  never negative. It counts from zero if the source is new, or if any bucket fell. There's no count
+  exactly if a bucket fell at a scrape of over 1,000 requests, and no running total did. For a source
+  that's scraped every minute, two adjoining windows add up to the whole, restarts included, if all
+  three have an answer and keep the same edges. Turning series into each source's scrapes and
+  buckets, telling whether a source is new, the limit on new sources' first scrapes, and adding a
+  cluster's sources together are only tested.
 - Shortening a list keeps its first `--max-names` names, or all of them if there are no more, and
   those and the number left out add up to the whole list. Which of the report's lists are shortened,
   and how they're printed, are only tested.

@@ -1,7 +1,7 @@
 // Counts one source's requests in a window, from the rises between its scrapes.
 part proofs/rises
 
-import ./api { Window }
+import ./api { Unusable, Window }
 import ./histogram { Count }
 
 // A source that's running is taken to be scraped at least this often.
@@ -72,12 +72,16 @@ pub fn since(start: Moment, scrapes: [Scrape<Counts>], buckets: Size) -> Rises {
   }
 
   // Each count is exactly what the scrapes show, and so is never estimated.
-  claim result.counts.size == buckets and every bucket, count in result.counts {
-    count == risen(scrapes, start, scrapes.size, bucket) and count >= 0
+  claim if succeeds {
+    result.counts.size == buckets and every bucket, count in result.counts {
+      count == risen(scrapes, start, scrapes.size, bucket) and count >= 0
+    }
   }
 
-  claim result.has_restarted
-    == any i, scrape in scrapes { scrape.at > start and restarted_at(scrapes, i) }
+  claim if succeeds {
+    result.has_restarted
+      == any i, scrape in scrapes { scrape.at > start and restarted_at(scrapes, i) }
+  }
 
   zeros = List.filled(buckets, Count(0))
   var rises = Rises { counts: zeros }
@@ -85,10 +89,33 @@ pub fn since(start: Moment, scrapes: [Scrape<Counts>], buckets: Size) -> Rises {
     if scrape.at <= start { continue }
     previous = if i == 0 { zeros[..] } else { scrapes[i - 1].value[..] }
     has_restarted = any bucket in 0..buckets { scrape.value[bucket] < previous[bucket] }
+    if has_restarted
+        and scrape.value.sum() > benefit_of_doubt
+        and not has_lower_total(scrape.value, previous) {
+      fail Unusable { reason: "a bucket's count fell but no total did, so it may not be a restart" }
+    }
+
     base = if has_restarted { zeros[..] } else { previous }
     for bucket in 0..buckets { rises.counts[bucket] += scrape.value[bucket] - base[bucket] }
     if has_restarted { rises.has_restarted = true }
   }
 
   rises
+}
+
+// Whether the running total at any edge is lower than it was.
+fn has_lower_total(counts: [Count], previous: [Count]) -> Bool {
+  require counts.size == previous.size
+  claim result
+    == any bucket in 0..counts.size { counts[..bucket + 1].sum() < previous[..bucket + 1].sum() }
+
+  var rise: i128 = 0
+  for bucket in 0..counts.size {
+    invariant rise == counts[..bucket].sum() - previous[..bucket].sum()
+
+    rise += counts[bucket] - previous[bucket]
+    if rise < 0 { return true }
+  }
+
+  false
 }

@@ -284,6 +284,7 @@ test "a scrape that's caught halfway through an update brings in at most 1,000 r
     fast += snapshot.fast
     slow += snapshot.slow
     scrapes.push((60 * (i + 1), [fast + snapshot.early, fast + slow, fast + slow]))
+    fast += snapshot.early
   }
 
   torn = snapshots.count(snapshot => snapshot.early > 0)
@@ -292,6 +293,6 @@ test "a scrape that's caught halfway through an update brings in at most 1,000 r
     return
   }
 
-  real = snapshots.sum(snapshot => snapshot.fast + snapshot.slow)
+  real = snapshots.sum(snapshot => snapshot.fast + snapshot.slow + snapshot.early)
   expect found.counts.sum() - real <= 1000 * torn
 }

@@ -21,6 +21,9 @@ pub proof fn adjoining_windows_add_up(
   require whole.start == first.start <= first.end and second.start <= second.end == whole.end
   require first.end == second.start
   require whole.start >= Moment.epoch()  // The command refuses an earlier window.
+  require since(first.start, used(history, first), buckets) returns _
+  require since(second.start, used(history, second), buckets) returns _
+  require since(whole.start, used(history, whole), buckets) returns _
   claim since(first.start, used(history, first), buckets).counts[bucket]
       + since(second.start, used(history, second), buckets).counts[bucket]
     == since(whole.start, used(history, whole), buckets).counts[bucket]
