@@ -1092,6 +1092,23 @@ test "a fall in just a bucket's own count is a restart up to a size of 1,000" {
   })
 }
 
+// The source q was there half an hour before the window, and comes back inside it.
+fn fleetp_with_rare_series(totals: List<Int>) -> CommandResult {
+  fleetp_of(
+    FakePrometheus {}
+      .with_source("x", "p", [(-10, [0, 0, 0]), (290, [2000, 2000, 2000])])
+      .with_source("x", "q", [(-1800, [1, 1, 1]), (120, totals), (290, totals)])
+  )
+}
+
+test "a rare series that comes back doesn't silence its cluster" {
+  with_monitors(() => {
+    run = fleetp_with_rare_series([0, 0, 2])
+    expect run.exit_code == 0 and has_counted(run, "2,002", 2)
+    expect has_no_answer(fleetp_with_rare_series([1001, 1001, 1001]), "a source came back")
+  })
+}
+
 // ## Failures and limits, with Prometheus
 
 // A is the Prometheus server, and B has just an idle cluster.
