@@ -1109,6 +1109,41 @@ test "a rare series that comes back doesn't silence its cluster" {
   })
 }
 
+// A source that begins inside the window, and what it had half an hour before, if it was there.
+data Arrival { first: Traffic, earlier: Traffic? }
+type Arrivals = List<Arrival> where it.size <= 5
+
+table Traffic | size: Int {
+  unused      | 0
+  rare        | 2
+  at_limit    | 1000
+  over_limit  | 1001
+}
+
+test "the hour before only matters for a source that begins with over 1,000 requests" (
+  arrivals: Arrivals,
+) {
+  with_monitors(() => {
+    var server = FakePrometheus {}.with_source("x", "p", [(0, [0]), (300, [10_000])], "+Inf")
+    for i, arrival in arrivals {
+      server = server.with_source("x", "q{i}", [(120, [arrival.first.size])], "+Inf")
+      if arrival.earlier is some(earlier) {
+        server = server.with_source("x", "q{i}", [(-1800, [earlier.size])], "+Inf")
+      }
+    }
+
+    run = fleetp_of(server)
+    large = arrivals.filter(arrival => arrival.first.size > 1000)
+    expect Peers.asked("last_over_time").is_empty() == large.is_empty()
+    if large.any(arrival => arrival.earlier is not none) {
+      expect has_no_answer(run, "a source came back")
+    } else {
+      counted = 10_000 + arrivals.sum(arrival => arrival.first.size)
+      expect run.stdout.contains("Counted {counted.with_commas()} requests in 1 cluster,")
+    }
+  })
+}
+
 // ## Failures and limits, with Prometheus
 
 // A is the Prometheus server, and B has just an idle cluster.
