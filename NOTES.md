@@ -111,9 +111,9 @@
 - If the running total at any kept edge or at `+Inf` falls, the source restarted, and that whole
   scrape counts from 0. If only a kept bucket's own count falls, the same goes for a later scrape of
   size 1,000 or less, and with a larger one the cluster has no answer.
-- A source that begins inside the window is new, and counts from 0. Only then is the hour up to the
-  start asked about. If the source was there, or that call fails or comes after the time limit, the
-  cluster has no answer.
+- A source that begins inside the window is new, and counts from 0. Only if its first scrape's size
+  is over 1,000 is the hour up to the start asked about. If such a source was there, or that call
+  fails or comes after the time limit, the cluster has no answer.
 - If the sizes of the new sources' first scrapes add up to more than 1,000, and to more than the
   cluster's other requests in the window, it has no answer. What a new source adds in its later
   scrapes is among those others.

@@ -86,7 +86,7 @@ to `GET /api/v1/query`:
 |-|-|-|
 | The catalog | `count by (cluster, le) (count_over_time(rt_bucket{job="web"}[3900s]))` | end |
 | Each cluster | `rt_bucket{job="web",cluster="x"}[420s]` | end |
-| A source that seems new | `last_over_time(rt_bucket{job="web",cluster="x"}[1h])` | start |
+| A source that begins with over 1,000 requests | `last_over_time(rt_bucket{job="web",cluster="x"}[1h])` | start |
 
 Series that differ only in `le` are one *source*, and its requests are the rises between its
 scrapes. A cluster has to have been scraped in the two minutes up to each end of the window, or it
@@ -111,6 +111,10 @@ The limits:
   if it was a restart. A running total that falls is a restart at any size.
 - **An hour's absence is forgotten.** A cluster with no scrape in the window or the hour before it
   isn't named. A source that was away for that hour looks new.
+- **A small source is always taken for new,** if it begins inside the window with up to 1,000
+  requests. That suits a rare series which comes back after a restart. If it only missed some
+  scrapes, its old requests are counted too. A larger one that was there in the hour before leaves
+  the cluster with no answer.
 - **A source that looks new may be old,** such as a process whose labels changed, and its first
   scrape then holds old requests. So if the new sources' first scrapes have more than 1,000 requests
   together, and more than all the cluster's others in the window, the cluster has no answer there.

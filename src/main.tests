@@ -837,8 +837,9 @@ fn steady(cluster: Str = "x") -> FakePrometheus {
   ])
 }
 
+// The source q begins with too many requests to be taken for new without asking.
 fn with_newcomer() -> FakePrometheus {
-  steady().with_source("x", "q", [(140, [0, 0, 50]), (290, [0, 0, 50])])
+  steady().with_source("x", "q", [(140, [1000, 1000, 1050]), (290, [1100, 1100, 1150])])
 }
 
 // Gives the one server for both monitors.
@@ -898,10 +899,10 @@ test "a stopped source is named even if its histogram isn't counted, and the ver
   })
 }
 
-test "a new source counts from zero, unless it was scraped in the hour before" {
+test "a large new source counts from zero, unless it was scraped in the hour before" {
   with_monitors(() => {
     run = fleetp_of(with_newcomer())
-    expect run.exit_code == 1 and has_counted(run, "1,050", 55)
+    expect run.exit_code == 1 and has_counted(run, "2,150", 55)
 
     back = fleetp_of(with_newcomer().with_source("x", "q", [(-900, [0, 0, 10])]))
     expect back.exit_code == 3 and back.stdout.contains("\nDidn't answer: x\n")
@@ -1200,8 +1201,8 @@ fn with_newcomers(clusters: Size) -> FakePrometheus {
   var server = FakePrometheus {}
   for i in 0..clusters {
     server = server
-      .with_source("c{i}", "p", [(0, [0])], "+Inf")
-      .with_source("c{i}", "q", [(300, [1])], "+Inf")
+      .with_source("c{i}", "p", [(0, [0]), (300, [1001])], "+Inf")
+      .with_source("c{i}", "q", [(300, [1001])], "+Inf")
   }
 
   server
@@ -1229,7 +1230,7 @@ test "however Prometheus delays, it gets its time limit and at most one timeout 
 test "a Prometheus server that's given for both options gets 16 queries at once, and no more" {
   with_monitors(() => {
     Peers.set_delay(1000)
-    expect fleetp_of(with_newcomers(20)).stdout.contains("Counted 20 requests in 20 clusters")
+    expect fleetp_of(with_newcomers(20)).stdout.contains("Counted 40,040 requests in 20 clusters")
     arrivals = Peers.queries[2..].map(request => request.at)
     expect arrivals.size == 80
     expect arrivals.map(now => arrivals.count(came => came <= now < came + 1s)).max() == 16
@@ -1252,7 +1253,7 @@ test "whatever fails, a Prometheus cluster is counted exactly or not at all" {
       return
     }
 
-    if is_new and has_counted(run, "1,050", 55) {
+    if is_new and has_counted(run, "2,150", 55) {
       expect run.exit_code == if run.stdout.contains("No catalog") { 3 } else { 1 }
     } else {
       expect run.exit_code == 3 and run.stdout.contains("Counted 0 requests")

@@ -65,12 +65,12 @@ pub fn histogram_of(
   window: Window,
 ) -> Histogram {
   found = scrapes.tally(read_series(next_client(), schema, group, window), window)
-  if not found.new_sources.is_empty() {
+  if not found.large_newcomers.is_empty() {
     earlier = earlier_sources(next_client(), schema, group, window.start) catch e {
       fail Unusable { reason: "a source may be new, but the hour before is unknown: {e.reason}" }
     }
 
-    if earlier.has_any(found.new_sources) {
+    if earlier.has_any(found.large_newcomers) {
       fail Unusable { reason: "a source came back after a gap, so its requests can't be placed" }
     }
   }

@@ -97,9 +97,10 @@ const steady: List<Text> = [
   `{"metric":{"le":"0.1","i":"p","cluster":"x"},"values":[[990.25,"50"],[1290.25,"145"]]}`,
 ]
 
+// It begins with too many requests to be taken for new without asking.
 const newcomer: List<Text> = [
-  `{"metric":{"__name__":"rt_bucket","cluster":"x","i":"q","le":"0.1"},"values":[[1200,"1"]]}`,
-  `{"metric":{"__name__":"rt_bucket","cluster":"x","i":"q","le":"+Inf"},"values":[[1200,"3"]]}`,
+  `{"metric":{"__name__":"rt_bucket","cluster":"x","i":"q","le":"0.1"},"values":[[1200,"1000"],[1260,"2001"]]}`,
+  `{"metric":{"__name__":"rt_bucket","cluster":"x","i":"q","le":"+Inf"},"values":[[1200,"1002"],[1260,"2003"]]}`,
 ]
 
 fn matrix(series: [Text]) -> Text { success("matrix", [series.join(",")]) }
@@ -127,7 +128,7 @@ test "a cluster with no new source takes one call, and has the edges that its sc
 test "a source that begins inside the window is counted if the hour before lacks it" {
   earlier = `{"metric":{"cluster":"x","i":"p","le":"+Inf"},"value":[1000,"60"]}`
   var http = replying([matrix(steady + newcomer), success("vector", [earlier])])
-  expect read_histogram(edit http).buckets == part("x", [100_000], [96, 7]).buckets
+  expect read_histogram(edit http).buckets == part("x", [100_000], [2096, 7]).buckets
   expect queries(http)[1..] == [`last_over_time(rt_bucket{job="web",cluster="x"}[1h])&time=1000`]
 }
 

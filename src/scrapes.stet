@@ -27,8 +27,8 @@ pub data Series { source: Source, bound: Bound, samples: List<Scrape<Int?>> }
 pub data Tally {
   edges: Edges,
   counts: Counts,
-  // These began inside the window, and were counted from zero.
-  new_sources: Set<Source>,
+  // These began inside the window with so many requests that they only count if they're new.
+  large_newcomers: Set<Source>,
   // A source restarted or stopped, so some requests may be missing.
   is_interrupted: Bool,
 }
@@ -48,7 +48,7 @@ pub fn tally(series: [Series], window: Window) -> Tally {
   var found = Tally {
     edges: Edges(copy kept[..kept.size - 1]),
     counts: List.filled(kept.size, Count(0)),
-    new_sources: Set(),
+    large_newcomers: Set(),
     is_interrupted: false,
   }
 
@@ -59,8 +59,9 @@ pub fn tally(series: [Series], window: Window) -> Tally {
     added = rises.since(window.start, counted, kept.size)
     for bucket, count in added.counts { found.counts[bucket] += count }
     if scrapes[0].at > window.start {
-      in_first_scrapes += counted[0].value.sum()
-      found.new_sources.add(source)
+      size = counted[0].value.sum()
+      in_first_scrapes += size
+      if size > benefit_of_doubt { found.large_newcomers.add(source) }
     }
 
     if added.has_restarted or last_time(scrapes) <= window.end - lookback {

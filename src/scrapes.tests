@@ -40,7 +40,7 @@ test "running totals become each bucket's own requests" {
   expect tally(steady(), window) == Tally {
     edges: [100_000, 250_000],
     counts: [95, 4, 1],
-    new_sources: Set(),
+    large_newcomers: Set(),
     is_interrupted: false,
   }
 }
@@ -81,8 +81,9 @@ test "a source has stopped if it has no scrape in the two minutes up to the end"
 
 test "a source is new if it has no scrape in the two minutes up to the start" {
   (second, is_new) = each((-120, true), (-119, false), (0, false), (1, true))
-  found = tally(steady() + source("q", "+Inf", [(second, [10]), (300, [30])]), window)
-  expect (found.new_sources.size, found.counts[0]) == if is_new { (1, 130) } else { (0, 120) }
+  late = source("q", "+Inf", [(second, [1010]), (150, [1030]), (300, [3030])])
+  found = tally(steady() + late, window)
+  expect (found.large_newcomers.size, found.counts[0]) == if is_new { (1, 3130) } else { (0, 2120) }
 }
 
 fn refusal(series: [Series], during: Window = window) -> Text {
@@ -180,7 +181,9 @@ fn model(scrapes: [Sketch]) -> Tally? {
   if not used.any(scrape => scrape.minute > 3) { return none }
 
   kept = Set.of(model_edges).keys().filter(edge => used.all(s => s.total_at(edge) is not none))
-  var counts = List.filled(kept.size, Count(0)), new_sources = Set<Source>(), is_interrupted = false
+  var counts = List.filled(kept.size, Count(0))
+  var large_newcomers = Set<Source>()
+  var is_interrupted = false
   var first_sizes = 0
   for scrape in used {
     own = used.filter(other => other.instance == scrape.instance)
@@ -199,7 +202,7 @@ fn model(scrapes: [Sketch]) -> Tally? {
         return none
       }
     } else {
-      new_sources.add([("instance", scrape.instance.name)])
+      if scrape.size() > 1000 { large_newcomers.add([("instance", scrape.instance.name)]) }
       first_sizes += scrape.size()
     }
 
@@ -207,7 +210,12 @@ fn model(scrapes: [Sketch]) -> Tally? {
   }
 
   if first_sizes > 1000 and first_sizes > counts.sum() - first_sizes { return none }
-  Tally { edges: Edges(kept.filter(edge => edge != endless)), counts, new_sources, is_interrupted }
+  Tally {
+    edges: Edges(kept.filter(edge => edge != endless)),
+    counts,
+    large_newcomers,
+    is_interrupted,
+  }
 }
 
 test "any scrapes, in any order, are counted as the model counts them" (
