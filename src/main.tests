@@ -703,6 +703,26 @@ test "the second monitor's time goes first to the clusters that only it has" {
   })
 }
 
+test "the slow list doesn't use up the time for a second opinion" {
+  with_monitors(() => {
+    clusters = List.filled_by(400, i => "c{(i + 1).zero_pad(4)}")
+    var fleet = Fleet {
+      times: Map.of(clusters, cluster => (cluster, requests(995, 5, 450))),
+      groups: (clusters + ["x"]).map(name => offer(:b, name, name, [100, 250]))
+        + [offer(:b, "all", clusters.join(" "), [100, 250]), offer(:a, "x", "x", [100, 250])],
+    }
+
+    fleet.times["x"] = requests(1000, 0, 0)
+    Peers.watch(fleet)
+    Peers.misreport_on_b("x", requests(1000, 10_000, 450))
+    Peers.set_delay(500)
+    (first, second) = each(("a", "b"), ("b", "a"))
+    run = fleetp_on(first, second, "--time-limit 5s")
+    expect run.exit_code == 1 and run.stdout.contains("Counted 411,000 requests in 401 clusters")
+    expect run.stdout.contains("\n  10,000  x")
+  })
+}
+
 test "a second monitor that hangs doesn't take the verdict away" {
   with_monitors(() => {
     Peers.watch(watched_twice(40))
