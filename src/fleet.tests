@@ -21,18 +21,26 @@ pub shared data Fleet {
   flaws: Map<Text, Flaw> = Map(),
   // What a monitor gets wrong about a cluster, in all its histograms.
   lapses: Map<(Monitor, Text), Flaw> = Map(),
+  // How many calls each monitor has time for, if that's limited. Any later ones fail.
+  calls_left: Map<Monitor, Int> = Map(),
   asked: List<Text> = [],
 }
 
 pub Fleet is Monitors {
   fn histograms(edit self, groups: [Group]) -> Monitors.histograms {
-    for group in groups {
-      expect not @asked.has(group.label())  // Nothing is asked for twice.
-      @asked.push(group.label())
-    }
-
-    :ok(groups.map(group => @answer(group)))
+    :ok(groups.map(group => @call(group)))
   }
+}
+
+fn Fleet.call(edit self, group: Group) -> Answer {
+  expect not @asked.has(group.label())  // Nothing is asked for twice.
+  if edit @calls_left.get(group.monitor) is some(left) {
+    if left == 0 { return :failed("no time") }
+    left -= 1
+  }
+
+  @asked.push(group.label())
+  @answer(group)
 }
 
 pub fn Fleet.answer(self, group: Group) -> Answer {

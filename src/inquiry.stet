@@ -18,6 +18,9 @@ pub fn inquire(edit survey: Survey, percent: Percent, places: Places) -> Finding
   claim survey.has_heard_both()
   claim every cluster: Text { survey.is_shared(cluster) == (old survey).is_shared(cluster) }
 
+  // Nor is the slow list begun until then, since it may use up a monitor's time.
+  claim before slow_tail.rank(known, _, _) { known.has_heard_both() }
+
   first = survey.first_cover()
   var tried = Readings.new(first, percent, survey.target)
   ranking = slow_tail.rank(edit survey, first, places)

@@ -2,7 +2,7 @@
 // and some of their histograms are wrong.
 import ./cover { Group, Monitor, Part }
 import ./fleet { Flaw, Fleet, Sketch, Tick, group }
-import ./histogram { Micros }
+import ./histogram { Edges, Micros }
 import ./percentile { Verdict }
 import ./report
 import ./summary { Question, Roster, Summary }
@@ -173,6 +173,34 @@ test "whatever fails, each monitor is asked about every cluster that both list" 
       })
     }
   }
+}
+
+type Calls = Int where 0 <= it <= 8
+
+test "however little time there is, the slow list takes none from the second opinion" (
+  sketch: Sketch,
+  flaws: List<Flaw?>,
+  calls: [Calls; 2],
+  target: Tick,
+  percent: Percent,
+) {
+  var fleet = sketch.fleet(is_healthy: each(true, false)).with_flaws(flaws)
+  fleet.calls_left = Map.of_pairs([(Monitor.a, Int(calls[0])), (Monitor.b, Int(calls[1]))])
+
+  // Any histogram settles the target, so no call is needed for that.
+  for edit offered in fleet.groups {
+    offered.edges = Edges(Set.of(offered.edges + [target]).keys().sorted())
+  }
+
+  var without_list = copy fleet, survey = Survey.new(fleet.groups, target)
+  with Monitors = edit without_list {
+    first = survey.first_cover()
+    var tried = Readings.new(first, percent, target)
+    second_opinion.hear_both(edit survey, first.clusters, edit tried)
+  }
+
+  _ = inquire_in(edit fleet, target, percent)
+  expect without_list.asked.all(label => fleet.asked.has(label))
 }
 
 // Each cluster's own histogram, whether or not it was asked for. It's the preferred monitor's if
