@@ -27,6 +27,7 @@
 13. The names that a list shows and the number that it leaves out add up to the whole list.
 14. `--max-names` changes no range, verdict, count, exit code or call to a monitor.
 15. A doubtful scrape never brings in more requests than the rules under "Prometheus" allow.
+16. Filling the slow list never costs a second opinion.
 
 ## Other rules
 - The percentile is the shortest time within which at least that share of requests finished. One
@@ -61,7 +62,8 @@
   target serves for both sides. It's only used if that's so for all its shared clusters, and all its
   clusters were counted. If it fails, leaves a cluster out or answers with worse edges, the
   cluster's own histogram is asked for.
-- The calls for that second opinion come after all the others, under the same limits. If one fails
+- The calls for that second opinion come after those that count the fleet and settle the target, and
+  before those that only fill the slow list or narrow the range, under the same limits. If one fails
   or there's no time for it, it's listed, the cluster is still counted, and the verdict stands.
 - What each monitor says of the shared clusters is added to the rest of the fleet, as a reading.
   That may take calls for clusters that aren't shared, unless nothing has disagreed and the target

@@ -4,8 +4,8 @@
 monitoring servers. Their bucket edges differ and some clusters are on both, so it chooses groups
 that don't overlap, and gives the range that the percentile has to lie in. It descends into smaller
 groups where their edges could narrow that range, and to find who had the most slow requests. Before
-it gives a verdict, it asks both monitors about every cluster that they share. Either monitor, or
-both, may be a Prometheus server.
+it gives a verdict, or spends any time on who was slow, it asks both monitors about every cluster that
+they share. Either monitor, or both, may be a Prometheus server.
 
 ## Try it
 
@@ -164,10 +164,11 @@ A *reading* is one choice of histograms that don't overlap. Several are tried, a
 - A cluster of the fleet is reported as silent exactly when it wasn't counted. The fleet gets no
   verdict while one is, or while a catalog is missing or lists no cluster. That the fleet has every
   cluster in the catalogs is only tested.
-- Before there's a result, each monitor is asked about every cluster that both list, by itself or in
-  a group whose edges are as close to the target. It needn't have answered: the verdict stands if
-  that call fails, or is dropped at the time limit. That the answers are compared with the result is
-  only tested.
+- Before the search for the slow list begins, and so before there's a result, each monitor is asked
+  about every cluster that both list, by itself or in a group whose edges are as close to the
+  target. It needn't have answered: the verdict stands if that call fails, or is dropped at the time
+  limit. That the answers are compared with the result, and that the calls for that come before the
+  slow list's too, are only tested.
 - Whichever reading is reported, it counts the same clusters as the first one did.
 - If the reported reading has fewer requests than another, the range allows for the missing ones to
   have taken any time. If another reading's range doesn't meet the reported one's, the range takes

@@ -1,4 +1,5 @@
 // Asks the monitors for all the histograms that a report needs.
+import ./cover { Cover }
 import ./cross_check
 import ./dispute { Dispute }
 import ./percentile { Percent }
@@ -22,16 +23,32 @@ pub fn inquire(edit survey: Survey, percent: Percent, places: Places) -> Finding
   claim before slow_tail.rank(known, _, _) { known.has_heard_both() }
 
   first = survey.first_cover()
+  early = reach_verdict(edit survey, first, percent)
+
+  // Going over the same ground again takes no time from a monitor, since nothing is asked twice.
   var tried = Readings.new(first, percent, survey.target)
   ranking = slow_tail.rank(edit survey, first, places)
   tried.add(ranking.cover)
   sharpen.sharpen(edit survey, first, edit tried)
-
-  // This comes last, so that a monitor that's slow over it has no less time for the rest.
-  second_opinion.hear_both(edit survey, first.clusters, edit tried)
+  second_opinion.compare(edit survey, first.clusters, edit tried)
+  tried.add(early)
 
   received = survey.received(first.clusters)
   cross_check.add_witnesses(received, edit tried)
   disputes = dispute.find_all(ranking, received, survey.target)
   Findings { evidence: tried.evidence(), ranking, disputes }
+}
+
+// Makes the calls that a second opinion needs while there's still time, and returns the sharpest
+// cover so far. The target is settled first, so that a monitor that's slow over its second opinion
+// can't take the verdict away.
+fn reach_verdict(edit survey: Survey, first: Cover, percent: Percent) -> Cover {
+  claim survey.has_heard_both()
+
+  if not survey.has_shared_cluster() { return first }
+
+  var tried = Readings.new(first, percent, survey.target)
+  sharpen.sharpen(edit survey, first, edit tried, :settled)
+  second_opinion.hear_both(edit survey, first.clusters, edit tried)
+  tried.evidence().cover
 }

@@ -723,6 +723,23 @@ test "the slow list doesn't use up the time for a second opinion" {
   })
 }
 
+test "a slow second opinion leaves time for the calls that settle the target" {
+  with_monitors(() => {
+    var fleet = watched_twice(100)
+    fleet.groups.push(offer(:a, "all", fleet.times.keys().join(" "), [250]))
+    for cluster in ["y", "z"] {
+      fleet.times[cluster] = requests(100, 0, 0)
+      fleet.groups.push(offer(:b, cluster, cluster, [250]))
+    }
+
+    fleet.groups.push(offer(:b, "coarse", "y z", [500]))
+    Peers.watch(fleet)
+    Peers.set_delay(1000)
+    run = fleetp_on("a", "b", "--time-limit 5s")
+    expect run.exit_code == 0 and run.stdout.contains("not asked, since --time-limit had passed")
+  })
+}
+
 test "a second monitor that hangs doesn't take the verdict away" {
   with_monitors(() => {
     Peers.watch(watched_twice(40))

@@ -13,6 +13,13 @@ pub fn hear_both(edit survey: Survey, counted: Set<Text>, edit readings: Reading
   claim survey.has_heard_both()
 
   survey.ask_about_shared(counted)
+  compare(edit survey, counted, edit readings)
+}
+
+// Adds readings of `counted` from what each monitor has said of the shared clusters.
+pub fn compare(edit survey: Survey, counted: Set<Text>, edit readings: Readings) {
+  claim if (old survey).has_heard_both() { survey.has_heard_both() }
+
   accounts = Monitor.all.map(monitor => (monitor, survey.account(monitor, counted)))
   if accounts.all(((_, account)) => account.parts.is_empty()) { return }
 

@@ -5,9 +5,20 @@ import ./percentile
 import ./readings { Readings }
 import ./survey { OfferId, Survey }
 
-// Adds a reading for each cover that it tries, until nothing that's left could narrow the range.
-pub fn sharpen(edit survey: Survey, start: Cover, edit readings: Readings) {
-  descend(edit survey, start, edit readings)
+// Whether to go on once the target is settled.
+pub type Goal = narrowest | settled
+
+// Adds a reading for each cover that it tries, until it has reached its goal or nothing that's left
+// could narrow the range.
+pub fn sharpen(
+  edit survey: Survey,
+  start: Cover,
+  edit readings: Readings,
+  goal: Goal = :narrowest,
+) {
+  claim if (old survey).has_heard_both() { survey.has_heard_both() }
+
+  descend(edit survey, start, edit readings, goal)
 
   // The best edges for the target may be on different levels, or in groups that no level had.
   for preference in [Preference.edge_before(survey.target), :edge_after(survey.target)] {
@@ -19,10 +30,14 @@ pub fn sharpen(edit survey: Survey, start: Cover, edit readings: Readings) {
   }
 }
 
-fn descend(edit survey: Survey, start: Cover, edit readings: Readings) {
+fn descend(edit survey: Survey, start: Cover, edit readings: Readings, goal: Goal) {
+  claim if (old survey).has_heard_both() { survey.has_heard_both() }
+
   // This keeps going down even when a level is no better, since the one below it may be.
   var level = start
   while readings.range() is some(range) and could_narrow(survey, range) {
+    if goal is :settled and percentile.verdict(range, survey.target) is not :undecided { return }
+
     for preference in preferences(range, survey.target, has_lost_requests: readings.spread() > 0) {
       twins =
         survey.alternatives(level.parts, (known, part) => twin(known, part, range, preference))

@@ -117,6 +117,7 @@ pub fn Survey.alternatives(
   propose: fn(Survey, Histogram) -> List<OfferId>,
 ) -> List<List<Part>> {
   claim @follows(old self)
+  claim if (old self).has_heard_both() { @has_heard_both() }
   claim result.size == parts.size
   claim every pieces in result {
     every piece in pieces { @has_received(piece) }
@@ -251,6 +252,8 @@ fn Survey.parts(self, plan: [OfferId]) -> List<Part> {
 pub fn Survey.is_shared(self, cluster: Text) -> Bool {
   @own.has((:a, cluster)) and @own.has((:b, cluster))
 }
+
+pub fn Survey.has_shared_cluster(self) -> Bool { @own.any((key, _) => @is_shared(key.1)) }
 
 // Its edges are at least as close to the target as the other's, on each side.
 spec fn is_as_close(edges: Edges, other: Edges, target: Micros) -> Bool {
