@@ -22,6 +22,8 @@ shared type Servers {
   // What a monitor responds with in place of a histogram, the first few times that it's asked.
   mishaps: List<FakeResponse> = [],
   delay_ms: Int = 0,
+  // The labels of the groups whose histograms never come.
+  hanging: Set<Text> = Set(),
   // When each histogram was asked for, by its group's label.
   calls: Map<Text, List<Moment>> = Map(),
   // What each peer has if it's asked as a Prometheus server.
@@ -64,6 +66,7 @@ Servers is Peers {
     group = groups.first_where(group => request.query.get("name") == group.name)
       else panic("only listed groups are asked for")
     @calls.get_or_insert(group.label(), []).push(request.at)
+    if @hanging.has(group.label()) { return FakeResponse { delay_ms: 3_600_000 } }
     if group.name != idle and @mishaps.get(@tries(group.label()) - 1) is some(mishap) {
       return mishap
     }
@@ -93,6 +96,8 @@ fn Servers.fail_first(edit self, tries: Size, mishap: FakeResponse) {
 }
 
 fn Servers.set_delay(edit self, ms: Int) { @delay_ms = ms }
+
+fn Servers.hang(edit self, label: Str) { @hanging.add(label) }
 
 // When each call came to the monitor.
 fn Servers.arrivals(self, monitor: Monitor) -> List<Moment> {
@@ -773,6 +778,52 @@ test "both options are still required, and a mistake in them is named" {
     )
     run = run_command("{arguments} --target 250ms")
     expect run.exit_code == 2 and run.stdout == "" and run.stderr.contains(named)
+  })
+}
+
+// ## Groups that hang
+
+// A has the clusters and these groups of them, which are g1, g2 and so on. B has just the last
+// cluster. Each cluster has 1,000 requests, and 5 are over 250 ms.
+fn watch_groups(clusters: [Text], groups: [List<Text>]) {
+  last = clusters[clusters.size - 1]
+  Peers.watch(Fleet {
+    times: Map.of(clusters, cluster => (cluster, requests(995, 5, 450))),
+    groups: clusters.map(name => offer(:a, name, name, [100, 250]))
+      + List.filled_by(groups.size, i => offer(:a, "g{i + 1}", groups[i].join(" "), [100, 250]))
+      + [offer(:b, last, last, [100, 250])],
+  })
+}
+
+fn hang_on_a(is_hanging: fn(Group) -> Bool) {
+  for group in Peers.fleet.groups {
+    if group.monitor is :a and is_hanging(group) { Peers.hang(group.label()) }
+  }
+}
+
+fn split_into(clusters: [Text], size: Size) -> List<List<Text>> {
+  clusters.chunks(size).map(chunk => copy chunk)
+}
+
+fn is_met_in_20_clusters(run: CommandResult) -> Bool {
+  run.exit_code == 0 and run.stdout.contains("Counted 20,000 requests in 20 clusters")
+}
+
+test "overlapping groups that hang don't get healthy clusters named" {
+  with_monitors(() => {
+    clusters = numbered(20)
+    watch_groups(clusters, clusters[..15].map(lacks => clusters.filter(name => name != lacks)))
+    hang_on_a(group => group.clusters.has("c20"))
+    expect is_met_in_20_clusters(fleetp("--target 250ms"))
+  })
+}
+
+test "nested groups that hang don't get healthy clusters named" {
+  with_monitors(() => {
+    clusters = numbered(20)
+    watch_groups(clusters, [20, 10, 5].flat_map(size => split_into(clusters, size)))
+    hang_on_a(group => group.clusters.has("c20"))
+    expect is_met_in_20_clusters(fleetp("--target 250ms --timeout 20s"))
   })
 }
 
