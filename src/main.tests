@@ -827,6 +827,65 @@ test "nested groups that hang don't get healthy clusters named" {
   })
 }
 
+test "more hanging groups than there's time for don't get their clusters named" {
+  with_monitors(() => {
+    // Sixteen at a time, the pairs would take 26 s.
+    clusters = numbered(400)
+    pairs = split_into(clusters, 2)
+    watch_groups(clusters, each([], [copy clusters]) + pairs)
+    hang_on_a(group => group.clusters.size > 1)
+    run = fleetp("--target 250ms --timeout 1s --time-limit 20s")
+    expect run.exit_code == 0 and run.stdout.contains("Counted 400,000 requests in 400 clusters")
+  })
+}
+
+type Members = Int where 0 < it < 256
+type Timeout = Int where 1 <= it <= 29
+type Conduct = hangs | also_hangs | fails_at_once | answers
+
+test "whichever groups hang, a cluster is only named if it was asked for or had no time" (
+  groups: List<(Members, Conduct)>,
+  broken: Few,
+  timeout: Timeout,
+) {
+  with_monitors(() => {
+    clusters = numbered(9)
+    drawn = groups.filter(((members, _)) => fleet.set_bits(members).size > 1)
+    watch_groups(
+      clusters,
+      drawn.map(((members, _)) => fleet.set_bits(members).map(i => clusters[i])),
+    )
+    for cluster in clusters[..broken] { Peers.break_group("{cluster} on A") }
+    for i, (_, conduct) in drawn {
+      match conduct {
+        :hangs | :also_hangs => Peers.hang("g{i + 1} on A")
+        :fails_at_once => Peers.break_group("g{i + 1} on A")
+        :answers => {}
+      }
+    }
+
+    started = scenarios.now()
+    run = fleetp("--target 250ms --timeout {timeout}s --time-limit 30s")
+    expect scenarios.now() - started <= 30_500 + 1000 * timeout
+    expect Peers.calls.all((_, times) => times.size <= 2)
+
+    silent = run.stdout.lines().filter_map(line => line.strip_prefix("Didn't answer: "))
+    for cluster in silent.flat_map(list => list.split_text(", ").list()) {
+      if Peers.tries("{cluster} on A") > 0 { continue }
+
+      // None of its groups timed out while there was still time.
+      began = Peers.arrivals(:a).min() else panic("A was asked for something")
+      for group in Peers.fleet.groups {
+        if group.clusters.has(cluster) and Peers.hanging.has(group.label()) {
+          expect (Peers.calls.get(group.label()) else []).all(
+            at => at + 1s * timeout > began + 29900ms
+          )
+        }
+      }
+    }
+  })
+}
+
 // ## Tokens
 
 test "each monitor gets its own token on every call, and no other" {
