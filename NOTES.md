@@ -28,6 +28,8 @@
 14. `--max-names` changes no range, verdict, count, exit code or call to a monitor.
 15. A doubtful scrape never brings in more requests than the rules under "Prometheus" allow.
 16. Filling the slow list never costs a second opinion.
+17. No cluster is named as silent, unasked, because its own groups kept hanging past half of a
+    monitor's time.
 
 ## Other rules
 - The percentile is the shortest time within which at least that share of requests finished. One
@@ -45,16 +47,24 @@
   an accent is encoded. Case is Unicode's, so "ß" is "ss" and the ligature "ﬁ" is "fi". They're
   printed in lower case. Any other difference makes them two.
 - A cluster "didn't answer" if it's in none of the chosen groups, after every histogram that lists
-  it was tried. If its own fail and a group has it, the groups are chosen again around that one, and
-  that choice is kept if it counts more clusters. Where several such groups overlap, a cluster that
-  one of them had may still be left out.
+  it was tried or the time ran out. If its own fail and a group has it, the groups are chosen again
+  around that one, and that choice is kept if it counts more clusters and gives up no overdue one.
+  Where several such groups overlap, a cluster that one of them had may still be left out.
+- A cluster is overdue on a monitor once half of that monitor's `--time-limit` has gone, and a group
+  of it has timed out there. That's any group whose call took a whole `--timeout` and then failed.
+  The monitor starts no other call until its overdue clusters that aren't counted have been asked
+  for by themselves. Their other groups, on either monitor, are only asked for if that fails.
+- While the fleet is being counted, a group's tries and the wait between them share one `--timeout`
+  if the monitor has more than one timeout left, but less than two and a half. So it isn't tried
+  again after a timeout, and there's time to ask for its clusters.
 - A reply that makes no sense counts as no answer: a histogram for another window, with a cluster
   from outside its group, with edges that don't rise, or a reply of over 16 MiB. One such mistake in
   a catalog rules out the whole catalog.
 - A call that's lost, times out, or gets 429, 502, 503 or 504 is tried once more, after any
-  Retry-After, however many others have failed. A monitor gets at most 16 calls at once, and its own
-  `--time-limit` for histograms. Calls under way at that limit get one more `--timeout`, and a
-  Retry-After that ends later isn't waited for. The catalog gets as long again.
+  Retry-After, however many others have failed. The one exception is the group above. A monitor gets
+  at most 16 calls at once, and its own `--time-limit` for histograms. Calls under way at that limit
+  get one more `--timeout`, and a Retry-After that ends later isn't waited for. The catalog gets as
+  long again.
 - A URL that's given for both options is asked as A and then as B, so it still gets at most 16 calls
   at once.
 - A group stands in for a shared cluster if it counts it, and its nearest edge on each side of the

@@ -69,6 +69,24 @@ Histograms that couldn't be read:
 If `FLEETP_TOKEN_A` or `FLEETP_TOKEN_B` is set, it's sent to that monitor as a bearer token. The
 monitor's URL then has to be https, or on this machine.
 
+## When calls hang
+
+A call waits for `--timeout`, and is usually tried twice. Each monitor is asked for histograms until
+its own `--time-limit` is used up. That time goes first to counting every cluster, then to settling
+the target, then to the second opinion on shared clusters, and last to the slow list and a narrower
+range. If a second opinion fails or there's no time for it, the verdict stands.
+
+A group that fails is made up from other groups. But once half of a monitor's time has gone, each
+uncounted cluster whose group timed out there is asked for by itself, ahead of its other groups.
+
+A cluster can still go unasked. It's then under "Didn't answer", and its histogram is listed as
+"not asked, since --time-limit had passed". That happens if:
+- The time runs out before any group of it has timed out. `--timeout` may be as long as
+  `--time-limit`, or the group may have been asked for late, or not at all, behind other calls.
+- Calls for other clusters use up the time. Those under way are waited for first, and there may be
+  too many clusters, or too many that hang, to ask for them all at 16 at once.
+- Its groups use up the time without timing out, such as by a long Retry-After.
+
 ## Prometheus
 
 `--metric-a` makes A a Prometheus server, and names a classic histogram there, in seconds, without
@@ -199,7 +217,7 @@ cluster. If one of these failed, the command would panic.
 
 **Only tested:**
 - Reading the monitors' replies, the retries, and the limits on time, on a reply's size and on calls
-  at once.
+  at once. That a cluster whose groups hang is asked for by itself.
 - Printing the report, and the exit code.
 - That `--max-names` changes nothing but the lists, and that "Didn't answer" is printed whole.
 - Prometheus's queries, when a cluster has no answer there, and which histograms are named as

@@ -2,7 +2,7 @@
 import ./cover { Cover, Group, Histogram, Monitor }
 import ./histogram { Count, Edges, Micros }
 import ./samples { names }
-import ./survey { Answer, Monitors, Survey }
+import ./survey { Answer, Monitors, Progress, Survey }
 
 // What a histogram gets wrong about the requests that took at least some time, or just that time.
 pub type Flaw =
@@ -29,6 +29,10 @@ pub shared data Fleet {
 pub Fleet is Monitors {
   fn histograms(edit self, groups: [Group]) -> Monitors.histograms {
     :ok(groups.map(group => @call(group)))
+  }
+
+  fn histograms_to_count(edit self, groups: [Group]) -> Monitors.histograms_to_count {
+    :ok(Progress { answers: groups.map(group => some(@call(group))) })
   }
 }
 

@@ -406,9 +406,13 @@ test "with both monitors down there's no range" {
 test "a monitor that hangs uses up only its own time" {
   with_monitors(() => {
     set_peer_behavior("a", Behavior { path: "/histogram", response: :stall })
-    run = fleetp("--target 500ms --time-limit 8s")
+    (limit, reason) = each(
+      ("4s", "not asked, since --time-limit had passed"),
+      ("8s", "no response arrived in time"),
+    )
+    run = fleetp("--target 500ms --time-limit {limit}")
     expect run.stdout.contains("Didn't answer: ams\n") and run.stdout.contains("in 3 clusters")
-    expect run.stdout.contains("not asked, since --time-limit had passed")
+    expect run.stdout.lines().any(line => line.starts_with("  ams, ") and line.ends_with(reason))
   })
 }
 
@@ -805,6 +809,17 @@ fn split_into(clusters: [Text], size: Size) -> List<List<Text>> {
   clusters.chunks(size).map(chunk => copy chunk)
 }
 
+// Whether it was asked for that soon after A's first histogram was.
+fn Servers.was_called_within(self, label: Str, span: Duration) -> Bool {
+  began = @arrivals(:a).min() else panic("A was asked for something")
+  @calls.get(label) is some(times) and times[0] - began <= span
+}
+
+fn silent_in(run: CommandResult) -> List<Text> {
+  lists = run.stdout.lines().filter_map(line => line.strip_prefix("Didn't answer: "))
+  lists.flat_map(list => list.split_text(", ").map(name => Text(name)))
+}
+
 fn is_met_in_20_clusters(run: CommandResult) -> Bool {
   run.exit_code == 0 and run.stdout.contains("Counted 20,000 requests in 20 clusters")
 }
@@ -827,15 +842,63 @@ test "nested groups that hang don't get healthy clusters named" {
   })
 }
 
-test "more hanging groups than there's time for don't get their clusters named" {
+// Sixteen at a time, 200 groups that hang would take 26 s.
+fn fleetp_with_hanging(groups: [List<Text>]) -> CommandResult {
+  watch_groups(numbered(400), groups)
+  hang_on_a(group => group.clusters.size > 1)
+  fleetp("--target 250ms --timeout 1s --time-limit 20s")
+}
+
+test "groups that hang side by side give way to their clusters at half time" {
   with_monitors(() => {
-    // Sixteen at a time, the pairs would take 26 s.
-    clusters = numbered(400)
-    pairs = split_into(clusters, 2)
-    watch_groups(clusters, each([], [copy clusters]) + pairs)
-    hang_on_a(group => group.clusters.size > 1)
-    run = fleetp("--target 250ms --timeout 1s --time-limit 20s")
+    run = fleetp_with_hanging([numbered(400)] + split_into(numbered(400), 2))
     expect run.exit_code == 0 and run.stdout.contains("Counted 400,000 requests in 400 clusters")
+  })
+}
+
+test "if there's no time for every group that hangs, those that timed out lose no cluster" {
+  with_monitors(() => {
+    pairs = split_into(numbered(400), 2)
+    silent = silent_in(fleetp_with_hanging(pairs))
+    expect not silent.is_empty()
+    for i, pair in pairs {
+      if Peers.was_called_within("g{i + 1} on A", 18900ms) {
+        expect not pair.any(cluster => silent.has(cluster))
+      }
+    }
+  })
+}
+
+test "a group that times out early is made up from smaller groups, and each call is tried twice" {
+  with_monitors(() => {
+    watch_groups(numbered(20), [20, 10].flat_map(size => split_into(numbered(20), size)))
+    Peers.hang("g1 on A")
+    run = fleetp("--target 250ms")
+    expect is_met_in_20_clusters(run) and run.stdout.contains("from 2 histograms")
+    expect Peers.tries("g1 on A") == 2
+  })
+}
+
+test "a group that's put off for overdue clusters is still asked if their own histograms fail" {
+  with_monitors(() => {
+    clusters = numbered(20)
+    watch_groups(clusters, [copy clusters, copy clusters[..10]])
+    Peers.hang("g1 on A")
+    Peers.break_group("c01 on A")
+    expect is_met_in_20_clusters(fleetp("--target 250ms --time-limit 15s"))
+  })
+}
+
+test "choosing the groups again doesn't give up a cluster whose other groups used up the time" {
+  with_monitors(() => {
+    // Only g2 can bring c03 and c04. It overlaps g1, so c01 would have to be asked for by itself.
+    groups: List<Text> = ["c01 c02 c05", "c02 c03 c04"]
+    hanging = List.filled(60, Text("c01 c03"))
+    watch_groups(numbered(5), (groups + hanging).map(group => names(group).keys()))
+    for cluster in ["c03", "c04"] { Peers.break_group("{cluster} on A") }
+    hang_on_a(group => group.clusters.size == 2)
+    run = fleetp("--target 250ms --time-limit 20s")
+    expect silent_in(run) == ["c03", "c04"] and Peers.tries("c01 on A") == 0
   })
 }
 
@@ -869,17 +932,13 @@ test "whichever groups hang, a cluster is only named if it was asked for or had 
     expect scenarios.now() - started <= 30_500 + 1000 * timeout
     expect Peers.calls.all((_, times) => times.size <= 2)
 
-    silent = run.stdout.lines().filter_map(line => line.strip_prefix("Didn't answer: "))
-    for cluster in silent.flat_map(list => list.split_text(", ").list()) {
+    for cluster in silent_in(run) {
       if Peers.tries("{cluster} on A") > 0 { continue }
 
       // None of its groups timed out while there was still time.
-      began = Peers.arrivals(:a).min() else panic("A was asked for something")
       for group in Peers.fleet.groups {
         if group.clusters.has(cluster) and Peers.hanging.has(group.label()) {
-          expect (Peers.calls.get(group.label()) else []).all(
-            at => at + 1s * timeout > began + 29900ms
-          )
+          expect not Peers.was_called_within(group.label(), 29900ms - 1s * timeout)
         }
       }
     }

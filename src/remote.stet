@@ -1,11 +1,12 @@
 // The two real monitors, which are asked side by side.
 import tasks
+import unicode
 import web
 import ./api { Unusable, Window }
 import ./cover { Group, Monitor }
 import ./prometheus
 import ./promql { Schema }
-import ./survey { Answer, Monitors }
+import ./survey { Answer, Monitors, Progress }
 
 const max_calls_at_once = 16  // for each monitor
 
@@ -22,6 +23,9 @@ type Link {
   schema: Schema?,
   timeout: Duration,
   time_left: Duration,
+  half_time: Duration,
+  // The clusters whose groups have timed out, until they're reported as overdue.
+  hung: Set<Text> = Set(),
 }
 
 pub type Remote { a: Link, b: Link, window: Window, is_one_server: Bool }
@@ -47,6 +51,7 @@ fn link_to(monitor: Monitor, endpoint: Endpoint, timeouts: Timeouts) -> Link {
     schema: endpoint.schema,
     timeout: timeouts.per_attempt,
     time_left: timeouts.per_monitor,
+    half_time: timeouts.per_monitor / 2,
   }
 }
 
@@ -87,37 +92,102 @@ fn Link.catalog(self, window: Window) -> Catalogs {
 
 pub Remote is Monitors {
   fn histograms(edit self, groups: [Group]) -> Monitors.histograms {
-    // One server that stands for both monitors mustn't get twice the calls at once.
-    (a, b) = if @is_one_server {
-      (@a.ask(groups, @window), @b.ask(groups, @window))
-    } else {
-      tasks.all(() => @a.ask(groups, @window), () => @b.ask(groups, @window))
-    }
+    answers = @ask(groups, is_counting: false)
+    :ok(answers.map(answer => answer else panic("only counting stops early")))
+  }
 
-    @a.time_left -= a.waited
-    @b.time_left -= b.waited
-    :ok((a.answers + b.answers).sorted_by(entry => entry.0).map(entry => entry.1))
+  fn histograms_to_count(edit self, groups: [Group]) -> Monitors.histograms_to_count {
+    answers = @ask(groups, is_counting: true)
+    :ok(Progress { answers, overdue: @a.take_overdue() + @b.take_overdue() })
   }
 }
 
-// Each answer comes with its group's position.
-data Round { answers: List<(Size, Answer)>, waited: Duration }
+fn Remote.ask(edit self, groups: [Group], is_counting: Bool) -> List<Answer?> {
+  // One server that stands for both monitors mustn't get twice the calls at once.
+  (a, b) = if @is_one_server {
+    (@a.ask(groups, @window, is_counting), @b.ask(groups, @window, is_counting))
+  } else {
+    tasks.all(
+      () => @a.ask(groups, @window, is_counting),
+      () => @b.ask(groups, @window, is_counting),
+    )
+  }
 
-// Asks for the groups that are this monitor's, and starts no call once its time is up.
-fn Link.ask(self, groups: [Group], window: Window) -> Round {
-  started = Clock.monotonic()
-  own = List.filled_by(groups.size, i => Size(i)).filter(i => groups[i].monitor == @monitor)
-  answers = tasks.map(own, max_tasks: max_calls_at_once, position => {
-    (position, @answer(groups[position], window, deadline: started + @time_left))
-  })
-
-  Round { answers, waited: Clock.monotonic() - started }
+  @a.finish(a)
+  @b.finish(b)
+  (a.answers + b.answers).sorted_by(entry => entry.0).map(entry => entry.1)
 }
 
-fn Link.answer(self, group: Group, window: Window, deadline: MonotonicTime) -> Answer {
+// Each answer comes with its group's position.
+data Round { answers: List<(Size, Answer?)>, waited: Duration, hung: Set<Text> }
+
+fn Link.finish(edit self, round: Round) {
+  @time_left -= round.waited
+  @hung = round.hung
+}
+
+fn Link.take_overdue(edit self) -> List<(Monitor, Text)> {
+  if @time_left > @half_time { return [] }
+  replace(edit @hung, Set()).map(cluster => (@monitor, Text(cluster)))
+}
+
+// A round's calls share their link's `hung` through this.
+shared port Hung = HungClusters { add, is_empty, all }
+
+type HungClusters { clusters: Set<Text> }
+
+fn HungClusters.add(edit self, clusters: Set<Text>) { @clusters.add_all(clusters) }
+
+fn HungClusters.is_empty(self) -> Bool { @clusters.is_empty() }
+
+fn HungClusters.all(self) -> Set<Text> { @clusters }
+
+// Asks for the groups that are this monitor's, and starts no call once its time is up.
+fn Link.ask(self, groups: [Group], window: Window, is_counting: Bool) -> Round {
+  started = Clock.monotonic()
+  deadline = started + @time_left
+  own = List.filled_by(groups.size, i => Size(i)).filter(i => groups[i].monitor == @monitor)
+  with Hung = HungClusters { clusters: @hung } {
+    answers = tasks.map(own, max_tasks: max_calls_at_once, position => {
+      group = groups[position]
+      if is_counting { return (position, @answer_to_count(group, window, deadline)) }
+      (position, some(@answer(group, window, () => @client_until(deadline))))
+    })
+
+    Round { answers, waited: Clock.monotonic() - started, hung: Hung.all() }
+  }
+}
+
+// Makes no call while a cluster is overdue, so that the time can go to that one first.
+fn Link.answer_to_count(self, group: Group, window: Window, deadline: MonotonicTime) -> Answer? {
+  started = Clock.monotonic()
+  time_left = deadline - started
+  if time_left <= @half_time and not Hung.is_empty() { return none }
+  if is_own_histogram(group) { return @answer(group, window, () => @client_until(deadline)) }
+
+  // If two timeouts would leave hardly any time for its clusters, its tries share one.
+  is_hurried = @timeout < time_left < @timeout * 2 + @timeout / 2
+  answer = @answer(group, window, () => {
+    if is_hurried { @client(time_left: 0s) } else { @client_until(deadline) }
+  })
+
+  if answer is :failed(_) and Clock.monotonic() - started >= @timeout { Hung.add(group.clusters) }
+  answer
+}
+
+fn is_own_histogram(group: Group) -> Bool {
+  group.clusters.size == 1 and group.clusters.has(unicode.name_key(group.name))
+}
+
+fn Link.answer(
+  self,
+  group: Group,
+  window: Window,
+  next_client: fn() -> web.Client fails Unusable,
+) -> Answer {
   found = match @schema {
-    some(schema) => prometheus.histogram_of(() => @client_until(deadline), schema, group, window)
-    none => api.histogram_of(@client_until(deadline), group, window)
+    some(schema) => prometheus.histogram_of(next_client, schema, group, window)
+    none => api.histogram_of(next_client(), group, window)
   } catch e {
     return :failed(e.reason)
   }

@@ -7,10 +7,22 @@ pub type Answer = answered(Part) | failed(reason: Text)
 pub port Monitors {
   // Returns an answer for each group, in the same order.
   histograms(groups: [Group]) within forever -> List<Answer>
+
+  // The same, for clusters that aren't counted yet. A monitor stops early if it has overdue ones.
+  histograms_to_count(groups: [Group]) within forever -> Progress
 }
+
+// A group has no answer if it wasn't asked for. A cluster becomes overdue on a monitor once a group
+// of it has timed out there, and half of that monitor's time has gone.
+pub data Progress { answers: List<Answer?>, overdue: List<(Monitor, Text)> = [] }
 
 // Once a group has answered, `group` is what it really counted and not what the catalog promised.
 pub data Offer { group: Group, answer: Answer? = none }
+
+fn Offer.receive(edit self, answer: Answer) {
+  if answer is :answered(part) { @group = part.group }
+  @answer = answer
+}
 
 // A position in a Survey's offers.
 pub type OfferId = Size
@@ -83,18 +95,50 @@ pub fn Survey.fleet(self) -> Set<Text> {
 // A cluster is left out only after every histogram that lists it has been asked for.
 pub fn Survey.first_cover(edit self) -> Cover {
   fleet = @fleet()
-  largest = @cover(fleet, (_, _) => 0)
+  var overdue = Set<OfferId>()
+  largest = @count(fleet, edit overdue, (_, _) => 0)
 
   // Their own histograms have failed, but a group that overlaps the chosen ones may have them.
   left_out = fleet.difference(largest.clusters)
-  _ = @ask(@offers_with_any(left_out))
+  while @ask_to_count(@offers_with_any(left_out), edit overdue) {}
   if @offers_with_any(left_out).is_empty() { return largest }
 
-  rearranged = @cover(fleet, (known, group) => {
+  rearranged = @count(fleet, edit overdue, (known, group) => {
     group.clusters.count(cluster => not known.is_offered_alone(cluster))
   })
 
+  // An overdue cluster that this loses may have had no time left to be asked for.
+  if @clusters_of(overdue).has_any(largest.clusters.difference(rearranged.clusters)) {
+    return largest
+  }
+
   if rearranged.clusters.size > largest.clusters.size { rearranged } else { largest }
+}
+
+// Does as `cover` does, but doesn't wait on more groups for an overdue cluster unless its own
+// histogram fails. `overdue` has the offers of those histograms.
+fn Survey.count(
+  edit self,
+  clusters: Set<Text>,
+  edit overdue: Set<OfferId>,
+  priority: fn(Survey, Group) -> Int,
+) -> Cover {
+  loop {
+    alone = @clusters_of(overdue.filter(id => @offers[id].answer is not some(:failed(_))))
+    candidates = @offers_within(clusters).filter(id => {
+      offer = @offers[id]
+      offer.answer is not none or overdue.has(id) or not offer.group.clusters.has_any(alone)
+    })
+
+    plan = @pack(candidates, group => priority(self, group))
+    if not @ask_to_count(plan, edit overdue) {
+      return Cover.of(@parts(plan)) else panic("a plan has no overlaps")
+    }
+  }
+}
+
+fn Survey.clusters_of(self, ids: Set<OfferId>) -> Set<Text> {
+  Set.of(ids.keys().flat_map(id => @offers[id].group.clusters.keys()))
 }
 
 // Covers as many of the clusters as it can, taking groups in order of priority and then of size.
@@ -230,9 +274,25 @@ fn Survey.ask(edit self, plan: [OfferId]) -> Bool {
 
     invariant every done in unasked[..i] { @offers[done].answer is not none }
 
-    edit offer = @offers[id]
-    if answers[i] is :answered(part) { offer.group = part.group }
-    offer.answer = answers[i]
+    @offers[id].receive(answers[i])
+  }
+
+  true
+}
+
+// Does as `ask` does, with the overdue ones first. It may stop early when more become overdue.
+fn Survey.ask_to_count(edit self, plan: [OfferId], edit overdue: Set<OfferId>) -> Bool {
+  unasked = plan.filter(id => @offers[id].answer is none).sorted_by(id => not overdue.has(id))
+  if unasked.is_empty() { return false }
+
+  :ok(progress) = Monitors.histograms_to_count(unasked.map(id => @offers[id].group))
+    else panic("nothing cancels a survey")
+  for i, id in unasked {
+    if progress.answers[i] is some(answer) { @offers[id].receive(answer) }
+  }
+
+  for key in progress.overdue {
+    overdue.add(@own.get(key) else panic("a catalog lists its groups' clusters"))
   }
 
   true
