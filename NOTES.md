@@ -1,11 +1,10 @@
 # Notes
 
 ## Open questions
-- **Should `--max-names` shorten the "Didn't answer" line too?** Its ticket says that no line lists
-  more than N names. But SPEC.md and rule 4 have every cluster that didn't answer named beside the
-  result, and the ticket doesn't mention them. So that one line is still printed whole, and is long
-  when many clusters are silent. Shortening it means giving up rule 4. It could also be split into
-  lines of N names, which keeps both rules but makes the report longer.
+- **Should a group count as hanging before it has timed out?** If `--timeout` is at least the time
+  that a monitor has left, a group that hangs uses all of it, and its clusters go unasked. Rule 17
+  is taken to be about groups that have timed out, since until then one may only be slow. Asking for
+  its clusters at half time anyway would close that gap, but add calls to a monitor that's slow.
 
 ## Rules that always hold
 1. No cluster's requests are counted twice, even if both monitors are heard about it.
@@ -23,7 +22,8 @@
    the same edges.
 10. The same histograms give the same range, verdict and slow list, whichever API they came by.
 11. A token goes only to its own monitor, and is never printed.
-12. No line of the report lists more than `--max-names` names, except "Didn't answer", by rule 4.
+12. No line of the report lists more than `--max-names` names, except "Didn't answer", which stays
+    whole, on one line.
 13. The names that a list shows and the number that it leaves out add up to the whole list.
 14. `--max-names` changes no range, verdict, count, exit code or call to a monitor.
 15. A doubtful scrape never brings in more requests than the rules under "Prometheus" allow.
