@@ -586,6 +586,20 @@ test "a mistake in the options exits with 2" {
   })
 }
 
+test "a time limit or a timeout has to be a length of more than 0" {
+  with_monitors(() => {
+    (mistake, named) = each(
+      ("--time-limit 0s", "more"),
+      ("--timeout 0s", "more"),
+      ("--time-limit soon", "length"),
+      ("--time-limit", "value"),
+    )
+    monitors = "--monitor-a http://monitor.example --monitor-b http://monitor.example"
+    run = run_command("{monitors} --target 250ms {mistake}")
+    expect run.exit_code == 2 and run.stdout == "" and run.stderr.contains(named)
+  })
+}
+
 test "a report that can't be written isn't taken for a verdict" {
   with_monitors(() => {
     process = start_command("{monitor_options()} --target 500ms")
