@@ -72,9 +72,10 @@ monitor's URL then has to be https, or on this machine.
 ## When calls hang
 
 A call waits for `--timeout`, and is usually tried twice. Each monitor is asked for histograms until
-its own `--time-limit` is used up. That time goes first to counting every cluster, then to settling
-the target, then to the second opinion on shared clusters, and last to the slow list and a narrower
-range. If a second opinion fails or there's no time for it, the verdict stands.
+its own `--time-limit` is used up. That time goes first to counting every cluster. If the monitors
+share clusters, it goes next to settling the target, then to the second opinion on those, and only
+then to the slow list and a narrower range. If a second opinion fails or there's no time left for
+it, the verdict stands.
 
 A group that fails is made up from other groups. But once half of a monitor's time has gone, each
 uncounted cluster whose group timed out there is asked for by itself, ahead of its other groups.
@@ -217,7 +218,8 @@ cluster. If one of these failed, the command would panic.
 
 **Only tested:**
 - Reading the monitors' replies, the retries, and the limits on time, on a reply's size and on calls
-  at once. That a cluster whose groups hang is asked for by itself.
+  at once.
+- That a cluster whose groups hang is asked for by itself.
 - Printing the report, and the exit code.
 - That `--max-names` changes nothing but the lists, and that "Didn't answer" is printed whole.
 - Prometheus's queries, when a cluster has no answer there, and which histograms are named as
