@@ -4,8 +4,8 @@
 monitoring servers. Their bucket edges differ and some clusters are on both, so it chooses groups
 that don't overlap, and gives the range that the percentile has to lie in. It descends into smaller
 groups where their edges could narrow that range, and to find who had the most slow requests. Before
-it gives a verdict, or spends any time on who was slow, it asks both monitors about every cluster that
-they share. Either monitor, or both, may be a Prometheus server.
+it gives a verdict, or spends any time on who was slow, it asks both monitors about every cluster
+that they share. Either monitor, or both, may be a Prometheus server.
 
 ## Try it
 
@@ -199,9 +199,9 @@ A *reading* is one choice of histograms that don't overlap. Several are tried, a
   its bounds are as narrow as a cluster's own histograms allow, are only tested.
 - A Prometheus source's count for a bucket is exactly the sum of its rises between scrapes, and is
   never negative. It counts from zero if the source is new, or if any bucket fell. There's no count
-  exactly if a bucket fell at a scrape of over 1,000 requests, and no running total did. For a source
-  that's scraped every minute, two adjoining windows add up to the whole, restarts included, if all
-  three have an answer and keep the same edges. Turning series into each source's scrapes and
+  exactly if a bucket fell at a scrape of over 1,000 requests, and no running total did. For a
+  source that's scraped every minute, two adjoining windows add up to the whole, restarts included,
+  if all three have an answer and keep the same edges. Turning series into each source's scrapes and
   buckets, telling whether a source is new, the limit on new sources' first scrapes, and adding a
   cluster's sources together are only tested.
 - Shortening a list keeps its first `--max-names` names, or all of them if there are no more, and

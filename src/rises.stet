@@ -111,6 +111,7 @@ fn has_lower_total(counts: [Count], previous: [Count]) -> Bool {
 
   var rise: i128 = 0
   for bucket in 0..counts.size {
+    // It's how far the running total at the last edge has risen.
     invariant rise == counts[..bucket].sum() - previous[..bucket].sum()
 
     rise += counts[bucket] - previous[bucket]
