@@ -946,16 +946,14 @@ test "whichever groups hang, a cluster is only named if it was asked for or had 
     expect scenarios.now() - started <= 30_500 + 1000 * timeout
     expect Peers.calls.all((_, times) => times.size <= 2)
 
-    for cluster in silent_in(run) {
-      if Peers.tries("{cluster} on A") > 0 { continue }
+    // It's asked for if any of its groups timed out while there was still time.
+    timed_out = Peers.fleet.groups.filter(group => {
+      Peers.hanging.has(group.label())
+        and Peers.was_called_within(group.label(), 29900ms - 1s * timeout)
+    })
 
-      // None of its groups timed out while there was still time.
-      for group in Peers.fleet.groups {
-        if group.clusters.has(cluster) and Peers.hanging.has(group.label()) {
-          expect not Peers.was_called_within(group.label(), 29900ms - 1s * timeout)
-        }
-      }
-    }
+    unasked = Set.of(silent_in(run).filter(cluster => Peers.tries("{cluster} on A") == 0))
+    expect timed_out.all(group => not group.clusters.has_any(unasked))
   })
 }
 
