@@ -1,11 +1,5 @@
 # Notes
 
-## Open questions
-- **Should a group count as hanging before it has timed out?** If `--timeout` is at least the time
-  that a monitor has left, a group that hangs uses all of it, and its clusters go unasked. Rule 17
-  is taken to be about groups that have timed out, since until then one may only be slow. Asking for
-  its clusters at half time anyway would close that gap, but add calls to a monitor that's slow.
-
 ## Rules that always hold
 1. No cluster's requests are counted twice, even if both monitors are heard about it.
 2. The true percentile of the counted requests is inside the range. It's worked out from counts,
@@ -29,7 +23,7 @@
 15. A doubtful scrape never brings in more requests than the rules under "Prometheus" allow.
 16. Filling the slow list never costs a second opinion.
 17. No cluster is named as silent, unasked, because its own groups kept hanging past half of a
-    monitor's time.
+    monitor's time. A group counts as hanging only once it has timed out.
 
 ## Other rules
 - The percentile is the shortest time within which at least that share of requests finished. One
