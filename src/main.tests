@@ -55,8 +55,8 @@ Servers is Peers {
       })
 
       reply = CatalogReply {
-        clusters: entries.filter(entry => entry.clusters.size == 1),
-        groups: entries.filter(entry => entry.clusters.size > 1),
+        clusters: entries.filter(entry => entry.clusters == [entry.name]),
+        groups: entries.filter(entry => entry.clusters != [entry.name]),
       }
 
       return FakeResponse { body: json.encode(reply) }
@@ -586,6 +586,22 @@ test "a mistake in the options exits with 2" {
   })
 }
 
+test "a mistake in the question or in a monitor's URL is named" {
+  with_monitors(() => {
+    (a, b) = ("--monitor-a http://monitor.example", "--monitor-b http://monitor.example")
+    (arguments, named) = each(
+      ("{a} {b}", "--target"),
+      ("{a} {b} --target 250", "length"),
+      ("{a} {b} --target 250ms --percentile 99.9999", "decimal"),
+      ("{a} {b} --target 250ms --top 0", "least"),
+      ("{a} {b} --target 250ms --end 1970-01-01T00:04:59Z", "1970"),
+      ("--monitor-a ftp://monitor.example {b} --target 250ms", "https"),
+    )
+    run = run_command(arguments)
+    expect run.exit_code == 2 and run.stdout == "" and run.stderr.contains(named)
+  })
+}
+
 test "a time limit or a timeout has to be a length of more than 0" {
   with_monitors(() => {
     (mistake, named) = each(
@@ -913,6 +929,46 @@ test "choosing the groups again doesn't give up a cluster whose other groups use
     hang_on_a(group => group.clusters.size == 2)
     run = fleetp("--target 250ms --time-limit 20s")
     expect silent_in(run) == ["c03", "c04"] and Peers.tries("c01 on A") == 0
+  })
+}
+
+// A has x, whose one edge is 100 ms, and these groups of just x. B has y.
+fn watch_groups_of_one(groups: [Str]) {
+  Peers.watch(Fleet {
+    times: Map.of(["x", "y"], cluster => (Text(cluster), requests(995, 5, 450))),
+    groups: [offer(:a, "x", "x", [100]), offer(:b, "y", "y", [100, 250])]
+      + groups.map(name => offer(:a, name, "x", [100, 250])),
+  })
+}
+
+// The label of each histogram that the monitor was asked for, in order of time.
+fn Servers.asked_in_order(self, monitor: Monitor) -> List<Text> {
+  @calls
+    .map((label, times) => times.map(at => (at, Text(label))))
+    .flat_map(calls => calls)
+    .sorted()
+    .map(call => call.1)
+    .filter(label => label.ends_with(monitor.label))
+}
+
+test "a group of one that hangs gives way to its cluster, as a larger group does" {
+  with_monitors(() => {
+    (limit, tries): (Str, Size) = each(("4s", 1), ("6s", 2))
+    watch_groups_of_one(["solo"])
+    Peers.hang("solo on A")
+    run = fleetp("--target 250ms --timeout 2s --time-limit {limit}")
+    expect Peers.asked_in_order(:a) == List.filled(tries, Text("solo on A")) + ["x on A"]
+    expect run.exit_code == 0 and run.stdout.contains("Counted 2,000 requests in 2 clusters")
+  })
+}
+
+test "a cluster's own histogram that hangs is tried twice, even when a group wouldn't be" {
+  with_monitors(() => {
+    watch_groups_of_one([])
+    Peers.hang("x on A")
+    run = fleetp("--target 250ms --timeout 2s --time-limit 4s")
+    expect Peers.tries("x on A") == 2
+    expect run.exit_code == 3 and silent_in(run) == ["x"]
   })
 }
 
@@ -1682,13 +1738,13 @@ test "--max-names has to be a whole number from 1" {
   })
 }
 
-// A tick becomes a millisecond. The fake catalog can't list a group of one, so those are left out.
+// A tick becomes a millisecond.
 fn Sketch.servable_fleet(self) -> Fleet {
   var fleet = @fleet(is_healthy: false)
   fleet.times = Map.of_pairs(fleet.times.map((name, ticks) => (name, ticks.map(at => at * 1000))))
-  fleet.groups = fleet.groups
-    .filter(group => group.clusters.size > 1 or group.clusters.has(group.name))
-    .map(group => offer(group.monitor, group.name, group.clusters.keys().join(" "), group.edges))
+  fleet.groups = fleet.groups.map(
+    group => offer(group.monitor, group.name, group.clusters.keys().join(" "), group.edges)
+  )
   fleet
 }
 
