@@ -21,14 +21,13 @@ type Link {
   site: web.Site,
   token: web.Auth?,
   schema: Schema?,
+  window: Window,
   timeout: Duration,
   time_left: Duration,
   half_time: Duration,
-  // The clusters whose groups have timed out, until they're reported as overdue.
-  hung: Set<Text> = Set(),
 }
 
-pub type Remote { a: Link, b: Link, window: Window, is_one_server: Bool }
+pub type Remote { a: Link, b: Link, is_one_server: Bool }
   claim @a.monitor is :a and @b.monitor is :b
 
 pub data MissingCatalog { monitor: Monitor, reason: Text }
@@ -36,32 +35,26 @@ pub data Catalogs { groups: List<Group> = [], missing: List<MissingCatalog> = []
 
 pub fn Remote.new(a: Endpoint, b: Endpoint, window: Window, timeouts: Timeouts) -> Remote {
   Remote {
-    a: link_to(:a, a, timeouts),
-    b: link_to(:b, b, timeouts),
-    window,
+    a: link_to(:a, a, window, timeouts),
+    b: link_to(:b, b, window, timeouts),
     is_one_server: a.url == b.url,
   }
 }
 
-fn link_to(monitor: Monitor, endpoint: Endpoint, timeouts: Timeouts) -> Link {
+fn link_to(monitor: Monitor, endpoint: Endpoint, window: Window, timeouts: Timeouts) -> Link {
   Link {
     monitor,
     site: web.site(endpoint.url),
     token: endpoint.token,
     schema: endpoint.schema,
+    window,
     timeout: timeouts.per_attempt,
     time_left: timeouts.per_monitor,
     half_time: timeouts.per_monitor / 2,
   }
 }
 
-// A call that starts just in time still gets a whole attempt, but no wait or retry goes beyond
-// that.
-fn Link.client(self, time_left: Duration) -> web.Client {
-  // A budget would stop the second tries partway through a large fleet. The load is limited anyway.
-  retry = web.Retry { max_attempts: 2, time_limit: time_left + @timeout, budget: false }
-  web.Client { site: @site, auth: @token, timeout: @timeout, retry }
-}
+// ## Catalogs
 
 // The monitor has added a cluster to the fleet, or else it's known that some may be left out.
 spec fn Catalogs.accounts_for(self, monitor: Monitor) -> Bool {
@@ -72,16 +65,16 @@ spec fn Catalogs.accounts_for(self, monitor: Monitor) -> Bool {
 pub fn Remote.catalogs(self) -> Catalogs {
   claim every monitor: Monitor { result.accounts_for(monitor) }
 
-  (a, b) = tasks.all(() => @a.catalog(@window), () => @b.catalog(@window))
+  (a, b) = tasks.all(() => @a.catalog(), () => @b.catalog())
   Catalogs { groups: a.groups + b.groups, missing: a.missing + b.missing }
 }
 
-fn Link.catalog(self, window: Window) -> Catalogs {
+fn Link.catalog(self) -> Catalogs {
   claim result.accounts_for(@monitor)
 
-  client = @client(@time_left)
+  client = @usual_client(@time_left)
   groups = match @schema {
-    some(schema) => prometheus.catalog(client, schema, @monitor, window)
+    some(schema) => prometheus.catalog(client, schema, @monitor, @window)
     none => api.catalog(client, @monitor)
   } catch e {
     return Catalogs { missing: [MissingCatalog { monitor: @monitor, reason: e.reason }] }
@@ -90,104 +83,75 @@ fn Link.catalog(self, window: Window) -> Catalogs {
   Catalogs { groups }
 }
 
+// ## Rounds of calls for histograms
+
 pub Remote is Monitors {
   fn histograms(edit self, groups: [Group]) -> Monitors.histograms {
-    answers = @ask(groups, is_counting: false)
-    :ok(answers.map(answer => answer else panic("only counting stops early")))
+    :ok(@ask(groups, Link.answer))
   }
 
   fn histograms_to_count(edit self, groups: [Group]) -> Monitors.histograms_to_count {
-    answers = @ask(groups, is_counting: true)
+    answers = @ask(groups, Link.answer_to_count)
     :ok(Progress { answers, overdue: @a.take_overdue() + @b.take_overdue() })
   }
 }
 
-fn Remote.ask(edit self, groups: [Group], is_counting: Bool) -> List<Answer?> {
+// Returns what `call` gives for each group, in the same order. `call` is passed the group's link,
+// and the moment when that monitor's time will be up.
+fn Remote.ask<T: Copy + Owned>(
+  edit self,
+  groups: [Group],
+  call: concurrent fn(Link, Group, MonotonicTime) -> T,
+) -> List<T> {
   // One server that stands for both monitors mustn't get twice the calls at once.
   (a, b) = if @is_one_server {
-    (@a.ask(groups, @window, is_counting), @b.ask(groups, @window, is_counting))
+    (@a.ask(groups, call), @b.ask(groups, call))
   } else {
-    tasks.all(
-      () => @a.ask(groups, @window, is_counting),
-      () => @b.ask(groups, @window, is_counting),
-    )
+    tasks.all(() => @a.ask(groups, call), () => @b.ask(groups, call))
   }
 
-  @a.finish(a)
-  @b.finish(b)
+  @a.time_left -= a.waited
+  @b.time_left -= b.waited
   (a.answers + b.answers).sorted_by(entry => entry.0).map(entry => entry.1)
 }
 
 // Each answer comes with its group's position.
-data Round { answers: List<(Size, Answer?)>, waited: Duration, hung: Set<Text> }
+data Round<T> { answers: List<(Size, T)>, waited: Duration }
 
-fn Link.finish(edit self, round: Round) {
-  @time_left -= round.waited
-  @hung = round.hung
-}
-
-fn Link.take_overdue(edit self) -> List<(Monitor, Text)> {
-  if @time_left > @half_time { return [] }
-  replace(edit @hung, Set()).map(cluster => (@monitor, Text(cluster)))
-}
-
-// A round's calls share their link's `hung` through this.
-shared port Hung = HungClusters { add, is_empty, all }
-
-type HungClusters { clusters: Set<Text> }
-
-fn HungClusters.add(edit self, clusters: Set<Text>) { @clusters.add_all(clusters) }
-
-fn HungClusters.is_empty(self) -> Bool { @clusters.is_empty() }
-
-fn HungClusters.all(self) -> Set<Text> { @clusters }
-
-// Asks for the groups that are this monitor's, and starts no call once its time is up.
-fn Link.ask(self, groups: [Group], window: Window, is_counting: Bool) -> Round {
+// Makes the calls for the groups that are this monitor's.
+fn Link.ask<T: Copy + Owned>(
+  self,
+  groups: [Group],
+  call: concurrent fn(Link, Group, MonotonicTime) -> T,
+) -> Round<T> {
   started = Clock.monotonic()
   deadline = started + @time_left
   own = List.filled_by(groups.size, i => Size(i)).filter(i => groups[i].monitor == @monitor)
-  with Hung = HungClusters { clusters: @hung } {
-    answers = tasks.map(own, max_tasks: max_calls_at_once, position => {
-      group = groups[position]
-      if is_counting { return (position, @answer_to_count(group, window, deadline)) }
-      (position, some(@answer(group, window, () => @client_until(deadline))))
-    })
-
-    Round { answers, waited: Clock.monotonic() - started, hung: Hung.all() }
-  }
-}
-
-// Makes no call while a cluster is overdue, so that the time can go to that one first.
-fn Link.answer_to_count(self, group: Group, window: Window, deadline: MonotonicTime) -> Answer? {
-  started = Clock.monotonic()
-  time_left = deadline - started
-  if time_left <= @half_time and not Hung.is_empty() { return none }
-  if is_own_histogram(group) { return @answer(group, window, () => @client_until(deadline)) }
-
-  // If two timeouts would leave hardly any time for its clusters, its tries share one.
-  is_hurried = @timeout < time_left < @timeout * 2 + @timeout / 2
-  answer = @answer(group, window, () => {
-    if is_hurried { @client(time_left: 0s) } else { @client_until(deadline) }
+  answers = tasks.map(own, max_tasks: max_calls_at_once, position => {
+    (position, call(self, groups[position], deadline))
   })
 
-  if answer is :failed(_) and Clock.monotonic() - started >= @timeout { Hung.add(group.clusters) }
-  answer
+  Round { answers, waited: Clock.monotonic() - started }
 }
 
-fn is_own_histogram(group: Group) -> Bool {
-  group.clusters.size == 1 and group.clusters.has(unicode.name_key(group.name))
+// ## One call
+
+// Starts no call once the monitor's time is up.
+fn Link.answer(self, group: Group, deadline: MonotonicTime) -> Answer {
+  @fetch(group, () => {
+    time_left = deadline - Clock.monotonic()
+    if time_left <= 0s {
+      fail Unusable { reason: "not asked, since --time-limit had passed" }
+    }
+
+    @usual_client(time_left)
+  })
 }
 
-fn Link.answer(
-  self,
-  group: Group,
-  window: Window,
-  next_client: fn() -> web.Client fails Unusable,
-) -> Answer {
+fn Link.fetch(self, group: Group, next_client: fn() -> web.Client fails Unusable) -> Answer {
   found = match @schema {
-    some(schema) => prometheus.histogram_of(next_client, schema, group, window)
-    none => api.histogram_of(next_client(), group, window)
+    some(schema) => prometheus.histogram_of(next_client, schema, group, @window)
+    none => api.histogram_of(next_client(), group, @window)
   } catch e {
     return :failed(e.reason)
   }
@@ -195,11 +159,64 @@ fn Link.answer(
   :answered(Frozen.of(found))
 }
 
-fn Link.client_until(self, deadline: MonotonicTime) -> web.Client {
-  time_left = deadline - Clock.monotonic()
-  if time_left <= 0s {
-    fail Unusable { reason: "not asked, since --time-limit had passed" }
+// A call that starts just in time still gets a whole try, but no wait or retry goes beyond that.
+fn Link.usual_client(self, time_left: Duration) -> web.Client {
+  @client(for_all_tries: time_left + @timeout)
+}
+
+// Its tries share one timeout, so it tries again after a quick failure but not after a timeout.
+fn Link.hurried_client(self) -> web.Client { @client(for_all_tries: @timeout) }
+
+fn Link.client(self, for_all_tries: Duration) -> web.Client {
+  // A budget would stop the second tries partway through a large fleet. The load is limited anyway.
+  retry = web.Retry { max_attempts: 2, time_limit: for_all_tries, budget: false }
+  web.Client { site: @site, auth: @token, timeout: @timeout, retry }
+}
+
+// ## One call, while the fleet is being counted
+
+// Makes no call while a cluster is overdue, so that the time can go to that one first.
+fn Link.answer_to_count(self, group: Group, deadline: MonotonicTime) -> Answer? {
+  started = Clock.monotonic()
+  time_left = deadline - started
+  if time_left <= @half_time and Hung.has_any(@monitor) { return none }
+  if is_own_histogram(group) { return @answer(group, deadline) }
+
+  // If two timeouts would leave hardly any time for its clusters, its tries share one.
+  is_hurried = @timeout < time_left < @timeout * 2 + @timeout / 2
+  answer = if is_hurried {
+    @fetch(group, () => @hurried_client())
+  } else {
+    @answer(group, deadline)
   }
 
-  @client(time_left)
+  if answer is :failed(_) and Clock.monotonic() - started >= @timeout { Hung.add(group) }
+  answer
+}
+
+fn is_own_histogram(group: Group) -> Bool {
+  group.clusters.size == 1 and group.clusters.has(unicode.name_key(group.name))
+}
+
+fn Link.take_overdue(self) -> List<(Monitor, Text)> {
+  if @time_left > @half_time { return [] }
+  Hung.take_all(@monitor).map(cluster => (@monitor, Text(cluster)))
+}
+
+// The clusters whose groups have timed out on each monitor, until they're reported as overdue. It's
+// a port because the calls of a round run side by side, and each has to see what the others added.
+shared port Hung = HungClusters { add, has_any, take_all }
+
+default Hung = HungClusters {}
+
+type HungClusters { by_monitor: Map<Monitor, Set<Text>> = Map() }
+
+fn HungClusters.add(edit self, group: Group) {
+  @by_monitor.get_or_insert(group.monitor, Set()).add_all(group.clusters)
+}
+
+fn HungClusters.has_any(self, monitor: Monitor) -> Bool { @by_monitor.has(monitor) }
+
+fn HungClusters.take_all(edit self, monitor: Monitor) -> Set<Text> {
+  @by_monitor.swap_remove(monitor) else Set()
 }
