@@ -1,8 +1,8 @@
 // A fleet whose real response times are known, and two monitors that watch it.
 import ./cover { Cover, Group, Histogram, Monitor }
 import ./histogram { Count, Edges, Micros }
+import ./monitors { Answer, Monitors, Progress }
 import ./samples { names }
-import ./survey { Answer, Monitors, Progress, Survey }
 
 // What a histogram gets wrong about the requests that took at least some time, or just that time.
 pub type Flaw =

@@ -3,10 +3,10 @@
 import ./cover { Group, Monitor, Part }
 import ./fleet { Flaw, Fleet, Sketch, Tick, group }
 import ./histogram { Edges, Micros }
+import ./monitors { Monitors }
 import ./percentile { Verdict }
 import ./report
 import ./summary { Question, Roster, Summary }
-import ./survey { Monitors }
 
 data Outcome { summary: Summary, evidence: Evidence, ranking: Ranking, disputes: List<Dispute> }
 

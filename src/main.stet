@@ -9,13 +9,14 @@ import settings
 import web
 import ./api { Window }
 import ./inquiry { Findings }
+import ./monitors { Monitors }
 import ./percentile { Percent, Verdict }
 import ./promql { Label, Metric, Schema }
 import ./remote { Endpoint, Remote, Timeouts }
 import ./report { MaxNames }
 import ./slow_tail { Places }
 import ./summary { Question, Roster }
-import ./survey { Monitors, Survey }
+import ./survey { Survey }
 
 // Bounds a percentile of a fleet's response times, from two monitors' histograms.
 // Exits with 0 if the target was met, 1 if it was missed, and 3 if that's undecided.

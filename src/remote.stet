@@ -1,12 +1,12 @@
 // The two real monitors, which are asked side by side.
 import tasks
-import unicode
 import web
 import ./api { Unusable, Window }
 import ./cover { Group, Monitor }
+import ./hanging
+import ./monitors { Answer, Monitors, Overdue, Progress }
 import ./prometheus
 import ./promql { Schema }
-import ./survey { Answer, Monitors, Progress }
 
 const max_calls_at_once = 16  // for each monitor
 
@@ -23,8 +23,8 @@ type Link {
   schema: Schema?,
   window: Window,
   timeout: Duration,
+  time_limit: Duration,
   time_left: Duration,
-  half_time: Duration,
 }
 
 pub type Remote { a: Link, b: Link, is_one_server: Bool }
@@ -49,8 +49,8 @@ fn link_to(monitor: Monitor, endpoint: Endpoint, window: Window, timeouts: Timeo
     schema: endpoint.schema,
     window,
     timeout: timeouts.per_attempt,
+    time_limit: timeouts.per_monitor,
     time_left: timeouts.per_monitor,
-    half_time: timeouts.per_monitor / 2,
   }
 }
 
@@ -94,6 +94,10 @@ pub Remote is Monitors {
     answers = @ask(groups, Link.answer_to_count)
     :ok(Progress { answers, overdue: @a.take_overdue() + @b.take_overdue() })
   }
+}
+
+fn Link.take_overdue(self) -> List<Overdue> {
+  hanging.take_overdue(@monitor, @time_left, @time_limit)
 }
 
 // Returns what `call` gives for each group, in the same order. `call` is passed the group's link,
@@ -148,6 +152,22 @@ fn Link.answer(self, group: Group, deadline: MonotonicTime) -> Answer {
   })
 }
 
+// Starts no call while a cluster is overdue, so that the time can go to that one first.
+fn Link.answer_to_count(self, group: Group, deadline: MonotonicTime) -> Answer? {
+  started = Clock.monotonic()
+  time_left = deadline - started
+  if hanging.has_overdue(@monitor, time_left, @time_limit) { return none }
+
+  answer = if hanging.is_hurried(group, time_left, @timeout) {
+    @fetch(group, () => @hurried_client())
+  } else {
+    @answer(group, deadline)
+  }
+
+  hanging.note_if_hung(group, answer, took: Clock.monotonic() - started, timeout: @timeout)
+  answer
+}
+
 fn Link.fetch(self, group: Group, next_client: fn() -> web.Client fails Unusable) -> Answer {
   found = match @schema {
     some(schema) => prometheus.histogram_of(next_client, schema, group, @window)
@@ -171,52 +191,4 @@ fn Link.client(self, for_all_tries: Duration) -> web.Client {
   // A budget would stop the second tries partway through a large fleet. The load is limited anyway.
   retry = web.Retry { max_attempts: 2, time_limit: for_all_tries, budget: false }
   web.Client { site: @site, auth: @token, timeout: @timeout, retry }
-}
-
-// ## One call, while the fleet is being counted
-
-// Makes no call while a cluster is overdue, so that the time can go to that one first.
-fn Link.answer_to_count(self, group: Group, deadline: MonotonicTime) -> Answer? {
-  started = Clock.monotonic()
-  time_left = deadline - started
-  if time_left <= @half_time and Hung.has_any(@monitor) { return none }
-  if is_own_histogram(group) { return @answer(group, deadline) }
-
-  // If two timeouts would leave hardly any time for its clusters, its tries share one.
-  is_hurried = @timeout < time_left < @timeout * 2 + @timeout / 2
-  answer = if is_hurried {
-    @fetch(group, () => @hurried_client())
-  } else {
-    @answer(group, deadline)
-  }
-
-  if answer is :failed(_) and Clock.monotonic() - started >= @timeout { Hung.add(group) }
-  answer
-}
-
-fn is_own_histogram(group: Group) -> Bool {
-  group.clusters.size == 1 and group.clusters.has(unicode.name_key(group.name))
-}
-
-fn Link.take_overdue(self) -> List<(Monitor, Text)> {
-  if @time_left > @half_time { return [] }
-  Hung.take_all(@monitor).map(cluster => (@monitor, Text(cluster)))
-}
-
-// The clusters whose groups have timed out on each monitor, until they're reported as overdue. It's
-// a port because the calls of a round run side by side, and each has to see what the others added.
-shared port Hung = HungClusters { add, has_any, take_all }
-
-default Hung = HungClusters {}
-
-type HungClusters { by_monitor: Map<Monitor, Set<Text>> = Map() }
-
-fn HungClusters.add(edit self, group: Group) {
-  @by_monitor.get_or_insert(group.monitor, Set()).add_all(group.clusters)
-}
-
-fn HungClusters.has_any(self, monitor: Monitor) -> Bool { @by_monitor.has(monitor) }
-
-fn HungClusters.take_all(edit self, monitor: Monitor) -> Set<Text> {
-  @by_monitor.swap_remove(monitor) else Set()
 }

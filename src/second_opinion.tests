@@ -1,6 +1,6 @@
 import ./fleet { Fleet, Sketch, Tick, group }
 import ./histogram { Edges, Micros }
-import ./survey { Answer, Monitors }
+import ./monitors { Answer, Monitors }
 
 // The calls that it makes once the fleet has been counted.
 fn extra_calls(edit fleet: Fleet, target: Micros = 10) -> List<Text> {

@@ -1,8 +1,8 @@
 import ./cover { Group, Part }
 import ./fleet { Fleet, Sketch, Tick, group, labels }
+import ./monitors { Monitors }
 import ./percentile { Percent }
 import ./readings { vagueness }
-import ./survey { Monitors }
 
 data Outcome { first: Cover, sharpest: Cover }
 

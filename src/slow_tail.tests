@@ -1,6 +1,6 @@
 import ./fleet { Fleet, Sketch, Tick, group, labels }
+import ./monitors { Monitors }
 import ./samples { part }
-import ./survey { Monitors }
 
 // Three regions of two clusters each. A request of 20 is slow.
 fn regions() -> Fleet {

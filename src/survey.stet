@@ -1,20 +1,7 @@
 // Chooses groups that don't overlap, and asks for their histograms. No group is asked for twice.
 import ./cover { Cover, Group, Histogram, Monitor, Part }
 import ./histogram { Edges, Micros, edge_from, edge_until }
-
-pub type Answer = answered(Part) | failed(reason: Text)
-
-pub port Monitors {
-  // Returns an answer for each group, in the same order.
-  histograms(groups: [Group]) within forever -> List<Answer>
-
-  // The same, for clusters that aren't counted yet. A monitor stops early if it has overdue ones.
-  histograms_to_count(groups: [Group]) within forever -> Progress
-}
-
-// A group has no answer if it wasn't asked for. A cluster becomes overdue on a monitor once a group
-// of it has timed out there, and half of that monitor's time has gone.
-pub data Progress { answers: List<Answer?>, overdue: List<(Monitor, Text)> = [] }
+import ./monitors { Answer, Monitors }
 
 // Once a group has answered, `group` is what it really counted and not what the catalog promised.
 pub data Offer { group: Group, answer: Answer? = none }
@@ -291,8 +278,10 @@ fn Survey.ask_to_count(edit self, plan: [OfferId], edit overdue: Set<OfferId>) -
     if progress.answers[i] is some(answer) { @offers[id].receive(answer) }
   }
 
-  for key in progress.overdue {
-    overdue.add(@own.get(key) else panic("a catalog lists its groups' clusters"))
+  for late in progress.overdue {
+    overdue.add(
+      @own.get((late.monitor, late.cluster)) else panic("a catalog lists its groups' clusters")
+    )
   }
 
   true
