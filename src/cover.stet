@@ -1,4 +1,5 @@
 // Histograms that can be added together, because no two of them count the same cluster.
+import unicode
 import ./histogram { Bucket, Edges, all_requests, fewest_within, most_within }
 
 pub table Monitor | label: Str {
@@ -10,6 +11,12 @@ pub table Monitor | label: Str {
 pub data Group { monitor: Monitor, name: Text, clusters: Set<Text>, edges: Edges }
 
 pub fn Group.label(self) -> Text { "{@name} on {@monitor.label}" }
+
+// Whether it's a cluster by itself, under that cluster's name. A catalog may also have groups of
+// just one cluster under other names, and those are groups like any other.
+pub fn Group.is_own_histogram(self) -> Bool {
+  @clusters.size == 1 and @clusters.has(unicode.name_key(@name))
+}
 
 // The group's clusters and edges are those that the monitor's answer had. It's interrupted if a
 // source restarted or stopped, so that some requests may be missing.

@@ -1,7 +1,6 @@
 // Keeps groups that hang from using up a monitor's time while the fleet is being counted, since
 // their clusters would then be named as silent without having been asked for. These rules say when
 // a call is hurried and when a cluster is overdue. survey.stet asks for the overdue ones.
-import unicode
 import ./cover { Group, Monitor }
 import ./monitors { Answer, Overdue }
 
@@ -11,17 +10,13 @@ import ./monitors { Answer, Overdue }
 // margin for that wait, and for starting the clusters' own calls. With one timeout or less, the
 // first try would take all the time anyway, so hurrying would gain nothing.
 pub fn is_hurried(group: Group, time_left: Duration, timeout: Duration) -> Bool {
-  timeout < time_left < timeout * 2 + timeout / 2 and not is_own_histogram(group)
+  timeout < time_left < timeout * 2 + timeout / 2 and not group.is_own_histogram()
 }
 
 // A call has hung if it took a whole timeout and then failed. A cluster's own histogram makes
 // nothing overdue, since there's no smaller one to turn to.
 pub fn note_if_hung(group: Group, answer: Answer, took: Duration, timeout: Duration) {
-  if answer is :failed(_) and took >= timeout and not is_own_histogram(group) { Hung.add(group) }
-}
-
-fn is_own_histogram(group: Group) -> Bool {
-  group.clusters.size == 1 and group.clusters.has(unicode.name_key(group.name))
+  if answer is :failed(_) and took >= timeout and not group.is_own_histogram() { Hung.add(group) }
 }
 
 // Until half time, a group that hangs is made up from other groups, which takes fewer calls.

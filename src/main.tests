@@ -962,6 +962,15 @@ test "a group of one that hangs gives way to its cluster, as a larger group does
   })
 }
 
+test "a group of one under another spelling of its cluster's name is taken for its own histogram" {
+  with_monitors(() => {
+    watch_groups_of_one(["X"])
+    Peers.hang("X on A")
+    run = fleetp("--target 250ms --timeout 2s --time-limit 4s")
+    expect Peers.asked_in_order(:a) == ["X on A", "X on A"] and silent_in(run) == ["x"]
+  })
+}
+
 test "a cluster's own histogram that hangs is tried twice, even when a group wouldn't be" {
   with_monitors(() => {
     watch_groups_of_one([])

@@ -71,6 +71,7 @@ test "the rest of a group is asked for once the other monitor has a slow request
 test "a fleet with no shared cluster takes no more calls" (sketch: Sketch, target: Tick) {
   var fleet = sketch.fleet(is_healthy: false)
   for edit offered in fleet.groups {
+    offered.name = "{offered.name} {offered.monitor.name}"
     offered.clusters = Set.of(offered.clusters.map(cluster => "{cluster} {offered.monitor.name}"))
   }
 

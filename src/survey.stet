@@ -33,15 +33,13 @@ pub fn Survey.new(groups: [Group], target: Micros) -> Survey {
 
   // It knows the own histogram of every cluster that a monitor lists.
   claim every group in groups {
-    every cluster in group.clusters {
-      if group.clusters.size == 1 { result.own.has((group.monitor, cluster)) }
-    }
+    every cluster in group.clusters { result.own.has((group.monitor, cluster)) }
   }
 
   claim every key, id in result.own {
     id < groups.size
       and groups[id].monitor == key.0
-      and groups[id].clusters.size == 1
+      and groups[id].is_own_histogram()
       and groups[id].clusters.has(key.1)
   }
 
@@ -49,10 +47,12 @@ pub fn Survey.new(groups: [Group], target: Micros) -> Survey {
   for id, group in groups {
     for cluster in group.clusters {
       by_cluster.get_or_insert(cluster, []).push(id)
-
-      // A catalog has its clusters before its groups, some of which may have just one.
-      if group.clusters.size == 1 { _ = own.get_or_insert((group.monitor, cluster), id) }
+      if group.is_own_histogram() { _ = own.get_or_insert((group.monitor, cluster), id) }
     }
+  }
+
+  if not groups.all(group => group.clusters.all(cluster => own.has((group.monitor, cluster)))) {
+    panic("a catalog lists its groups' clusters")
   }
 
   Survey { offers: groups.map(group => Offer { group }), by_cluster, own, target }
