@@ -46,7 +46,7 @@ fn follow(
 ) {
   others = counted.difference(account.clusters)
   may_ask = could_matter(account, readings)
-  rest = if may_ask { survey.cover(others, (_, _) => 0) } else { survey.received_cover(others) }
+  rest = if may_ask { survey.cover(others) } else { survey.received_cover(others) }
   rough = Cover.of(account.parts + rest.parts) else panic("the rest is outside the account")
   readings.add(rough)
 

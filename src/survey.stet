@@ -83,7 +83,7 @@ pub fn Survey.fleet(self) -> Set<Text> {
 pub fn Survey.first_cover(edit self) -> Cover {
   fleet = @fleet()
   var overdue = Set<OfferId>()
-  largest = @count(fleet, edit overdue, (_, _) => 0)
+  largest = @count(fleet, edit overdue)
 
   // Their own histograms have failed, but a group that overlaps the chosen ones may have them.
   left_out = fleet.difference(largest.clusters)
@@ -108,7 +108,7 @@ fn Survey.count(
   edit self,
   clusters: Set<Text>,
   edit overdue: Set<OfferId>,
-  priority: fn(Survey, Group) -> Int,
+  priority: fn(Survey, Group) -> Int = no_priority,
 ) -> Cover {
   loop {
     alone = @clusters_of(overdue.filter(id => @offers[id].answer is not some(:failed(_))))
@@ -117,7 +117,7 @@ fn Survey.count(
       offer.answer is not none or overdue.has(id) or not offer.group.clusters.has_any(alone)
     })
 
-    plan = @pack(candidates, group => priority(self, group))
+    plan = @pack(candidates, priority)
     if not @ask_to_count(plan, edit overdue) {
       return Cover.of(@parts(plan)) else panic("a plan has no overlaps")
     }
@@ -129,11 +129,15 @@ fn Survey.clusters_of(self, ids: Set<OfferId>) -> Set<Text> {
 }
 
 // Covers as many of the clusters as it can, taking groups in order of priority and then of size.
-pub fn Survey.cover(edit self, clusters: Set<Text>, priority: fn(Survey, Group) -> Int) -> Cover {
+pub fn Survey.cover(
+  edit self,
+  clusters: Set<Text>,
+  priority: fn(Survey, Group) -> Int = no_priority,
+) -> Cover {
   claim if (old self).has_heard_both() { @has_heard_both() }
 
   loop {
-    plan = @pack(@offers_within(clusters), group => priority(self, group))
+    plan = @pack(@offers_within(clusters), priority)
     if not @ask(plan) {
       return Cover.of(@parts(plan)) else panic("a plan has no overlaps")
     }
@@ -163,7 +167,7 @@ pub fn Survey.alternatives(
 // The next level down from a group, from either monitor. It covers as much of it as it can.
 pub fn Survey.subgroups(self, group: Group) -> List<OfferId> {
   within = @offers_within(group.clusters)
-  @pack(within.filter(id => @offers[id].group.clusters.size < group.clusters.size), _ => 0)
+  @pack(within.filter(id => @offers[id].group.clusters.size < group.clusters.size))
 }
 
 // The offers that haven't failed, and that count nothing outside `clusters`.
@@ -212,17 +216,21 @@ fn Survey.pack_received(self, candidates: [OfferId]) -> Cover {
   }
 
   received = candidates.filter(id => @offers[id].answer is some(:answered(_)))
-  Cover.of(@parts(@pack(received, _ => 0))) else panic("a plan has no overlaps")
+  Cover.of(@parts(@pack(received))) else panic("a plan has no overlaps")
 }
 
 // Picks offers that don't overlap, in order of priority. After that larger groups come first, since
 // they take fewer calls, and then those whose edges are closest around the target.
-fn Survey.pack(self, candidates: [OfferId], priority: fn(Group) -> Int) -> List<OfferId> {
+fn Survey.pack(
+  self,
+  candidates: [OfferId],
+  priority: fn(Survey, Group) -> Int = no_priority,
+) -> List<OfferId> {
   claim every id in result { candidates.has(id) }
 
   ranks = candidates.map(id => {
     group = @offers[id].group
-    (-priority(group), -group.clusters.size, histogram.gap_around(group.edges, @target), id)
+    (-priority(self, group), -group.clusters.size, histogram.gap_around(group.edges, @target), id)
   })
 
   var plan = List<OfferId>(), taken = Set<Text>()
@@ -235,6 +243,9 @@ fn Survey.pack(self, candidates: [OfferId], priority: fn(Group) -> Int) -> List<
 
   plan
 }
+
+// Leaves the choice to the groups' sizes and edges.
+pub fn no_priority(_survey: Survey, _group: Group) -> Int { 0 }
 
 // Asks for those that haven't been asked for yet, and returns whether there were any.
 fn Survey.ask(edit self, plan: [OfferId]) -> Bool {
@@ -338,7 +349,7 @@ pub spec fn Survey.has_heard_both(self) -> Bool {
 pub fn Survey.ask_about_shared(edit self, counted: Set<Text>) {
   claim @has_heard_both()
 
-  _ = @ask(Monitor.all.flat_map(monitor => @pack(@stand_ins(monitor, counted), _ => 0)))
+  _ = @ask(Monitor.all.flat_map(monitor => @pack(@stand_ins(monitor, counted))))
 
   // A group may have failed, left a cluster out or answered with other edges.
   _ = @ask(@unheard(:a, counted) + @unheard(:b, counted))
