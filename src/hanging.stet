@@ -1,6 +1,6 @@
 // Keeps groups that hang from using up a monitor's time while the fleet is being counted, since
 // their clusters would then be named as silent without having been asked for. These rules say when
-// a call is hurried and when a cluster is overdue. survey.stet asks for the overdue ones.
+// a call is hurried and when a cluster is overdue. counting.stet asks for the overdue ones.
 import ./cover { Group, Monitor }
 import ./monitors { Answer, Overdue }
 

@@ -1,4 +1,5 @@
 // Asks the monitors for all the histograms that a report needs.
+import ./counting
 import ./cover { Cover }
 import ./cross_check
 import ./dispute { Dispute }
@@ -22,7 +23,7 @@ pub fn inquire(edit survey: Survey, percent: Percent, places: Places) -> Finding
   // Nor is the slow list begun until then, since it may use up a monitor's time.
   claim before slow_tail.rank(known, _, _) { known.has_heard_both() }
 
-  first = survey.first_cover()
+  first = counting.first_cover(edit survey)
   early = reach_verdict(edit survey, first, percent)
 
   // Going over the same ground again takes no time from a monitor, since nothing is asked twice.

@@ -194,7 +194,7 @@ test "however little time there is, the slow list takes none from the second opi
 
   var without_list = copy fleet, survey = Survey.new(fleet.groups, target)
   with Monitors = edit without_list {
-    first = survey.first_cover()
+    first = counting.first_cover(edit survey)
     var tried = Readings.new(first, percent, target)
     second_opinion.hear_both(edit survey, first.clusters, edit tried)
   }

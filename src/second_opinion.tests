@@ -1,3 +1,4 @@
+import ./counting
 import ./fleet { Fleet, Sketch, Tick, group }
 import ./histogram { Edges, Micros }
 import ./monitors { Answer, Monitors }
@@ -5,7 +6,7 @@ import ./monitors { Answer, Monitors }
 // The calls that it makes once the fleet has been counted.
 fn extra_calls(edit fleet: Fleet, target: Micros = 10) -> List<Text> {
   var survey = Survey.new(fleet.groups, target)
-  first = with Monitors = edit fleet { survey.first_cover() }
+  first = with Monitors = edit fleet { counting.first_cover(edit survey) }
   earlier = fleet.asked.size
 
   var readings = Readings.new(first, 99, target)

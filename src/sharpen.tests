@@ -1,3 +1,4 @@
+import ./counting
 import ./cover { Group, Part }
 import ./fleet { Fleet, Sketch, Tick, group, labels }
 import ./monitors { Monitors }
@@ -9,7 +10,7 @@ data Outcome { first: Cover, sharpest: Cover }
 fn sharpen_in(edit fleet: Fleet, target: Micros, percent: Percent = 99) -> Outcome {
   var survey = Survey.new(fleet.groups, target)
   with Monitors = edit fleet {
-    first = survey.first_cover()
+    first = counting.first_cover(edit survey)
     var found = Readings.new(first, percent, target)
     sharpen(edit survey, first, edit found)
     evidence = found.evidence()

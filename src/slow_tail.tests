@@ -1,3 +1,4 @@
+import ./counting
 import ./fleet { Fleet, Sketch, Tick, group, labels }
 import ./monitors { Monitors }
 import ./samples { part }
@@ -16,7 +17,7 @@ fn regions() -> Fleet {
 fn rank_in(edit fleet: Fleet, target: Micros, places: Places) -> (Cover, Ranking) {
   var survey = Survey.new(fleet.groups, target)
   with Monitors = edit fleet {
-    first = survey.first_cover()
+    first = counting.first_cover(edit survey)
     (first, rank(edit survey, first, places))
   }
 }

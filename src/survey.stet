@@ -6,11 +6,6 @@ import ./monitors { Answer, Monitors }
 // Once a group has answered, `group` is what it really counted and not what the catalog promised.
 pub data Offer { group: Group, answer: Answer? = none }
 
-fn Offer.receive(edit self, answer: Answer) {
-  if answer is :answered(part) { @group = part.group }
-  @answer = answer
-}
-
 // A position in a Survey's offers.
 pub type OfferId = Size
 
@@ -78,54 +73,9 @@ pub fn Survey.fleet(self) -> Set<Text> {
   Set.of(@by_cluster.keys())
 }
 
-// Covers the fleet with large groups, and turns to others for any clusters that those don't bring.
-// A cluster is left out only after every histogram that lists it has been asked for.
-pub fn Survey.first_cover(edit self) -> Cover {
-  fleet = @fleet()
-  var overdue = Set<OfferId>()
-  largest = @count(fleet, edit overdue)
-
-  // Their own histograms have failed, but a group that overlaps the chosen ones may have them.
-  left_out = fleet.difference(largest.clusters)
-  while @ask_to_count(@offers_with_any(left_out), edit overdue) {}
-  if @offers_with_any(left_out).is_empty() { return largest }
-
-  rearranged = @count(fleet, edit overdue, (known, group) => {
-    group.clusters.count(cluster => not known.is_offered_alone(cluster))
-  })
-
-  // An overdue cluster that this loses may have had no time left to be asked for.
-  if @clusters_of(overdue).has_any(largest.clusters.difference(rearranged.clusters)) {
-    return largest
-  }
-
-  if rearranged.clusters.size > largest.clusters.size { rearranged } else { largest }
-}
-
-// Does as `cover` does, but doesn't wait on more groups for an overdue cluster unless its own
-// histogram fails. `overdue` has the offers of those histograms.
-fn Survey.count(
-  edit self,
-  clusters: Set<Text>,
-  edit overdue: Set<OfferId>,
-  priority: fn(Survey, Group) -> Int = no_priority,
-) -> Cover {
-  loop {
-    alone = @clusters_of(overdue.filter(id => @offers[id].answer is not some(:failed(_))))
-    candidates = @offers_within(clusters).filter(id => {
-      offer = @offers[id]
-      offer.answer is not none or overdue.has(id) or not offer.group.clusters.has_any(alone)
-    })
-
-    plan = @pack(candidates, priority)
-    if not @ask_to_count(plan, edit overdue) {
-      return Cover.of(@parts(plan)) else panic("a plan has no overlaps")
-    }
-  }
-}
-
-fn Survey.clusters_of(self, ids: Set<OfferId>) -> Set<Text> {
-  Set.of(ids.keys().flat_map(id => @offers[id].group.clusters.keys()))
+// The offer of the cluster's own histogram, on a monitor that lists the cluster.
+pub fn Survey.own_offer(self, monitor: Monitor, cluster: Text) -> OfferId {
+  @own.get((monitor, cluster)) else panic("a catalog lists its groups' clusters")
 }
 
 // Covers as many of the clusters as it can, taking groups in order of priority and then of size.
@@ -138,9 +88,7 @@ pub fn Survey.cover(
 
   loop {
     plan = @pack(@offers_within(clusters), priority)
-    if not @ask(plan) {
-      return Cover.of(@parts(plan)) else panic("a plan has no overlaps")
-    }
+    if not @ask(plan) { return @cover_of(plan) }
   }
 }
 
@@ -176,14 +124,10 @@ pub fn Survey.offers_within(self, clusters: Set<Text>) -> List<OfferId> {
 }
 
 // The offers that haven't failed, and that count at least one of `clusters`.
-fn Survey.offers_with_any(self, clusters: Set<Text>) -> List<OfferId> {
+pub fn Survey.offers_with_any(self, clusters: Set<Text>) -> List<OfferId> {
   @offers_listing(clusters).filter(id => {
     @offers[id].group.clusters.any(cluster => clusters.has(cluster))
   })
-}
-
-fn Survey.is_offered_alone(self, cluster: Text) -> Bool {
-  not @offers_within(Set.of([cluster])).is_empty()
 }
 
 // The offers that haven't failed, of those that a catalog puts any of `clusters` in.
@@ -216,12 +160,12 @@ fn Survey.pack_received(self, candidates: [OfferId]) -> Cover {
   }
 
   received = candidates.filter(id => @offers[id].answer is some(:answered(_)))
-  Cover.of(@parts(@pack(received))) else panic("a plan has no overlaps")
+  @cover_of(@pack(received))
 }
 
 // Picks offers that don't overlap, in order of priority. After that larger groups come first, since
 // they take fewer calls, and then those whose edges are closest around the target.
-fn Survey.pack(
+pub fn Survey.pack(
   self,
   candidates: [OfferId],
   priority: fn(Survey, Group) -> Int = no_priority,
@@ -256,11 +200,10 @@ fn Survey.ask(edit self, plan: [OfferId]) -> Bool {
     if (old self).has_heard(key.0, key.1, id) { @has_heard(key.0, key.1, id) }
   }
 
-  unasked = plan.filter(id => @offers[id].answer is none)
+  unasked = @unasked(plan)
   if unasked.is_empty() { return false }
 
-  :ok(answers) =
-    Monitors.histograms(unasked.map(id => @offers[id].group)) else panic("nothing cancels a survey")
+  :ok(answers) = Monitors.histograms(@groups(unasked)) else panic("nothing cancels a survey")
   for i, id in unasked {
     invariant every at, before in old @offers {
       if before.answer is not none { identical(@offers[at], before) }
@@ -272,30 +215,27 @@ fn Survey.ask(edit self, plan: [OfferId]) -> Bool {
 
     invariant every done in unasked[..i] { @offers[done].answer is not none }
 
-    @offers[id].receive(answers[i])
+    @receive(id, answers[i])
   }
 
   true
 }
 
-// Does as `ask` does, with the overdue ones first. It may stop early when more become overdue.
-fn Survey.ask_to_count(edit self, plan: [OfferId], edit overdue: Set<OfferId>) -> Bool {
-  unasked = plan.filter(id => @offers[id].answer is none).sorted_by(id => not overdue.has(id))
-  if unasked.is_empty() { return false }
+pub fn Survey.unasked(self, plan: [OfferId]) -> List<OfferId> {
+  plan.filter(id => @offers[id].answer is none)
+}
 
-  :ok(progress) = Monitors.histograms_to_count(unasked.map(id => @offers[id].group))
-    else panic("nothing cancels a survey")
-  for i, id in unasked {
-    if progress.answers[i] is some(answer) { @offers[id].receive(answer) }
-  }
+pub fn Survey.groups(self, plan: [OfferId]) -> List<Group> { plan.map(id => @offers[id].group) }
 
-  for late in progress.overdue {
-    overdue.add(
-      @own.get((late.monitor, late.cluster)) else panic("a catalog lists its groups' clusters")
-    )
-  }
+pub fn Survey.receive(edit self, id: OfferId, answer: Answer) {
+  edit offer = @offers[id]
+  if answer is :answered(part) { offer.group = part.group }
+  offer.answer = answer
+}
 
-  true
+// The plan's offers all have to have answered, and mustn't overlap.
+pub fn Survey.cover_of(self, plan: [OfferId]) -> Cover {
+  Cover.of(@parts(plan)) else panic("a plan has no overlaps")
 }
 
 fn Survey.parts(self, plan: [OfferId]) -> List<Part> {
@@ -405,8 +345,7 @@ pub fn Survey.can_stand_in(self, group: Group, clusters: Set<Text>) -> Bool {
 
   (before, after) = (edge_until(group.edges, @target), edge_from(group.edges, @target))
   clusters.all(cluster => {
-    id = @own.get((group.monitor, cluster)) else panic("a catalog lists its groups' clusters")
-    edges = @offers[id].group.edges
+    edges = @offers[@own_offer(group.monitor, cluster)].group.edges
     edge_until(edges, @target) <= before and after <= edge_from(edges, @target)
   })
 }

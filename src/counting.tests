@@ -1,4 +1,5 @@
 import ./fleet { Fleet, Sketch, group, labels }
+import ./histogram { Micros }
 import ./samples { names }
 
 // The cluster y is on both monitors.
@@ -12,7 +13,7 @@ fn overlapping() -> Fleet {
 
 fn first_cover_of(edit fleet: Fleet, target: Micros = 10) -> Cover {
   var survey = Survey.new(fleet.groups, target)
-  with Monitors = edit fleet { survey.first_cover() }
+  with Monitors = edit fleet { first_cover(edit survey) }
 }
 
 test "it asks for the largest groups that don't overlap, and no others" {
