@@ -5,7 +5,7 @@ import ./cross_check
 import ./dispute { Dispute }
 import ./percentile { Percent }
 import ./readings { Evidence, Readings }
-import ./second_opinion
+import ./second_opinion { has_heard_both, has_shared_cluster, is_shared }
 import ./sharpen
 import ./slow_tail { Places, Ranking }
 import ./survey { Survey }
@@ -17,11 +17,11 @@ pub fn inquire(edit survey: Survey, percent: Percent, places: Places) -> Finding
   claim every cluster: Text { survey.lists(cluster) == (old survey).lists(cluster) }
 
   // There are no findings until both monitors have been asked about every cluster that they share.
-  claim survey.has_heard_both()
-  claim every cluster: Text { survey.is_shared(cluster) == (old survey).is_shared(cluster) }
+  claim has_heard_both(survey)
+  claim every cluster: Text { is_shared(survey, cluster) == is_shared(old survey, cluster) }
 
   // Nor is the slow list begun until then, since it may use up a monitor's time.
-  claim before slow_tail.rank(known, _, _) { known.has_heard_both() }
+  claim before slow_tail.rank(known, _, _) { has_heard_both(known) }
 
   first = counting.first_cover(edit survey)
   early = reach_verdict(edit survey, first, percent)
@@ -44,9 +44,9 @@ pub fn inquire(edit survey: Survey, percent: Percent, places: Places) -> Finding
 // cover so far. The target is settled first, so that a monitor that's slow over its second opinion
 // can't take the verdict away.
 fn reach_verdict(edit survey: Survey, first: Cover, percent: Percent) -> Cover {
-  claim survey.has_heard_both()
+  claim has_heard_both(survey)
 
-  if not survey.has_shared_cluster() { return first }
+  if not has_shared_cluster(survey) { return first }
 
   var tried = Readings.new(first, percent, survey.target)
   sharpen.sharpen(edit survey, first, edit tried, :settled)

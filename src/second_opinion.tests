@@ -56,7 +56,7 @@ test "the clusters of a group that answers with worse edges than it promised are
   coarse = fleet_with([10], [10]).answer(group(:b, "x y", [50]))
   Monitors.histograms.answer_next(:ok([:failed("down"), coarse]))
   Monitors.histograms.answer_next(:ok(List.filled(4, Answer.failed("down"))))
-  survey.ask_about_shared(survey.fleet())
+  ask_about_shared(edit survey, survey.fleet())
   expect Monitors.histograms.calls[1].args.groups.map(asked => asked.label())
     == ["x on A", "y on A", "x on B", "y on B"]
 }

@@ -16,7 +16,7 @@ pub fn sharpen(
   edit readings: Readings,
   goal: Goal = :narrowest,
 ) {
-  claim if (old survey).has_heard_both() { survey.has_heard_both() }
+  claim survey.follows(old survey)
 
   descend(edit survey, start, edit readings, goal)
 
@@ -31,7 +31,7 @@ pub fn sharpen(
 }
 
 fn descend(edit survey: Survey, start: Cover, edit readings: Readings, goal: Goal) {
-  claim if (old survey).has_heard_both() { survey.has_heard_both() }
+  claim survey.follows(old survey)
 
   // This keeps going down even when a level is no better, since the one below it may be.
   var level = start

@@ -151,7 +151,7 @@ pub fn rank(edit survey: Survey, start: Cover, places: Places) -> Ranking {
   // If the list isn't full, nobody else had a slow request.
   claim result.top.size <= places and if result.top.size < places { result.others_at_most == 0 }
 
-  claim if (old survey).has_heard_both() { survey.has_heard_both() }
+  claim survey.follows(old survey)
 
   var search = Search { target: survey.target }
   search.add_all(start.parts)

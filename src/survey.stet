@@ -1,6 +1,7 @@
-// Chooses groups that don't overlap, and asks for their histograms. No group is asked for twice.
+// Keeps what the monitors offer and what they've answered, and chooses offers that don't overlap.
+// No group is asked for twice.
 import ./cover { Cover, Group, Histogram, Monitor, Part }
-import ./histogram { Edges, Micros, edge_from, edge_until }
+import ./histogram { Micros }
 import ./monitors { Answer, Monitors }
 
 // Once a group has answered, `group` is what it really counted and not what the catalog promised.
@@ -14,7 +15,7 @@ pub type Survey {
   // Every cluster that a catalog lists, with the offers that a catalog puts it in.
   by_cluster: Map<Text, List<OfferId>>,
   // The offer of each cluster's own histogram, on each monitor that lists it.
-  own: Map<(Monitor, Text), OfferId>,
+  pub readonly own: Map<(Monitor, Text), OfferId>,
   pub readonly target: Micros,
 }
   claim every offer in @offers {
@@ -59,11 +60,14 @@ pub spec fn Survey.has_received(self, part: Part) -> Bool {
   @offers.any(offer => offer.answer is some(:answered(sent)) and identical(sent, part))
 }
 
-// It has all the answers that `earlier` had.
+// It has the same offers as `earlier`, and each is unchanged unless it has had its answer since.
 pub spec fn Survey.follows(self, earlier: Survey) -> Bool {
-  @target == earlier.target and every part: Part {
-    if earlier.has_received(part) { @has_received(part) }
-  }
+  @target == earlier.target
+    and identical(@own, earlier.own)
+    and @offers.size == earlier.offers.size
+    and every id, before in earlier.offers {
+      identical(@offers[id], before) or (before.answer is none and @offers[id].answer is not none)
+    }
 }
 
 // Every cluster that a catalog lists.
@@ -84,7 +88,7 @@ pub fn Survey.cover(
   clusters: Set<Text>,
   priority: fn(Survey, Group) -> Int = no_priority,
 ) -> Cover {
-  claim if (old self).has_heard_both() { @has_heard_both() }
+  claim @follows(old self)
 
   loop {
     plan = @pack(@offers_within(clusters), priority)
@@ -100,7 +104,6 @@ pub fn Survey.alternatives(
   propose: fn(Survey, Histogram) -> List<OfferId>,
 ) -> List<List<Part>> {
   claim @follows(old self)
-  claim if (old self).has_heard_both() { @has_heard_both() }
   claim result.size == parts.size
   claim every pieces in result {
     every piece in pieces { @has_received(piece) }
@@ -150,7 +153,7 @@ pub fn Survey.received_cover(self, clusters: Set<Text>) -> Cover {
   @pack_received(@offers_within(clusters))
 }
 
-fn Survey.pack_received(self, candidates: [OfferId]) -> Cover {
+pub fn Survey.pack_received(self, candidates: [OfferId]) -> Cover {
   claim every cluster in result.clusters {
     candidates.any(
       id => id < @offers.size
@@ -192,13 +195,9 @@ pub fn Survey.pack(
 pub fn no_priority(_survey: Survey, _group: Group) -> Int { 0 }
 
 // Asks for those that haven't been asked for yet, and returns whether there were any.
-fn Survey.ask(edit self, plan: [OfferId]) -> Bool {
+pub fn Survey.ask(edit self, plan: [OfferId]) -> Bool {
   claim @follows(old self)
-  claim identical(@own, old @own) and @offers.size == (old @offers).size
   claim every id in plan { @offers[id].answer is not none }
-  claim every key, id in @own {
-    if (old self).has_heard(key.0, key.1, id) { @has_heard(key.0, key.1, id) }
-  }
 
   unasked = @unasked(plan)
   if unasked.is_empty() { return false }
@@ -244,108 +243,5 @@ fn Survey.parts(self, plan: [OfferId]) -> List<Part> {
   plan.map(id => {
     some(:answered(part)) = @offers[id].answer else panic("a finished plan has all its answers")
     part
-  })
-}
-
-// ## Clusters that both monitors list
-
-pub fn Survey.is_shared(self, cluster: Text) -> Bool {
-  @own.has((:a, cluster)) and @own.has((:b, cluster))
-}
-
-pub fn Survey.has_shared_cluster(self) -> Bool { @own.any((key, _) => @is_shared(key.1)) }
-
-// Its edges are at least as close to the target as the other's, on each side.
-spec fn is_as_close(edges: Edges, other: Edges, target: Micros) -> Bool {
-  every edge in other {
-    edges.any(near => min(edge, target) <= near <= max(edge, target))
-  }
-}
-
-spec fn Survey.is_close_for(self, group: Group, cluster: Text) -> Bool {
-  @own.get((group.monitor, cluster)) is some(id)
-    and id < @offers.size
-    and is_as_close(group.edges, @offers[id].group.edges, @target)
-}
-
-// The monitor was asked for the cluster's own histogram, or has sent one that stands in for it.
-spec fn Survey.has_heard(self, monitor: Monitor, cluster: Text, own: OfferId) -> Bool {
-  own < @offers.size
-    and (@offers[own].answer is not none or @offers.any(offer => {
-      offer.answer is some(:answered(_))
-        and offer.group.monitor == monitor
-        and offer.group.clusters.has(cluster)
-        and is_as_close(offer.group.edges, @offers[own].group.edges, @target)
-    }))
-}
-
-pub spec fn Survey.has_heard_both(self) -> Bool {
-  every key, id in @own {
-    if @own.has((:a, key.1)) and @own.has((:b, key.1)) { @has_heard(key.0, key.1, id) }
-  }
-}
-
-// Asks each monitor about every shared cluster, in a group if one can stand in for it.
-pub fn Survey.ask_about_shared(edit self, counted: Set<Text>) {
-  claim @has_heard_both()
-
-  _ = @ask(Monitor.all.flat_map(monitor => @pack(@stand_ins(monitor, counted))))
-
-  // A group may have failed, left a cluster out or answered with other edges.
-  _ = @ask(@unheard(:a, counted) + @unheard(:b, counted))
-}
-
-// The own histograms of those shared clusters that the monitor's account lacks.
-fn Survey.unheard(self, monitor: Monitor, counted: Set<Text>) -> List<OfferId> {
-  claim every key, id in @own {
-    if key.0 == monitor and @is_shared(key.1) { result.has(id) or @has_heard(monitor, key.1, id) }
-  }
-
-  heard = @account(monitor, counted).clusters
-  @own.filter_map(((owner, cluster), id) => {
-    if owner == monitor and @is_shared(cluster) and not heard.has(cluster) { id } else { none }
-  })
-}
-
-// What the monitor has said of the shared clusters, in histograms that can be added together.
-pub fn Survey.account(self, monitor: Monitor, counted: Set<Text>) -> Cover {
-  claim every cluster in result.clusters {
-    if @is_shared(cluster) and @own.get((monitor, cluster)) is some(id) {
-      @has_heard(monitor, cluster, id)
-    }
-  }
-
-  @pack_received(@stand_ins(monitor, counted))
-}
-
-// The monitor's offers that have shared clusters, and can stand in for all of those. One that has a
-// cluster which wasn't counted can't be compared with the result.
-fn Survey.stand_ins(self, monitor: Monitor, counted: Set<Text>) -> List<OfferId> {
-  claim every id in result {
-    id < @offers.size
-      and @offers[id].group.monitor == monitor
-      and every cluster in @offers[id].group.clusters {
-        if @is_shared(cluster) { @is_close_for(@offers[id].group, cluster) }
-      }
-  }
-
-  @offers_within(counted).filter(id => {
-    group = @offers[id].group
-    if group.monitor != monitor { return false }
-    shared = group.clusters.filter(cluster => @is_shared(cluster))
-    not shared.is_empty() and @can_stand_in(group, shared)
-  })
-}
-
-// Whether its edges are as close to the target, on each side, as each of these clusters' own.
-pub fn Survey.can_stand_in(self, group: Group, clusters: Set<Text>) -> Bool {
-  claim if result {
-    every cluster in clusters { @is_close_for(group, cluster) }
-  }
-
-  (before, after) = (edge_until(group.edges, @target), edge_from(group.edges, @target))
-  clusters.all(cluster => {
-    edges = @offers[@own_offer(group.monitor, cluster)].group.edges
-    edge_until(edges, @target) <= before and after <= edge_from(edges, @target)
   })
 }
