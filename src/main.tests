@@ -1,179 +1,19 @@
 // These tests run the real main against two fake monitors, on a simulated network and clock. Each
 // begins on 2027-03-01 at 09:00 UTC.
-import json
 import server/scenarios {
-  Behavior, CommandResult, FakeResponse, PeerRequest, Peers, checkpoint, peer_address, run_command,
-  set_peer, set_peer_behavior, start_command,
+  Behavior, CommandResult, FakeResponse, Peers, checkpoint, peer_address, run_command, set_peer,
+  set_peer_behavior, start_command,
 }
 import ./cover { Group, Monitor }
+import ./fake_monitors { Mishap, Servers, query_of }
 import ./fake_prometheus { FakePrometheus }
 import ./fleet { Fleet, Sketch, Tick }
-import ./histogram { Edges }
+import ./sample_fleets {
+  idle, numbered, offer, on_both_monitors, one_cluster, requests, sample_fleet,
+}
 import ./samples { names }
 
 with scenarios
-
-// ## The fake monitors
-
-// `times_on_b` has the clusters about which B says something other than A does.
-shared type Servers {
-  fleet: Fleet,
-  times_on_b: Map<Text, List<Int>> = Map(),
-  // What a monitor responds with in place of a histogram, the first few times that it's asked.
-  mishaps: List<FakeResponse> = [],
-  delay_ms: Int = 0,
-  // The labels of the groups whose histograms never come.
-  hanging: Set<Text> = Set(),
-  // When each histogram was asked for, by its group's label.
-  calls: Map<Text, List<Moment>> = Map(),
-  // What each peer has if it's asked as a Prometheus server.
-  prometheus: Map<Text, FakePrometheus> = Map(),
-  queries: List<PeerRequest> = [],
-}
-
-data Entry is json.Json { name: Text, clusters: List<Text>, edges_ms: List<Int> }
-data CatalogReply is json.Json { clusters: List<Entry>, groups: List<Entry> }
-
-data HistogramReply is json.Json {
-  start: Text?,
-  end: Text?,
-  clusters: List<Text>,
-  edges_ms: List<Int>,
-  counts: List<Int>,
-}
-
-Servers is Peers {
-  fn respond(edit self, request: PeerRequest) -> FakeResponse {
-    if request.route == ["GET", "api", "v1", "query"] { return @respond_to_query(request) }
-
-    groups = @fleet.groups.filter(group => group.monitor.name == request.peer)
-    if request.route == ["GET", "catalog"] {
-      entries = groups.map(group => Entry {
-        name: group.name,
-        clusters: group.clusters.keys(),
-        edges_ms: edges_ms(group),
-      })
-
-      reply = CatalogReply {
-        clusters: entries.filter(entry => entry.clusters == [entry.name]),
-        groups: entries.filter(entry => entry.clusters != [entry.name]),
-      }
-
-      return FakeResponse { body: json.encode(reply) }
-    }
-
-    expect request.route == ["GET", "histogram"]
-    group = groups.first_where(group => request.query.get("name") == group.name)
-      else panic("only listed groups are asked for")
-    @calls.get_or_insert(group.label(), []).push(request.at)
-    if @hanging.has(group.label()) { return FakeResponse { delay_ms: 3_600_000 } }
-    if group.name != idle and @mishaps.get(@tries(group.label()) - 1) is some(mishap) {
-      return mishap
-    }
-
-    var seen = copy @fleet
-    if group.monitor is :b {
-      for cluster, times in @times_on_b { seen.times[cluster] = times }
-    }
-
-    :answered(part) = seen.answer(group) else return FakeResponse { status: 500 }
-    reply = HistogramReply {
-      start: request.query.get("start"),
-      end: request.query.get("end"),
-      clusters: part.group.clusters.keys(),
-      edges_ms: edges_ms(group),
-      counts: part.buckets.map(bucket => Int(bucket.count)),
-    }
-
-    FakeResponse { body: json.encode(reply), delay_ms: @delay_ms }
-  }
-}
-
-fn Servers.tries(self, label: Str) -> Int { @calls.get(label)?.size else 0 }
-
-fn Servers.fail_first(edit self, tries: Size, mishap: FakeResponse) {
-  @mishaps = List.filled(tries, mishap)
-}
-
-fn Servers.set_delay(edit self, ms: Int) { @delay_ms = ms }
-
-fn Servers.hang(edit self, label: Str) { @hanging.add(label) }
-
-// When each call came to the monitor.
-fn Servers.arrivals(self, monitor: Monitor) -> List<Moment> {
-  @calls
-    .filter_map((label, times) => if label.ends_with(monitor.label) { copy times } else { none })
-    .flat_map(times => times)
-}
-
-// The most calls that the monitor had at once, if each took a second.
-fn Servers.most_at_once(self, monitor: Monitor) -> Int? {
-  arrivals = @arrivals(monitor)
-  arrivals.map(now => Int(arrivals.count(came => came <= now < came + 1s))).max()
-}
-
-fn edges_ms(group: Group) -> List<Int> { group.edges.map(edge => edge / 1000) }
-
-fn Servers.leave_out(edit self, monitor: Monitor, cluster: Str) {
-  @fleet.absent.add((monitor, cluster))
-}
-
-fn Servers.break_group(edit self, label: Str) { @fleet.broken.add(label) }
-
-fn Servers.watch(edit self, take fleet: Fleet) { @fleet = fleet }
-
-fn Servers.misreport_on_b(edit self, cluster: Str, times: [Int]) { @times_on_b[cluster] = times }
-
-fn Servers.add_silent_cluster(edit self, name: Str) {
-  @fleet.groups.push(Group { monitor: :b, name, clusters: Set.of([Text(name)]), edges: [] })
-  @leave_out(:b, name)
-}
-
-fn offer(monitor: Monitor, name: Str, clusters: Str, millis: [Int]) -> Group {
-  Group {
-    monitor,
-    name,
-    clusters: names(clusters),
-    edges: Edges(millis.map(ms => histogram.Micros(ms * 1000))),
-  }
-}
-
-// A cluster with no requests and no mishaps.
-const idle = "idle"
-
-// A monitor that would have an empty catalog gets the idle cluster, so that there can be a verdict.
-fn Fleet.on_both_monitors(self) -> Fleet {
-  unused = Monitor.all.filter(monitor => @groups.all(group => group.monitor != monitor))
-  var fleet = copy self
-  fleet.groups.extend(unused.map(monitor => offer(monitor, idle, idle, [])))
-  fleet
-}
-
-fn requests(fast: Size, slow: Size, slow_ms: Int) -> List<Int> {
-  List.filled(fast, 50_000) + List.filled(slow, slow_ms * 1000)
-}
-
-// Of these 400 requests, the four slowest took 450 ms, and the next took 220 ms, which is the p99.
-fn sample_fleet() -> Fleet {
-  Fleet {
-    times: Map.of_pairs([
-      ("ams", requests(97, 3, 450)),
-      ("fra", requests(90, 10, 220)),
-      ("iad", requests(99, 1, 450)),
-      ("sfo", requests(100, 0, 0)),
-    ]),
-    groups: [
-      offer(:a, "ams", "ams", [100, 200, 300, 500]),
-      offer(:a, "fra", "fra", [100, 200, 300, 500]),
-      offer(:a, "iad", "iad", [100, 200, 300, 500]),
-      offer(:a, "east & west", "ams fra iad", [100, 500]),
-      offer(:b, "fra", "fra", [150, 210, 250, 400]),
-      offer(:b, "iad", "iad", [150, 210, 250, 400]),
-      offer(:b, "sfo", "sfo", [150, 210, 250, 400]),
-      offer(:b, "america", "iad sfo", [150, 400]),
-    ],
-  }
-}
 
 with Peers = Servers { fleet: sample_fleet() }
 
@@ -239,13 +79,6 @@ test "clusters whose own histograms fail share what's left of their group's slow
     expect run.stdout.contains("over 100 ms:\n        10  fra\n         4  ams, iad (together)\n")
     expect run.exit_code == 1 and not run.stdout.contains("Didn't answer")
   })
-}
-
-fn one_cluster(times: [Int], millis: [Int]) -> Fleet {
-  Fleet {
-    times: Map.of_pairs([("ams", copy times)]),
-    groups: [offer(:a, "ams", "ams", millis)],
-  }.on_both_monitors()
 }
 
 test "a cluster that the monitors spell differently is counted once" {
@@ -419,12 +252,10 @@ test "a monitor that hangs uses up only its own time" {
 test "each monitor's time limit is for all of its rounds together" {
   with_monitors(() => {
     monitor = each(Monitor.all)
-    Peers.watch(
-      Fleet {
-        times: Map.of_pairs([("x", requests(0, 1, 450))]),
-        groups: ["x y z", "x y", "x", "y", "z"].map(name => offer(monitor, name, name, [100])),
-      }.on_both_monitors()
-    )
+    Peers.watch(on_both_monitors(Fleet {
+      times: Map.of_pairs([("x", requests(0, 1, 450))]),
+      groups: ["x y z", "x y", "x", "y", "z"].map(name => offer(monitor, name, name, [100])),
+    }))
 
     // The third round would start after 6 s.
     Peers.set_delay(3000)
@@ -433,24 +264,6 @@ test "each monitor's time limit is for all of its rounds together" {
     expect run.exit_code == 1 and run.stdout.contains("  1  x, y (together)\n")
   })
 }
-
-table Mishap      | status: Int | delay_ms: Int | is_retried: Bool {
-  lost            | 0           | 0             | true
-  timed_out       | 200         | 6000          | true
-  too_many        | 429         | 0             | true
-  bad_gateway     | 502         | 0             | true
-  unavailable     | 503         | 0             | true
-  gateway_timeout | 504         | 0             | true
-  nonsense        | 200         | 0             | false
-  moved           | 302         | 0             | false
-  bad_request     | 400         | 0             | false
-  forbidden       | 403         | 0             | false
-  not_found       | 404         | 0             | false
-  request_timeout | 408         | 0             | false
-  server_error    | 500         | 0             | false
-}
-
-fn Mishap.response(self) -> FakeResponse { FakeResponse { status: @status, delay_ms: @delay_ms } }
 
 test "a call that's lost, times out, or gets 429, 502, 503 or 504 is tried again, and no other" {
   with_monitors(() => {
@@ -488,10 +301,10 @@ fn ungrouped(size: Size, monitors: [Monitor]) -> Fleet {
     offer(monitor, "{monitor.name}{i}", "{monitor.name}{i}", [100])
   }))
 
-  Fleet {
+  on_both_monitors(Fleet {
     times: Map.of(groups, group => (group.name, requests(1, 0, 0))),
     groups,
-  }.on_both_monitors()
+  })
 }
 
 test "calls are still tried again when a monitor has been failing for a long time" {
@@ -839,12 +652,6 @@ fn split_into(clusters: [Text], size: Size) -> List<List<Text>> {
   clusters.chunks(size).map(chunk => copy chunk)
 }
 
-// Whether it was asked for that soon after A's first histogram was.
-fn Servers.was_called_within(self, label: Str, span: Duration) -> Bool {
-  began = @arrivals(:a).min() else panic("A was asked for something")
-  @calls.get(label) is some(times) and times[0] - began <= span
-}
-
 fn silent_in(run: CommandResult) -> List<Text> {
   lists = run.stdout.lines().filter_map(line => line.strip_prefix("Didn't answer: "))
   lists.flat_map(list => list.split_text(", ").map(name => Text(name)))
@@ -939,16 +746,6 @@ fn watch_groups_of_one(groups: [Str]) {
     groups: [offer(:a, "x", "x", [100]), offer(:b, "y", "y", [100, 250])]
       + groups.map(name => offer(:a, name, "x", [100, 250])),
   })
-}
-
-// The label of each histogram that the monitor was asked for, in order of time.
-fn Servers.asked_in_order(self, monitor: Monitor) -> List<Text> {
-  @calls
-    .map((label, times) => times.map(at => (at, Text(label))))
-    .flat_map(calls => calls)
-    .sorted()
-    .map(call => call.1)
-    .filter(label => label.ends_with(monitor.label))
 }
 
 test "a group of one that hangs gives way to its cluster, as a larger group does" {
@@ -1090,25 +887,6 @@ test "a token that's unusable, or for plain http off this machine, exits with 2 
 }
 
 // ## Prometheus
-
-fn Servers.respond_to_query(edit self, request: PeerRequest) -> FakeResponse {
-  @queries.push(request)
-  tries = @queries.count(other => other.peer == request.peer and other.query == request.query)
-  is_catalog = query_of(request).starts_with("count by")
-  if not is_catalog and @mishaps.get(tries - 1) is some(mishap) { return mishap }
-
-  server = @prometheus.get(request.peer) else return FakeResponse { status: 404 }
-  body = server.answer(query_of(request), request.query.get("time") else panic("it has a time"))
-  FakeResponse { body, delay_ms: if is_catalog { 0 } else { @delay_ms } }
-}
-
-fn query_of(request: PeerRequest) -> Text { request.query.get("query") else panic("it's a query") }
-
-fn Servers.serve(edit self, peer: Str, take server: FakePrometheus) { @prometheus[peer] = server }
-
-fn Servers.asked(self, prefix: Str) -> List<Text> {
-  @queries.map(request => query_of(request)).filter(query => query.starts_with(prefix))
-}
 
 // Its cluster has 1,000 requests in the window, and 5 are over 250 ms.
 fn steady(cluster: Str = "x") -> FakePrometheus {
@@ -1433,7 +1211,7 @@ test "the hour before only matters for a source that begins with over 1,000 requ
 // A is the Prometheus server, and B has just an idle cluster.
 fn fleetp_beside_idle(server: FakePrometheus, arguments: Str = "") -> CommandResult {
   Peers.serve("a", server)
-  Peers.watch(Fleet { times: Map(), groups: [] }.on_both_monitors())
+  Peers.watch(on_both_monitors(Fleet { times: Map(), groups: [] }))
   run_command("FLEETP_TOKEN_A=s3cret {monitor_options()} --metric-a rt --target 250ms {arguments}")
 }
 
@@ -1563,19 +1341,18 @@ fn millis_of(bits: EdgeBits) -> List<Int> { fleet.set_bits(bits).map(bit => 100 
 fn les_of(millis: [Int]) -> Text { millis.map(ms => "{ms}e-3 ").join("") + "+Inf" }
 
 // Has the monitor give this histogram by both APIs.
-fn Servers.offer_twice(edit self, monitor: Monitor, cluster: Str, watched: Watched) {
+fn offer_twice(monitor: Monitor, cluster: Str, watched: Watched) {
   times = List.filled_by(6, i => List.filled(watched.counts[i], 100_000 * (i + 1))).join([])
   millis = millis_of(watched.edges)
-  @fleet.groups.push(offer(monitor, cluster, cluster, millis))
-  if monitor is :a { @fleet.times[cluster] = times } else { @times_on_b[cluster] = times }
+  Peers.add_cluster(offer(monitor, cluster, cluster, millis), times)
 
   within = (millis + [600]).map(ms => Int(times.count(time => time <= ms * 1000)))
   scrapes = [(-10, within.map(_ => 7)), (290, within.map(total => total + 7))]
   old_millis = millis_of(watched.old_edges)
-  edit server = @prometheus.get_or_insert(monitor.name, FakePrometheus {})
-  server = server
+  server = (Peers.prometheus.get(monitor.name) else FakePrometheus {})
     .with_source(cluster, "p", scrapes, les_of(millis))
     .with_source(cluster, "p", [(-900, List.filled(old_millis.size + 1, 0))], les_of(old_millis))
+  Peers.serve(monitor.name, server)
 }
 
 test "the same histograms give the same report, whichever API they came by" (
@@ -1587,15 +1364,15 @@ test "the same histograms give the same report, whichever API they came by" (
   with_monitors(() => {
     Peers.watch(Fleet { times: Map(), groups: [] })
     for i, cluster in clusters {
-      if cluster.a is some(a) { Peers.offer_twice(:a, "c{i}", a) }
+      if cluster.a is some(a) { offer_twice(:a, "c{i}", a) }
       if cluster.b is some(b) {
         counts = if cluster.a is some(a) and not cluster.differ { a.counts } else { b.counts }
-        Peers.offer_twice(:b, "c{i}", Watched { ..b, counts })
+        offer_twice(:b, "c{i}", Watched { ..b, counts })
       }
     }
 
     for monitor in Monitor.all {
-      Peers.offer_twice(monitor, idle, Watched { counts: [0; 6], edges: 0, old_edges: 0 })
+      offer_twice(monitor, idle, Watched { counts: [0; 6], edges: 0, old_edges: 0 })
     }
 
     question = "--target {200 + 50 * target}ms --percentile {30 + 20 * share} --top {top + 1}"
@@ -1607,11 +1384,6 @@ test "the same histograms give the same report, whichever API they came by" (
 }
 
 // ## Long lists of names
-
-// These are c01 to c12, or c0001 to c1200.
-fn numbered(size: Size) -> List<Text> {
-  List.filled_by(size, i => "c{(i + 1).zero_pad(max("{size}".size, 2))}")
-}
 
 // Both monitors list the clusters. Each has 1,000 requests, and 5 are over 250 ms.
 fn numbered_fleet(size: Size) -> Fleet {
