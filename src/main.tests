@@ -22,11 +22,35 @@ fn with_monitors(scene: fn()) {
   scenarios.run(main, autostart: false, scene)
 }
 
-fn monitor_options() -> Text {
-  "--monitor-a {peer_address("a")} --monitor-b {peer_address("b")}"
+// ## Ways to run it
+
+// `a` and `b` name the peers that it's given as --monitor-a and --monitor-b.
+fn monitor_options(a: Str = "a", b: Str = "b") -> Text {
+  "--monitor-a {peer_address(a)} --monitor-b {peer_address(b)}"
 }
 
-fn fleetp(arguments: Str) -> CommandResult { run_command("{monitor_options()} {arguments}") }
+fn fleetp(arguments: Str, a: Str = "a", b: Str = "b") -> CommandResult {
+  run_command("{monitor_options(a, b)} {arguments}")
+}
+
+// The test runs twice, with the monitors swapped the second time.
+fn fleetp_in_each_order(arguments: Str) -> CommandResult {
+  (a, b) = each(("a", "b"), ("b", "a"))
+  fleetp(arguments, a, b)
+}
+
+// The one server is both A and B. The target is 250 ms.
+fn fleetp_on_one_prometheus(server: FakePrometheus, arguments: Str = "") -> CommandResult {
+  Peers.serve("a", server)
+  fleetp("--target 250ms --metric-a rt --metric-b rt {arguments}", b: "a")
+}
+
+// The server is A, with the token s3cret, and B has just an idle cluster. The target is 250 ms.
+fn fleetp_on_prometheus_and_idle(server: FakePrometheus, arguments: Str = "") -> CommandResult {
+  Peers.serve("a", server)
+  Peers.watch(on_both_monitors(Fleet { times: Map(), groups: [] }))
+  run_command("FLEETP_TOKEN_A=s3cret {monitor_options()} --metric-a rt --target 250ms {arguments}")
+}
 
 // ## Tests
 
@@ -449,20 +473,10 @@ fn watch_x_twice(times_on_b: [Int], millis_on_b: [Int] = [100, 250]) {
   Peers.misreport_on_b("x", times_on_b)
 }
 
-fn fleetp_on(first: Str, second: Str, arguments: Str = "") -> CommandResult {
-  monitors = "--monitor-a {peer_address(first)} --monitor-b {peer_address(second)}"
-  run_command("{monitors} --target 250ms {arguments}")
-}
-
-fn fleetp_in_each_order() -> CommandResult {
-  (first, second) = each(("a", "b"), ("b", "a"))
-  fleetp_on(first, second)
-}
-
 test "a monitor that has every request as fast can't hide the other's slow ones" {
   with_monitors(() => {
     watch_x_twice(requests(0, 1000, 450))
-    run = fleetp_in_each_order()
+    run = fleetp_in_each_order("--target 250ms")
     expect run.exit_code == 3
       and run.stdout.starts_with("p99: could be anything\nTarget of 250 ms: undecided\n")
   })
@@ -471,14 +485,14 @@ test "a monitor that has every request as fast can't hide the other's slow ones"
 test "the monitor with worse edges is heard too" {
   with_monitors(() => {
     watch_x_twice(requests(950, 50, 450), millis_on_b: [128, 256])
-    expect fleetp_in_each_order().exit_code == 3
+    expect fleetp_in_each_order("--target 250ms").exit_code == 3
   })
 }
 
 test "the target is missed if one monitor has lost the slow requests" {
   with_monitors(() => {
     watch_x_twice(requests(1000, 50, 450))
-    run = fleetp_in_each_order()
+    run = fleetp_in_each_order("--target 250ms")
     expect run.exit_code == 1 and run.stdout.contains("Counted 1,050 requests in 1 cluster,")
   })
 }
@@ -486,7 +500,7 @@ test "the target is missed if one monitor has lost the slow requests" {
 test "the target is met if one monitor has lost some fast requests" {
   with_monitors(() => {
     watch_x_twice(requests(980, 0, 0))
-    run = fleetp_in_each_order()
+    run = fleetp_in_each_order("--target 250ms")
     expect run.exit_code == 0 and run.stdout.contains("Counted 1,000 requests in 1 cluster,")
     expect run.stdout.contains("Histograms of the same clusters differ by 20 requests.")
   })
@@ -497,7 +511,7 @@ test "a second call that fails is listed, and the verdict stands" {
     watch_x_twice(requests(1000, 0, 0))
     Peers.break_group("x on B")
     (first, second, label) = each(("a", "b", "B"), ("b", "a", "A"))
-    run = fleetp_on(first, second)
+    run = fleetp("--target 250ms", a: first, b: second)
     expect run.exit_code == 0 and not run.stdout.contains("Didn't answer")
     expect run.stdout.contains("Histograms that couldn't be read:\n  x on {label}: ")
   })
@@ -518,14 +532,14 @@ test "a group with coarser edges can't stand in for a cluster" {
     })
 
     Peers.misreport_on_b("x", requests(950, 50, 450))
-    expect fleetp_in_each_order().exit_code == 3
+    expect fleetp_in_each_order("--target 250ms").exit_code == 3
   })
 }
 
 test "one monitor can be given for both options" {
   with_monitors(() => {
     watch_x_twice([])
-    run = fleetp_on("a", "a")
+    run = fleetp("--target 250ms", b: "a")
     expect run.exit_code == 0 and run.stdout.contains("Counted 1,000 requests in 1 cluster,")
   })
 }
@@ -548,7 +562,7 @@ test "the second monitor's time goes first to the clusters that only it has" {
     fleet.groups.push(offer(:a, "all", fleet.times.keys().join(" "), [250]))
     Peers.watch(fleet)
     Peers.set_delay(3000)
-    run = fleetp_on("a", "b", "--time-limit 5s --max-names 100")
+    run = fleetp("--target 250ms --time-limit 5s --max-names 100")
     expect run.exit_code == 0 and run.stdout.contains("Counted 100 requests in 101 clusters")
     expect Peers.arrivals(:b).size == 17 and not run.stdout.contains("Didn't answer")
     expect run.stdout.contains("c99 on B: not asked, since --time-limit had passed")
@@ -568,8 +582,7 @@ test "the slow list doesn't use up the time for a second opinion" {
     Peers.watch(fleet)
     Peers.misreport_on_b("x", requests(1000, 10_000, 450))
     Peers.set_delay(500)
-    (first, second) = each(("a", "b"), ("b", "a"))
-    run = fleetp_on(first, second, "--time-limit 5s")
+    run = fleetp_in_each_order("--target 250ms --time-limit 5s")
     expect run.exit_code == 1 and run.stdout.contains("Counted 411,000 requests in 401 clusters")
     expect run.stdout.contains("\n  10,000  x")
   })
@@ -587,7 +600,7 @@ test "a slow second opinion leaves time for the calls that settle the target" {
     fleet.groups.push(offer(:b, "coarse", "y z", [500]))
     Peers.watch(fleet)
     Peers.set_delay(1000)
-    run = fleetp_on("a", "b", "--time-limit 5s")
+    run = fleetp("--target 250ms --time-limit 5s")
     expect run.exit_code == 0 and run.stdout.contains("not asked, since --time-limit had passed")
   })
 }
@@ -597,7 +610,7 @@ test "a second monitor that hangs doesn't take the verdict away" {
     Peers.watch(watched_twice(40))
     set_peer_behavior("b", Behavior { path: "/histogram", response: :stall })
     started = scenarios.now()
-    run = fleetp_on("a", "b", "--time-limit 8s")
+    run = fleetp("--target 250ms --time-limit 8s")
     expect run.exit_code == 0 and run.stdout.contains("Counted 40 requests in 40 clusters")
     expect scenarios.now() - started <= 13_500
   })
@@ -610,7 +623,8 @@ test "a monitor gets 16 calls at once about shared clusters, even if it's given 
     fleet.groups.push(offer(:a, "all", fleet.times.keys().join(" "), [100]))
     Peers.watch(fleet)
     Peers.set_delay(1000)
-    expect fleetp_on("a", each("a", "b")).exit_code == 0 and Peers.most_at_once(:a) == 16
+    run = fleetp("--target 250ms", b: each("a", "b"))
+    expect run.exit_code == 0 and Peers.most_at_once(:a) == 16
   })
 }
 
@@ -680,15 +694,17 @@ test "nested groups that hang don't get healthy clusters named" {
 }
 
 // Sixteen at a time, 200 groups that hang would take 26 s.
-fn fleetp_with_hanging(groups: [List<Text>]) -> CommandResult {
+const too_short_for_200 = "--timeout 1s --time-limit 20s"
+
+fn watch_hanging_groups(groups: [List<Text>]) {
   watch_groups(numbered(400), groups)
   hang_on_a(group => group.clusters.size > 1)
-  fleetp("--target 250ms --timeout 1s --time-limit 20s")
 }
 
 test "groups that hang side by side give way to their clusters at half time" {
   with_monitors(() => {
-    run = fleetp_with_hanging([numbered(400)] + split_into(numbered(400), 2))
+    watch_hanging_groups([numbered(400)] + split_into(numbered(400), 2))
+    run = fleetp("--target 250ms {too_short_for_200}")
     expect run.exit_code == 0 and run.stdout.contains("Counted 400,000 requests in 400 clusters")
   })
 }
@@ -696,7 +712,8 @@ test "groups that hang side by side give way to their clusters at half time" {
 test "if there's no time for every group that hangs, those that timed out lose no cluster" {
   with_monitors(() => {
     pairs = split_into(numbered(400), 2)
-    silent = silent_in(fleetp_with_hanging(pairs))
+    watch_hanging_groups(pairs)
+    silent = silent_in(fleetp("--target 250ms {too_short_for_200}"))
     expect not silent.is_empty()
     for i, pair in pairs {
       if Peers.was_called_within("g{i + 1} on A", 18900ms) {
@@ -903,12 +920,6 @@ fn with_newcomer() -> FakePrometheus {
   steady().with_source("x", "q", [(140, [1000, 1000, 1050]), (290, [1100, 1100, 1150])])
 }
 
-// Gives the one server for both monitors.
-fn fleetp_of(server: FakePrometheus, arguments: Str = "") -> CommandResult {
-  Peers.serve("a", server)
-  fleetp_on("a", "a", "--metric-a rt --metric-b rt {arguments}")
-}
-
 fn has_counted(run: CommandResult, requests: Str, slow: Int, cluster: Str = "x") -> Bool {
   run.stdout.contains("Counted {requests} requests in 1 cluster,")
     and run.stdout.contains("Most requests over 250 ms:\n  {slow}  {cluster}\n")
@@ -916,7 +927,7 @@ fn has_counted(run: CommandResult, requests: Str, slow: Int, cluster: Str = "x")
 
 test "a Prometheus cluster is counted from its raw scrapes" {
   with_monitors(() => {
-    expect fleetp_of(steady()) == CommandResult {
+    expect fleetp_on_one_prometheus(steady()) == CommandResult {
       stdout: """
         p99: more than 100 ms, at most 250 ms
         Target of 250 ms: met
@@ -939,7 +950,7 @@ test "a Prometheus cluster is counted from its raw scrapes" {
 
 test "a source that restarted counts from zero, and each histogram that has it is named" {
   with_monitors(() => {
-    run = fleetp_of(FakePrometheus {}.with_source("x", "p", [
+    run = fleetp_on_one_prometheus(FakePrometheus {}.with_source("x", "p", [
       (-10, [100, 110, 120]),
       (140, [150, 150, 155]),
       (290, [980, 980, 1000]),
@@ -955,17 +966,17 @@ test "a stopped source is named even if its histogram isn't counted, and the ver
   with_monitors(() => {
     Peers.serve("a", steady())
     Peers.serve("b", steady().with_source("x", "q", [(-10, [1, 1, 1]), (180, [1, 1, 1])]))
-    run = fleetp_on("a", "b", "--metric-a rt --metric-b rt --groups")
+    run = fleetp("--target 250ms --metric-a rt --metric-b rt --groups")
     expect run.exit_code == 0 and run.stdout.ends_with("may be missing: x on B\n  x on A: x\n")
   })
 }
 
 test "a large new source counts from zero, unless it was scraped in the hour before" {
   with_monitors(() => {
-    run = fleetp_of(with_newcomer())
+    run = fleetp_on_one_prometheus(with_newcomer())
     expect run.exit_code == 1 and has_counted(run, "2,150", 55)
 
-    back = fleetp_of(with_newcomer().with_source("x", "q", [(-900, [0, 0, 10])]))
+    back = fleetp_on_one_prometheus(with_newcomer().with_source("x", "q", [(-900, [0, 0, 10])]))
     expect back.exit_code == 3 and back.stdout.contains("\nDidn't answer: x\n")
     expect back.stdout.contains("  x on A: a source came back after a gap")
   })
@@ -974,7 +985,9 @@ test "a large new source counts from zero, unless it was scraped in the hour bef
 test "a cluster keeps the edges that all its sources have, once they're rounded" {
   with_monitors(() => {
     scrapes: [(Int, List<Int>)] = [(0, [0, 0, 0]), (300, [700, 998, 1000])]
-    run = fleetp_of(steady().with_source("x", "q", scrapes, "0.05 0.25000000000000006 +Inf"))
+    run = fleetp_on_one_prometheus(
+      steady().with_source("x", "q", scrapes, "0.05 0.25000000000000006 +Inf")
+    )
     expect run.exit_code == 0 and has_counted(run, "2,000", 7)
     expect run.stdout.starts_with("p99: at most 250 ms\nTarget of 250 ms: met\n")
   })
@@ -982,7 +995,7 @@ test "a cluster keeps the edges that all its sources have, once they're rounded"
 
 test "clusters that are no longer scraped are named, with the reason" {
   with_monitors(() => {
-    run = fleetp_of(
+    run = fleetp_on_one_prometheus(
       steady()
         .with_source("y", "p", [(-10, [1, 1, 1]), (180, [2, 2, 2])])
         .with_source("z", "p", [(-1500, [1, 1, 1])])
@@ -1023,7 +1036,7 @@ test "a Prometheus server and another monitor can share a cluster" {
 
 test "a catalog with warnings is missing" {
   with_monitors(() => {
-    run = fleetp_of(FakePrometheus { ..steady(), warnings: ["partial response"] })
+    run = fleetp_on_one_prometheus(FakePrometheus { ..steady(), warnings: ["partial response"] })
     expect run.exit_code == 3
     expect run.stdout.contains("\nNo catalog from monitor {each("A", "B")}, ")
   })
@@ -1032,7 +1045,10 @@ test "a catalog with warnings is missing" {
 test "the cluster's label can be chosen, and its name is escaped" {
   with_monitors(() => {
     (name, written) = each((`a"b\c`, `a\"b\\c`), ("a+b &c=%41/..", "a+b &c=%41/.."))
-    run = fleetp_of(FakePrometheus { ..steady(name), label: "site" }, "--cluster-label site")
+    run = fleetp_on_one_prometheus(
+      FakePrometheus { ..steady(name), label: "site" },
+      "--cluster-label site",
+    )
     expect run.exit_code == 0 and has_counted(run, "1,000", 5, name)
     expect Peers.asked("rt_bucket")[0] == `rt_bucket{site="` + written + `"}[420s]`
   })
@@ -1041,7 +1057,7 @@ test "the cluster's label can be chosen, and its name is escaped" {
 test "each monitor is asked for its own metric" {
   with_monitors(() => {
     for peer in ["a", "b"] { Peers.serve(peer, steady()) }
-    expect fleetp_on("a", "b", `--metric-a 'rt{job="web"}' --metric-b other`).exit_code == 0
+    expect fleetp(`--target 250ms --metric-a 'rt{job="web"}' --metric-b other`).exit_code == 0
     expect Peers.queries.size == 4
     for request in Peers.queries {
       series = if request.peer == "a" { `rt_bucket{job="web"` } else { "other_bucket" }
@@ -1068,6 +1084,11 @@ test "a metric or a cluster label that isn't valid exits with 2" {
 
 // ## Scrapes that may hold old requests
 
+// The cluster x has just the source p.
+fn one_source(scrapes: [(Int, List<Int>)]) -> FakePrometheus {
+  FakePrometheus {}.with_source("x", "p", scrapes)
+}
+
 const lifetime = 10_000_000
 
 // Each total is so many more than the requests of a long life.
@@ -1083,7 +1104,7 @@ const too_many_new = "most of its requests are in new sources' first scrapes"
 
 test "a process whose labels change doesn't bring in its whole lifetime" {
   with_monitors(() => {
-    run = fleetp_of(
+    run = fleetp_on_one_prometheus(
       FakePrometheus {}
         .with_source("x", "p", [(-10, aged([0, 0, 0])), (200, aged([0, 0, 200]))])
         .with_source("x", "q", [(230, aged([0, 0, 250])), (290, aged([0, 0, 300]))])
@@ -1093,32 +1114,30 @@ test "a process whose labels change doesn't bring in its whole lifetime" {
 }
 
 // The source p has this many fast requests, and q has just one scrape.
-fn fleetp_with_first_scrape(fast: Int, totals: List<Int>) -> CommandResult {
-  fleetp_of(
-    FakePrometheus {}
-      .with_source("x", "p", [(-10, [0, 0, 0]), (290, [fast, fast, fast])])
-      .with_source("x", "q", [(290, totals)])
-  )
+fn with_first_scrape(fast: Int, totals: List<Int>) -> FakePrometheus {
+  one_source([(-10, [0, 0, 0]), (290, [fast, fast, fast])]).with_source("x", "q", [(290, totals)])
 }
 
 test "a new source may begin with as many requests as the rest of its cluster had" {
   with_monitors(() => {
-    run = fleetp_with_first_scrape(2000, [1900, 1900, 2000])
+    run = fleetp_on_one_prometheus(with_first_scrape(2000, [1900, 1900, 2000]))
     expect run.exit_code == 1 and has_counted(run, "4,000", 100)
-    expect has_no_answer(fleetp_with_first_scrape(2000, [1900, 1900, 2001]), too_many_new)
+    expect has_no_answer(
+      fleetp_on_one_prometheus(with_first_scrape(2000, [1900, 1900, 2001])),
+      too_many_new,
+    )
   })
 }
 
 test "a new source may begin with 1,000 requests, even in an idle cluster" {
   with_monitors(() => {
-    run = fleetp_with_first_scrape(0, [1000, 1000, 1000])
+    run = fleetp_on_one_prometheus(with_first_scrape(0, [1000, 1000, 1000]))
     expect run.exit_code == 0 and run.stdout.contains("Counted 1,000 requests in 1 cluster,")
-    expect has_no_answer(fleetp_with_first_scrape(0, [1001, 1001, 1001]), too_many_new)
+    expect has_no_answer(
+      fleetp_on_one_prometheus(with_first_scrape(0, [1001, 1001, 1001])),
+      too_many_new,
+    )
   })
-}
-
-fn fleetp_of_source(scrapes: [(Int, List<Int>)]) -> CommandResult {
-  fleetp_of(FakePrometheus {}.with_source("x", "p", scrapes))
 }
 
 const maybe_restarted = "a bucket's count fell but no total did"
@@ -1127,17 +1146,17 @@ test "a scrape that's off by one request doesn't bring in a process's whole life
   with_monitors(() => {
     first = (-10, aged([0, 50, 50]))
     last = (290, aged([800, 850, 1050]))
-    run = fleetp_of_source([first, (140, aged([400, 450, 550])), last])
+    run = fleetp_on_one_prometheus(one_source([first, (140, aged([400, 450, 550])), last]))
     expect run.exit_code == 1 and has_counted(run, "1,000", 200)
 
-    torn = fleetp_of_source([first, (140, aged([401, 450, 550])), last])
+    torn = fleetp_on_one_prometheus(one_source([first, (140, aged([401, 450, 550])), last]))
     expect has_no_answer(torn, maybe_restarted)
   })
 }
 
 test "a running total that falls is a restart at any size" {
   with_monitors(() => {
-    run = fleetp_of_source([(-10, aged([0, 0, 0])), (290, [4900, 4900, 5000])])
+    run = fleetp_on_one_prometheus(one_source([(-10, aged([0, 0, 0])), (290, [4900, 4900, 5000])]))
     expect run.exit_code == 1 and has_counted(run, "5,000", 100)
     expect run.stdout.ends_with("may be missing: x on A, x on B\n")
   })
@@ -1145,29 +1164,29 @@ test "a running total that falls is a restart at any size" {
 
 test "a fall in just a bucket's own count is a restart up to a size of 1,000" {
   with_monitors(() => {
-    run = fleetp_of_source([(-10, [100, 110, 120]), (290, [980, 980, 1000])])
+    run = fleetp_on_one_prometheus(one_source([(-10, [100, 110, 120]), (290, [980, 980, 1000])]))
     expect run.exit_code == 1 and has_counted(run, "1,000", 20)
     expect run.stdout.ends_with("may be missing: x on A, x on B\n")
 
-    larger = fleetp_of_source([(-10, [100, 110, 120]), (290, [980, 980, 1001])])
+    larger = fleetp_on_one_prometheus(one_source([(-10, [100, 110, 120]), (290, [980, 980, 1001])]))
     expect has_no_answer(larger, maybe_restarted)
   })
 }
 
 // The source q was there half an hour before the window, and comes back inside it.
-fn fleetp_with_rare_series(totals: List<Int>) -> CommandResult {
-  fleetp_of(
-    FakePrometheus {}
-      .with_source("x", "p", [(-10, [0, 0, 0]), (290, [2000, 2000, 2000])])
-      .with_source("x", "q", [(-1800, [1, 1, 1]), (120, totals), (290, totals)])
-  )
+fn with_rare_series(totals: List<Int>) -> FakePrometheus {
+  one_source([(-10, [0, 0, 0]), (290, [2000, 2000, 2000])])
+    .with_source("x", "q", [(-1800, [1, 1, 1]), (120, totals), (290, totals)])
 }
 
 test "a rare series that comes back doesn't silence its cluster" {
   with_monitors(() => {
-    run = fleetp_with_rare_series([0, 0, 2])
+    run = fleetp_on_one_prometheus(with_rare_series([0, 0, 2]))
     expect run.exit_code == 0 and has_counted(run, "2,002", 2)
-    expect has_no_answer(fleetp_with_rare_series([1001, 1001, 1001]), "a source came back")
+    expect has_no_answer(
+      fleetp_on_one_prometheus(with_rare_series([1001, 1001, 1001])),
+      "a source came back",
+    )
   })
 }
 
@@ -1194,7 +1213,7 @@ test "the hour before only matters for a source that begins with over 1,000 requ
       }
     }
 
-    run = fleetp_of(server)
+    run = fleetp_on_one_prometheus(server)
     large = arrivals.filter(arrival => arrival.first.size > 1000)
     expect Peers.asked("last_over_time").is_empty() == large.is_empty()
     if large.any(arrival => arrival.earlier is not none) {
@@ -1208,18 +1227,11 @@ test "the hour before only matters for a source that begins with over 1,000 requ
 
 // ## Failures and limits, with Prometheus
 
-// A is the Prometheus server, and B has just an idle cluster.
-fn fleetp_beside_idle(server: FakePrometheus, arguments: Str = "") -> CommandResult {
-  Peers.serve("a", server)
-  Peers.watch(on_both_monitors(Fleet { times: Map(), groups: [] }))
-  run_command("FLEETP_TOKEN_A=s3cret {monitor_options()} --metric-a rt --target 250ms {arguments}")
-}
-
 test "both of a cluster's queries are tried again by the usual rule, and carry the token" {
   with_monitors(() => {
     mishap = each(Mishap.all)
     Peers.fail_first(1, mishap.response())
-    run = fleetp_beside_idle(with_newcomer())
+    run = fleetp_on_prometheus_and_idle(with_newcomer())
     expect (Peers.asked("rt_bucket").size, Peers.asked("last_over_time").size, Int(run.exit_code))
       == if mishap.is_retried { (2, 2, 1) } else { (1, 0, 3) }
     expect Peers.queries.all(request => request.header("authorization") == "Bearer s3cret")
@@ -1242,7 +1254,7 @@ test "a token isn't printed when Prometheus repeats it" {
       ),
     })
 
-    run = fleetp_beside_idle(steady())
+    run = fleetp_on_prometheus_and_idle(steady())
     expect run.stdout.contains("Didn't answer: x\n")
     expect not (run.stdout + run.stderr).contains("s3cret")
   })
@@ -1251,7 +1263,7 @@ test "a token isn't printed when Prometheus repeats it" {
 test "the hour before isn't asked about once the time limit has passed" {
   with_monitors(() => {
     Peers.set_delay(3000)
-    run = fleetp_beside_idle(with_newcomer(), "--time-limit 2s")
+    run = fleetp_on_prometheus_and_idle(with_newcomer(), "--time-limit 2s")
     expect run.exit_code == 3 and Peers.asked("last_over_time").is_empty()
     expect run.stdout.contains("is unknown: not asked, since --time-limit had passed")
   })
@@ -1283,7 +1295,7 @@ test "however Prometheus delays, it gets its time limit and at most one timeout 
     })
 
     started = scenarios.now()
-    _ = fleetp_beside_idle(with_newcomers(20), "--time-limit 20s --timeout 5s")
+    _ = fleetp_on_prometheus_and_idle(with_newcomers(20), "--time-limit 20s --timeout 5s")
     expect scenarios.now() - started <= 25_500  // The catalogs take a moment too.
   })
 }
@@ -1291,7 +1303,8 @@ test "however Prometheus delays, it gets its time limit and at most one timeout 
 test "a Prometheus server that's given for both options gets 16 queries at once, and no more" {
   with_monitors(() => {
     Peers.set_delay(1000)
-    expect fleetp_of(with_newcomers(20)).stdout.contains("Counted 40,040 requests in 20 clusters")
+    expect fleetp_on_one_prometheus(with_newcomers(20)).stdout
+      .contains("Counted 40,040 requests in 20 clusters")
     arrivals = Peers.queries[2..].map(request => request.at)
     expect arrivals.size == 80
     expect arrivals.map(now => arrivals.count(came => came <= now < came + 1s)).max() == 16
@@ -1307,7 +1320,7 @@ test "whatever fails, a Prometheus cluster is counted exactly or not at all" {
     // The simulation may set the clock back, which would move the default window.
     scenarios.wait(48h)
     server = if is_new { with_newcomer() } else { returned }
-    run = simulate(() => fleetp_of(server, "--end 2027-03-01T09:00:00Z"))
+    run = simulate(() => fleetp_on_one_prometheus(server, "--end 2027-03-01T09:00:00Z"))
     if run.exit_code is 137 | 143 { return }  // The simulation ended it by SIGKILL or SIGTERM.
     if run.stderr.contains("the report was lost") {
       expect run.exit_code == 4
@@ -1482,7 +1495,7 @@ test "the list of restarted histograms is shortened, and each is one name" {
     }
 
     for peer in ["a", "b"] { Peers.serve(peer, server) }
-    run = fleetp_on("a", "b", "--metric-a rt --metric-b rt --max-names 3")
+    run = fleetp("--target 250ms --metric-a rt --metric-b rt --max-names 3")
     expect run.exit_code == 1 and run.stdout.contains("Counted 6,000 requests")
     expect run.stdout.ends_with(
       "09:00:00.000Z\nRestarted or stopped, so some requests may be missing: "
