@@ -9,7 +9,8 @@ import ./fake_monitors { Mishap, Servers, query_of }
 import ./fake_prometheus { FakePrometheus }
 import ./fleet { Fleet, Sketch, Tick }
 import ./sample_fleets {
-  idle, numbered, offer, on_both_monitors, one_cluster, requests, sample_fleet,
+  five_slow, idle, numbered, offer, on_both_monitors, one_cluster, one_fast, requests, sample_fleet,
+  ungrouped,
 }
 import ./samples { names }
 
@@ -319,21 +320,9 @@ test "a catalog is tried twice too" {
   })
 }
 
-// Each of the monitors has this many fast clusters of its own, and no groups.
-fn ungrouped(size: Size, monitors: [Monitor]) -> Fleet {
-  groups = monitors.flat_map(monitor => List.filled_by(size, i => {
-    offer(monitor, "{monitor.name}{i}", "{monitor.name}{i}", [100])
-  }))
-
-  on_both_monitors(Fleet {
-    times: Map.of(groups, group => (group.name, requests(1, 0, 0))),
-    groups,
-  })
-}
-
 test "calls are still tried again when a monitor has been failing for a long time" {
   with_monitors(() => {
-    Peers.watch(ungrouped(200, [:a]))
+    Peers.watch(ungrouped(numbered(200), [], [100], one_fast))
     Peers.fail_first(1, FakeResponse { status: 503, delay_ms: 4000 })
     run = fleetp("--target 100ms")
     expect Peers.arrivals(:a).size == 400
@@ -344,11 +333,11 @@ test "calls are still tried again when a monitor has been failing for a long tim
 test "a Retry-After isn't waited for if it ends long after the time limit" {
   with_monitors(() => {
     // The 17th cluster is first asked for after 100 s.
-    Peers.watch(ungrouped(17, [:a]))
+    Peers.watch(ungrouped(numbered(17), [], [100], one_fast))
     Peers.fail_first(1, FakeResponse { status: 429, headers: [("retry-after", "100")] })
     run = fleetp("--target 100ms --time-limit 2m")
-    expect Peers.tries("a0 on A") == 2 and Peers.tries("a16 on A") == 1
-    expect run.stdout.contains("Didn't answer: a16\n")
+    expect Peers.tries("c01 on A") == 2 and Peers.tries("c17 on A") == 1
+    expect run.stdout.contains("Didn't answer: c17\n")
   })
 }
 
@@ -360,7 +349,7 @@ test "however a monitor delays, it gets its time limit and at most one timeout m
   failed_tries: Size,
 ) {
   with_monitors(() => {
-    Peers.watch(ungrouped(40, [:a]))
+    Peers.watch(ungrouped(numbered(40), [], [100], one_fast))
     Peers.set_delay(delay * 250)
     Peers.fail_first(failed_tries % 3, FakeResponse {
       status: 503,
@@ -376,7 +365,8 @@ test "however a monitor delays, it gets its time limit and at most one timeout m
 
 test "each monitor gets 16 calls at once, and no more" {
   with_monitors(() => {
-    Peers.watch(ungrouped(40, Monitor.all))
+    clusters = numbered(80)
+    Peers.watch(ungrouped(clusters[..40], clusters[40..], [100], one_fast))
     Peers.set_delay(1000)
     expect fleetp("--target 100ms").exit_code == 0
 
@@ -544,20 +534,9 @@ test "one monitor can be given for both options" {
   })
 }
 
-// Both monitors list these fast clusters, and have no groups.
-fn watched_twice(size: Size) -> Fleet {
-  clusters = List.filled_by(size, i => "c{i}")
-  Fleet {
-    times: Map.of(clusters, cluster => (cluster, requests(1, 0, 0))),
-    groups: Monitor.all.flat_map(monitor => clusters.map(name => offer(monitor, name, name, [
-      250,
-    ]))),
-  }
-}
-
 test "the second monitor's time goes first to the clusters that only it has" {
   with_monitors(() => {
-    var fleet = watched_twice(100)
+    var fleet = ungrouped(numbered(100), numbered(100), [250], one_fast)
     fleet.groups.push(offer(:b, "last", "last", [250]))
     fleet.groups.push(offer(:a, "all", fleet.times.keys().join(" "), [250]))
     Peers.watch(fleet)
@@ -565,19 +544,15 @@ test "the second monitor's time goes first to the clusters that only it has" {
     run = fleetp("--target 250ms --time-limit 5s --max-names 100")
     expect run.exit_code == 0 and run.stdout.contains("Counted 100 requests in 101 clusters")
     expect Peers.arrivals(:b).size == 17 and not run.stdout.contains("Didn't answer")
-    expect run.stdout.contains("c99 on B: not asked, since --time-limit had passed")
+    expect run.stdout.contains("c100 on B: not asked, since --time-limit had passed")
   })
 }
 
 test "the slow list doesn't use up the time for a second opinion" {
   with_monitors(() => {
-    clusters = List.filled_by(400, i => "c{(i + 1).zero_pad(4)}")
-    var fleet = Fleet {
-      times: Map.of(clusters, cluster => (cluster, requests(995, 5, 450))),
-      groups: (clusters + ["x"]).map(name => offer(:b, name, name, [100, 250]))
-        + [offer(:b, "all", clusters.join(" "), [100, 250]), offer(:a, "x", "x", [100, 250])],
-    }
-
+    clusters = numbered(400)
+    var fleet = ungrouped(["x"], clusters + ["x"])
+    fleet.groups.push(offer(:b, "all", clusters.join(" "), [100, 250]))
     fleet.times["x"] = requests(1000, 0, 0)
     Peers.watch(fleet)
     Peers.misreport_on_b("x", requests(1000, 10_000, 450))
@@ -590,7 +565,7 @@ test "the slow list doesn't use up the time for a second opinion" {
 
 test "a slow second opinion leaves time for the calls that settle the target" {
   with_monitors(() => {
-    var fleet = watched_twice(100)
+    var fleet = ungrouped(numbered(100), numbered(100), [250], one_fast)
     fleet.groups.push(offer(:a, "all", fleet.times.keys().join(" "), [250]))
     for cluster in ["y", "z"] {
       fleet.times[cluster] = requests(100, 0, 0)
@@ -607,7 +582,7 @@ test "a slow second opinion leaves time for the calls that settle the target" {
 
 test "a second monitor that hangs doesn't take the verdict away" {
   with_monitors(() => {
-    Peers.watch(watched_twice(40))
+    Peers.watch(ungrouped(numbered(40), numbered(40), [250], one_fast))
     set_peer_behavior("b", Behavior { path: "/histogram", response: :stall })
     started = scenarios.now()
     run = fleetp("--target 250ms --time-limit 8s")
@@ -619,7 +594,7 @@ test "a second monitor that hangs doesn't take the verdict away" {
 test "a monitor gets 16 calls at once about shared clusters, even if it's given for both options" {
   with_monitors(() => {
     // The group settles the target, but can't stand in.
-    var fleet = watched_twice(40)
+    var fleet = ungrouped(numbered(40), numbered(40), [250], one_fast)
     fleet.groups.push(offer(:a, "all", fleet.times.keys().join(" "), [100]))
     Peers.watch(fleet)
     Peers.set_delay(1000)
@@ -647,13 +622,12 @@ test "both options are still required, and a mistake in them is named" {
 // A has the clusters and these groups of them, which are g1, g2 and so on. B has just the last
 // cluster. Each cluster has 1,000 requests, and 5 are over 250 ms.
 fn watch_groups(clusters: [Text], groups: [List<Text>]) {
-  last = clusters[clusters.size - 1]
-  Peers.watch(Fleet {
-    times: Map.of(clusters, cluster => (cluster, requests(995, 5, 450))),
-    groups: clusters.map(name => offer(:a, name, name, [100, 250]))
-      + List.filled_by(groups.size, i => offer(:a, "g{i + 1}", groups[i].join(" "), [100, 250]))
-      + [offer(:b, last, last, [100, 250])],
-  })
+  var fleet = ungrouped(clusters, clusters.last_items(1))
+  for i, members in groups {
+    fleet.groups.push(offer(:a, "g{i + 1}", members.join(" "), [100, 250]))
+  }
+
+  Peers.watch(fleet)
 }
 
 fn hang_on_a(is_hanging: fn(Group) -> Bool) {
@@ -759,7 +733,7 @@ test "choosing the groups again doesn't give up a cluster whose other groups use
 // A has x, whose one edge is 100 ms, and these groups of just x. B has y.
 fn watch_groups_of_one(groups: [Str]) {
   Peers.watch(Fleet {
-    times: Map.of(["x", "y"], cluster => (Text(cluster), requests(995, 5, 450))),
+    times: Map.of(["x", "y"], cluster => (Text(cluster), five_slow)),
     groups: [offer(:a, "x", "x", [100]), offer(:b, "y", "y", [100, 250])]
       + groups.map(name => offer(:a, name, "x", [100, 250])),
   })
@@ -1398,24 +1372,13 @@ test "the same histograms give the same report, whichever API they came by" (
 
 // ## Long lists of names
 
-// Both monitors list the clusters. Each has 1,000 requests, and 5 are over 250 ms.
-fn numbered_fleet(size: Size) -> Fleet {
-  clusters = numbered(size)
-  Fleet {
-    times: Map.of(clusters, cluster => (cluster, requests(995, 5, 450))),
-    groups: Monitor.all.flat_map(monitor => {
-      clusters.map(name => offer(monitor, name, name, [100, 250]))
-    }),
-  }
-}
-
 fn break_histograms(peer: Str) {
   set_peer_behavior(peer, Behavior { path: "/histogram", response: :status(500) })
 }
 
 test "a list shows ten names, or as many as --max-names says, and counts the rest" {
   with_monitors(() => {
-    Peers.watch(numbered_fleet(12))
+    Peers.watch(ungrouped(numbered(12), numbered(12)))
     break_histograms("b")
     (option, rest) = each(
       ("", "and 2 more"),
@@ -1448,7 +1411,7 @@ test "a list shows ten names, or as many as --max-names says, and counts the res
 
 test "the number left out has commas, and the slow list keeps its rows" {
   with_monitors(() => {
-    Peers.watch(numbered_fleet(1200))
+    Peers.watch(ungrouped(numbered(1200), numbered(1200)))
     break_histograms("b")
     run = fleetp("--target 250ms --max-names 1")
     expect run.exit_code == 0 and run.stdout.count("\n  5  c") == 5
@@ -1458,7 +1421,7 @@ test "the number left out has commas, and the slow list keeps its rows" {
 
 test "a shared count, a group's clusters and each monitor's failures are all shortened" {
   with_monitors(() => {
-    var fleet = numbered_fleet(12)
+    var fleet = ungrouped(numbered(12), numbered(12))
     fleet.broken = Set.of(fleet.groups.map(group => group.label()))
     fleet.groups.push(offer(:a, "all", numbered(12).join(" "), [100, 250]))
     Peers.watch(fleet)
@@ -1506,7 +1469,7 @@ test "the list of restarted histograms is shortened, and each is one name" {
 
 test "every cluster that didn't answer is still named beside the result" {
   with_monitors(() => {
-    Peers.watch(numbered_fleet(12))
+    Peers.watch(ungrouped(numbered(12), numbered(12)))
     for peer in ["a", "b"] { break_histograms(peer) }
     (option, more) = each(("", 2), ("--max-names 1", 11))
     run = fleetp("--target 250ms {option}")

@@ -19,6 +19,11 @@ pub fn requests(fast: Size, slow: Size, slow_ms: Int) -> List<Int> {
   List.filled(fast, 50_000) + List.filled(slow, slow_ms * 1000)
 }
 
+pub const one_fast: List<Int> = requests(1, 0, 0)
+
+// There are 1,000, and 5 are over 250 ms.
+pub const five_slow: List<Int> = requests(995, 5, 450)
+
 // These are c01 to c12, or c0001 to c1200.
 pub fn numbered(size: Size) -> List<Text> {
   List.filled_by(size, i => "c{(i + 1).zero_pad(max("{size}".size, 2))}")
@@ -60,5 +65,19 @@ pub fn one_cluster(times: [Int], millis: [Int]) -> Fleet {
   on_both_monitors(Fleet {
     times: Map.of_pairs([("ams", copy times)]),
     groups: [offer(:a, "ams", "ams", millis)],
+  })
+}
+
+// Each monitor lists these clusters, and has no groups. They all have the same edges and requests.
+pub fn ungrouped(
+  on_a: [Text],
+  on_b: [Text],
+  millis: [Int] = [100, 250],
+  times: [Int] = five_slow,
+) -> Fleet {
+  on_both_monitors(Fleet {
+    times: Map.of(on_a + on_b, cluster => (cluster, copy times)),
+    groups: on_a.map(name => offer(:a, name, name, millis))
+      + on_b.map(name => offer(:b, name, name, millis)),
   })
 }
