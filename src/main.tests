@@ -396,59 +396,69 @@ test "a monitor can't forge a line of the report" {
   })
 }
 
-test "a mistake in the options exits with 2" {
-  with_monitors(() => {
-    mistake = each(
-      "",
-      "--target 0s",
-      "--target 1s --percentile 0",
-      "--target 1s --percentile 101",
-      "--target 1s --window 0s",
-      "--target 1s --end 2027-03-01T10:00:00Z",
-      "--target 1s --window 1000000h",
-      "--target 1s --monitor-b ftp://b",
-    )
-    run = fleetp(mistake)
-    expect run.exit_code == 2 and run.stdout == ""
-  })
-}
-
-test "a mistake in the question or in a monitor's URL is named" {
-  with_monitors(() => {
-    (a, b) = ("--monitor-a http://monitor.example", "--monitor-b http://monitor.example")
-    (arguments, named) = each(
-      ("{a} {b}", "--target"),
-      ("{a} {b} --target 250", "length"),
-      ("{a} {b} --target 250ms --percentile 99.9999", "decimal"),
-      ("{a} {b} --target 250ms --top 0", "least"),
-      ("{a} {b} --target 250ms --end 1970-01-01T00:04:59Z", "1970"),
-      ("--monitor-a ftp://monitor.example {b} --target 250ms", "https"),
-    )
-    run = run_command(arguments)
-    expect run.exit_code == 2 and run.stdout == "" and run.stderr.contains(named)
-  })
-}
-
-test "a time limit or a timeout has to be a length of more than 0" {
-  with_monitors(() => {
-    (mistake, named) = each(
-      ("--time-limit 0s", "more"),
-      ("--timeout 0s", "more"),
-      ("--time-limit soon", "length"),
-      ("--time-limit", "value"),
-    )
-    monitors = "--monitor-a http://monitor.example --monitor-b http://monitor.example"
-    run = run_command("{monitors} --target 250ms {mistake}")
-    expect run.exit_code == 2 and run.stdout == "" and run.stderr.contains(named)
-  })
-}
-
 test "a report that can't be written isn't taken for a verdict" {
   with_monitors(() => {
     process = start_command("{monitor_options()} --target 500ms")
     process.close_output()
     expect process.wait_for_exit(1m) == 4
   })
+}
+
+// ## Mistakes in the options
+
+const a_option = "--monitor-a http://monitor.example"
+const b_option = "--monitor-b http://monitor.example"
+
+fn expect_refusal(arguments: Str, named: Str) {
+  with_monitors(() => {
+    run = run_command(arguments)
+    expect run.exit_code == 2 and run.stdout == "" and run.stderr.contains(named)
+  })
+}
+
+test "the target and both monitors are required, and a monitor has to be an http or https URL" {
+  (arguments, named) = each<(Text, Str)>(
+    ("{a_option} {b_option}", "--target"),
+    ("{a_option} --target 250ms", "--monitor-b"),
+    ("{b_option} --target 250ms", "--monitor-a"),
+    ("{a_option} --monitor-b '' --target 250ms", "--monitor-b"),
+    ("--monitor-a ftp://monitor.example {b_option} --target 250ms", "https"),
+    ("{a_option} {b_option} --target 1s --monitor-b ftp://b", "--monitor-b"),
+  )
+  expect_refusal(arguments, named)
+}
+
+test "a mistake in any other option exits with 2, and is named" {
+  (mistake, named) = each(
+    ("--target 0s", "more"),
+    ("--target 250", "length"),
+    ("--target 1s --percentile 0", "--percentile"),
+    ("--target 1s --percentile 101", "--percentile"),
+    ("--target 250ms --percentile 99.9999", "decimal"),
+    ("--target 1s --window 0s", "more"),
+    ("--target 1s --window 1000000h", "1970"),
+    ("--target 250ms --end 1970-01-01T00:04:59Z", "1970"),
+    ("--target 1s --end 2027-03-01T10:00:00Z", "future"),
+    ("--target 250ms --end 2200-01-01T00:00:00Z", "future"),
+    ("--target 250ms --top 0", "least"),
+    ("--target 250ms --max-names 0", "least"),
+    ("--target 250ms --max-names -1", "least"),
+    ("--target 250ms --max-names ten", "integer"),
+    ("--target 250ms --max-names 2.5", "integer"),
+    ("--target 250ms --max-names", "value"),
+    ("--target 250ms --max-names 1 --end 2200-01-01T00:00:00Z", "future"),
+    ("--target 250ms --timeout 0s", "more"),
+    ("--target 250ms --time-limit 0s", "more"),
+    ("--target 250ms --time-limit soon", "length"),
+    ("--target 250ms --time-limit", "value"),
+    ("--target 250ms --metric-a 9rt", "isn't valid"),
+    (`--target 250ms --metric-b 'rt{job="web"'`, "isn't valid"),
+    ("--target 250ms --metric-a 'sum(rt)'", "isn't valid"),
+    ("--target 250ms --metric-a ''", "isn't valid"),
+    ("--target 250ms --metric-a rt --cluster-label le", "isn't valid"),
+    ("--target 250ms --metric-b rt --cluster-label data-center", "isn't valid"),
+  )
+  expect_refusal("{a_option} {b_option} {mistake}", named)
 }
 
 // ## Clusters that both monitors watch
@@ -600,20 +610,6 @@ test "a monitor gets 16 calls at once about shared clusters, even if it's given 
     Peers.set_delay(1000)
     run = fleetp("--target 250ms", b: each("a", "b"))
     expect run.exit_code == 0 and Peers.most_at_once(:a) == 16
-  })
-}
-
-test "both options are still required, and a mistake in them is named" {
-  with_monitors(() => {
-    (a, b) = ("--monitor-a http://monitor.example", "--monitor-b http://monitor.example")
-    (arguments, named) = each(
-      (a, "--monitor-b"),
-      (b, "--monitor-a"),
-      ("{a} --monitor-b ''", "--monitor-b"),
-      ("{a} {b} --end 2200-01-01T00:00:00Z", "future"),
-    )
-    run = run_command("{arguments} --target 250ms")
-    expect run.exit_code == 2 and run.stdout == "" and run.stderr.contains(named)
   })
 }
 
@@ -1040,22 +1036,6 @@ test "each monitor is asked for its own metric" {
   })
 }
 
-test "a metric or a cluster label that isn't valid exits with 2" {
-  with_monitors(() => {
-    mistake = each(
-      "--metric-a 9rt",
-      `--metric-b 'rt{job="web"'`,
-      "--metric-a 'sum(rt)'",
-      "--metric-a ''",
-      "--metric-a rt --cluster-label le",
-      "--metric-b rt --cluster-label data-center",
-    )
-    monitors = "--monitor-a http://monitor.example --monitor-b http://monitor.example"
-    run = run_command("{monitors} --target 250ms {mistake}")
-    expect run.exit_code == 2 and run.stdout == "" and run.stderr.contains("isn't valid")
-  })
-}
-
 // ## Scrapes that may hold old requests
 
 // The cluster x has just the source p.
@@ -1476,22 +1456,6 @@ test "every cluster that didn't answer is still named beside the result" {
     expect run.exit_code == 3
     expect run.stdout.lines()[2] == "Didn't answer: {numbered(12).join(", ")}"
     expect run.stdout.ends_with(", and {more} more on B: the peer responded with 500\n")
-  })
-}
-
-test "--max-names has to be a whole number from 1" {
-  with_monitors(() => {
-    (value, named) = each(
-      ("0", "least"),
-      ("-1", "least"),
-      ("ten", "integer"),
-      ("2.5", "integer"),
-      ("", "value"),
-      ("1 --end 2200-01-01T00:00:00Z", "future"),
-    )
-    monitors = "--monitor-a http://monitor.example --monitor-b http://monitor.example"
-    run = run_command("{monitors} --target 250ms --max-names {value}")
-    expect run.exit_code == 2 and run.stdout == "" and run.stderr.contains(named)
   })
 }
 
