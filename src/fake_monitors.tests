@@ -59,6 +59,9 @@ pub fn Servers.fail_first(edit self, tries: Size, mishap: FakeResponse) {
   @mishaps = List.filled(tries, mishap)
 }
 
+// For a generated delay or Retry-After.
+pub type Seconds = Int where 0 <= it <= 40
+
 pub table Mishap  | status: Int | delay_ms: Int | is_retried: Bool {
   lost            | 0           | 0             | true
   timed_out       | 200         | 6000          | true

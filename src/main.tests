@@ -4,13 +4,12 @@ import server/scenarios {
   Behavior, CommandResult, FakeResponse, Peers, checkpoint, peer_address, run_command, set_peer,
   set_peer_behavior, start_command,
 }
-import ./cover { Group, Monitor }
-import ./fake_monitors { Mishap, Servers, query_of }
+import ./cover { Monitor }
+import ./fake_monitors { Mishap, Seconds, Servers, query_of }
 import ./fake_prometheus { FakePrometheus }
 import ./fleet { Fleet, Sketch, Tick }
 import ./sample_fleets {
-  five_slow, idle, numbered, offer, on_both_monitors, one_cluster, one_fast, requests, sample_fleet,
-  ungrouped,
+  Few, idle, numbered, offer, on_both_monitors, one_cluster, requests, sample_fleet, ungrouped,
 }
 import ./samples { names }
 
@@ -18,7 +17,7 @@ with scenarios
 
 with Peers = Servers { fleet: sample_fleet() }
 
-fn with_monitors(scene: fn()) {
+pub fn with_monitors(scene: fn()) {
   for monitor in Monitor.all { _ = peer_address(monitor.name) }  // This creates the peer.
   scenarios.run(main, autostart: false, scene)
 }
@@ -26,34 +25,46 @@ fn with_monitors(scene: fn()) {
 // ## Ways to run it
 
 // `a` and `b` name the peers that it's given as --monitor-a and --monitor-b.
-fn monitor_options(a: Str = "a", b: Str = "b") -> Text {
+pub fn monitor_options(a: Str = "a", b: Str = "b") -> Text {
   "--monitor-a {peer_address(a)} --monitor-b {peer_address(b)}"
 }
 
-fn fleetp(arguments: Str, a: Str = "a", b: Str = "b") -> CommandResult {
+pub fn fleetp(arguments: Str, a: Str = "a", b: Str = "b") -> CommandResult {
   run_command("{monitor_options(a, b)} {arguments}")
 }
 
 // The test runs twice, with the monitors swapped the second time.
-fn fleetp_in_each_order(arguments: Str) -> CommandResult {
+pub fn fleetp_in_each_order(arguments: Str) -> CommandResult {
   (a, b) = each(("a", "b"), ("b", "a"))
   fleetp(arguments, a, b)
 }
 
 // The one server is both A and B. The target is 250 ms.
-fn fleetp_on_one_prometheus(server: FakePrometheus, arguments: Str = "") -> CommandResult {
+pub fn fleetp_on_one_prometheus(server: FakePrometheus, arguments: Str = "") -> CommandResult {
   Peers.serve("a", server)
   fleetp("--target 250ms --metric-a rt --metric-b rt {arguments}", b: "a")
 }
 
 // The server is A, with the token s3cret, and B has just an idle cluster. The target is 250 ms.
-fn fleetp_on_prometheus_and_idle(server: FakePrometheus, arguments: Str = "") -> CommandResult {
+pub fn fleetp_on_prometheus_and_idle(server: FakePrometheus, arguments: Str = "") -> CommandResult {
   Peers.serve("a", server)
   Peers.watch(on_both_monitors(Fleet { times: Map(), groups: [] }))
   run_command("FLEETP_TOKEN_A=s3cret {monitor_options()} --metric-a rt --target 250ms {arguments}")
 }
 
-// ## Tests
+// ## Reading what it printed
+
+pub fn silent_in(run: CommandResult) -> List<Text> {
+  lists = run.stdout.lines().filter_map(line => line.strip_prefix("Didn't answer: "))
+  lists.flat_map(list => list.split_text(", ").map(name => Text(name)))
+}
+
+pub fn has_counted(run: CommandResult, requests: Str, slow: Int, cluster: Str = "x") -> Bool {
+  run.stdout.contains("Counted {requests} requests in 1 cluster,")
+    and run.stdout.contains("Most requests over 250 ms:\n  {slow}  {cluster}\n")
+}
+
+// ## The report
 
 test "it reports the range, the verdict and what they come from" {
   with_monitors(() => {
@@ -106,22 +117,6 @@ test "clusters whose own histograms fail share what's left of their group's slow
   })
 }
 
-test "a cluster that the monitors spell differently is counted once" {
-  with_monitors(() => {
-    spellings: [(Monitor, Text)] = [(:a, "z\u{fc}rich"), (:b, " ZU\u{308}RICH ")]
-    Peers.watch(Fleet {
-      times: Map.of(spellings, ((_, name)) => (name, requests(100, 0, 0))),
-      groups: spellings.map(((monitor, name)) => {
-        Group { monitor, name, clusters: Set.of([name]), edges: [100_000] }
-      }),
-    })
-
-    run = fleetp("--target 100ms --groups")
-    expect run.exit_code == 0 and run.stdout.contains("Counted 100 requests in 1 cluster,")
-    expect run.stdout.ends_with(" on A: z\u{fc}rich\n")
-  })
-}
-
 test "a percentile that's past every edge has no upper bound, so no target is met" {
   with_monitors(() => {
     Peers.watch(one_cluster(requests(90, 10, 450), [100]))
@@ -138,245 +133,6 @@ test "with no edges at all the percentile could be anything" {
     run = fleetp("--target 1s")
     expect run.exit_code == 3 and run.stdout.starts_with("p99: could be anything\n")
     expect run.stdout.contains("\n  0 to 100  ams\n")
-  })
-}
-
-test "a silent cluster is named, and the fleet gets no verdict" {
-  with_monitors(() => {
-    Peers.leave_out(:a, "ams")
-    run = fleetp("--target 500ms")
-    expect run.exit_code == 3
-      and run.stdout.lines()[1..3] == [
-        "Target of 500 ms: undecided for the fleet, but met in the counted clusters",
-        "Didn't answer: ams",
-      ]
-    expect run.stdout.contains("Histograms that couldn't be read:\n  ams on A: ")
-  })
-}
-
-test "a monitor that lost a cluster's slow requests can't get the target met" {
-  with_monitors(() => {
-    Peers.misreport_on_b("fra", requests(90, 0, 0))
-    run = fleetp("--target 215ms")
-    expect run.exit_code == 3 and run.stdout.starts_with("p99: more than 200 ms, at most 300 ms\n")
-    expect run.stdout.contains("differ by 10 requests.")
-  })
-}
-
-test "a request that one monitor lacks is allowed for, and mentioned" {
-  with_monitors(() => {
-    Peers.misreport_on_b("fra", requests(89, 10, 220))
-    run = fleetp("--target 500ms --percentile 98")
-    expect run.stdout.starts_with("p98: more than 210 ms, at most 250 ms\n")
-    expect run.stdout.contains("differ by 1 request.")
-  })
-}
-
-test "monitors that contradict each other leave the target undecided" {
-  with_monitors(() => {
-    Peers.misreport_on_b("fra", requests(90, 10, 900))
-    run = fleetp("--target 350ms")
-    expect run.exit_code == 3 and run.stdout.contains("contradict")
-  })
-}
-
-test "the slow list doesn't deny slow requests that a monitor has shown" {
-  with_monitors(() => {
-    Peers.watch(Fleet {
-      times: Map.of_pairs([("ams", requests(900, 0, 0))]),
-      groups: [offer(:a, "ams", "ams", [100]), offer(:b, "ams", "ams", [60, 100])],
-    })
-
-    Peers.misreport_on_b("ams", requests(900, 100, 450))
-    run = fleetp("--target 100ms")
-    expect run.exit_code == 1 and not run.stdout.contains("No counted request took over")
-    expect run.stdout.contains("  100  ams on B\n")
-  })
-}
-
-test "whatever fails, the verdict is right or undecided, and each cluster is counted or named" {
-  with_monitors(() => {
-    (target, right_code) = each(("250ms", 0), ("210ms", 1))
-    for monitor in Monitor.all { set_peer(monitor.name, :flaky(30)) }
-
-    run = simulate(() => fleetp("--target {target} --groups"))
-    if run.exit_code is 137 | 143 { return }  // The simulation ended it by SIGKILL or SIGTERM.
-    if run.stderr.contains("the report was lost") {
-      expect run.exit_code == 4
-      return
-    }
-
-    expect run.exit_code == 3 or Int(run.exit_code) == right_code
-    if run.stdout.contains("No catalog") {
-      expect run.exit_code == 3
-      return
-    }
-
-    lines = run.stdout.lines()
-    silent = lines.filter_map(line => line.strip_prefix("Didn't answer: "))
-    after_window = lines[(lines.find_where(line => line.starts_with("Window")) else 0) + 1..]
-    counted = after_window[..after_window.find("") else after_window.size].filter_map(
-      line => line.cut_text(": ").1
-    )
-    expect (silent + counted).flat_map(list => list.split_text(", ").list()).sorted()
-      == ["ams", "fra", "iad", "sfo"]
-    expect silent.is_empty() or run.exit_code == 3
-  })
-}
-
-test "a monitor that's down is named, and the other's clusters are still counted" {
-  with_monitors(() => {
-    set_peer("b", each(:down, :stall, :drop, :status(500)))
-    run = fleetp("--target 500ms")
-    expect run.exit_code == 3 and run.stderr == ""
-    expect run.stdout.contains("No catalog from monitor B") and run.stdout.contains("in 3 clusters")
-  })
-}
-
-test "a monitor whose catalog is empty is named, and the fleet gets no verdict" {
-  with_monitors(() => {
-    (watching, label) = each((Monitor.a, "B"), (Monitor.b, "A"))
-    Peers.watch(Fleet {
-      times: Map.of_pairs([("x", requests(1000, 0, 0))]),
-      groups: [offer(watching, "x", "x", [100, 250])],
-    })
-
-    run = fleetp("--target 250ms")
-    expect run.exit_code == 3
-      and run.stdout.lines()[..3] == [
-        "p99: at most 100 ms",
-        "Target of 250 ms: undecided for the fleet, but met in the counted clusters",
-        "No catalog from monitor {label}, so any clusters that only it watches are left out: "
-          + "it lists no clusters",
-      ]
-  })
-}
-
-test "with both monitors down there's no range" {
-  with_monitors(() => {
-    for monitor in Monitor.all { set_peer(monitor.name, :down) }
-    run = fleetp("--target 500ms")
-    expect run.exit_code == 3 and run.stdout.starts_with("p99: unknown")
-    expect not run.stdout.contains("No counted request took over")
-  })
-}
-
-test "a monitor that hangs uses up only its own time" {
-  with_monitors(() => {
-    set_peer_behavior("a", Behavior { path: "/histogram", response: :stall })
-    (limit, reason) = each(
-      ("4s", "not asked, since --time-limit had passed"),
-      ("8s", "no response arrived in time"),
-    )
-    run = fleetp("--target 500ms --time-limit {limit}")
-    expect run.stdout.contains("Didn't answer: ams\n") and run.stdout.contains("in 3 clusters")
-    expect run.stdout.lines().any(line => line.starts_with("  ams, ") and line.ends_with(reason))
-  })
-}
-
-test "each monitor's time limit is for all of its rounds together" {
-  with_monitors(() => {
-    monitor = each(Monitor.all)
-    Peers.watch(on_both_monitors(Fleet {
-      times: Map.of_pairs([("x", requests(0, 1, 450))]),
-      groups: ["x y z", "x y", "x", "y", "z"].map(name => offer(monitor, name, name, [100])),
-    }))
-
-    // The third round would start after 6 s.
-    Peers.set_delay(3000)
-    run = fleetp("--target 100ms --time-limit 5s")
-    expect Peers.tries("x y on {monitor.label}") == 1 and Peers.tries("x on {monitor.label}") == 0
-    expect run.exit_code == 1 and run.stdout.contains("  1  x, y (together)\n")
-  })
-}
-
-test "a call that's lost, times out, or gets 429, 502, 503 or 504 is tried again, and no other" {
-  with_monitors(() => {
-    mishap = each(Mishap.all)
-    Peers.watch(one_cluster(requests(100, 0, 0), [100]))
-    Peers.fail_first(1, mishap.response())
-    run = fleetp("--target 100ms")
-    expect (Peers.tries("ams on A"), Int(run.exit_code))
-      == if mishap.is_retried { (2, 0) } else { (1, 3) }
-  })
-}
-
-test "a call that fails twice isn't tried a third time" {
-  with_monitors(() => {
-    mishap = each(Mishap.all.filter(case => case.is_retried))
-    Peers.watch(one_cluster(requests(100, 0, 0), [100]))
-    Peers.fail_first(2, mishap.response())
-    run = fleetp("--target 100ms")
-    expect Peers.tries("ams on A") == 2 and run.stdout.contains("Didn't answer: ams\n")
-  })
-}
-
-test "a catalog is tried twice too" {
-  with_monitors(() => {
-    set_peer("b", :status(503))
-    start = checkpoint()
-    expect fleetp("--target 500ms").stdout.contains("No catalog from monitor B")
-    expect start.outgoing_calls("").count(call => call.peer == "b") == 2
-  })
-}
-
-test "calls are still tried again when a monitor has been failing for a long time" {
-  with_monitors(() => {
-    Peers.watch(ungrouped(numbered(200), [], [100], one_fast))
-    Peers.fail_first(1, FakeResponse { status: 503, delay_ms: 4000 })
-    run = fleetp("--target 100ms")
-    expect Peers.arrivals(:a).size == 400
-    expect run.exit_code == 0 and run.stdout.contains("in 201 clusters")
-  })
-}
-
-test "a Retry-After isn't waited for if it ends long after the time limit" {
-  with_monitors(() => {
-    // The 17th cluster is first asked for after 100 s.
-    Peers.watch(ungrouped(numbered(17), [], [100], one_fast))
-    Peers.fail_first(1, FakeResponse { status: 429, headers: [("retry-after", "100")] })
-    run = fleetp("--target 100ms --time-limit 2m")
-    expect Peers.tries("c01 on A") == 2 and Peers.tries("c17 on A") == 1
-    expect run.stdout.contains("Didn't answer: c17\n")
-  })
-}
-
-type Seconds = Int where 0 <= it <= 40
-
-test "however a monitor delays, it gets its time limit and at most one timeout more" (
-  delay: Seconds,
-  retry_after: Seconds,
-  failed_tries: Size,
-) {
-  with_monitors(() => {
-    Peers.watch(ungrouped(numbered(40), [], [100], one_fast))
-    Peers.set_delay(delay * 250)
-    Peers.fail_first(failed_tries % 3, FakeResponse {
-      status: 503,
-      headers: [("retry-after", "{retry_after}")],
-      delay_ms: delay * 250,
-    })
-
-    started = scenarios.now()
-    _ = fleetp("--target 100ms --time-limit 20s --timeout 5s")
-    expect scenarios.now() - started <= 25_500  // The catalogs take a moment too.
-  })
-}
-
-test "each monitor gets 16 calls at once, and no more" {
-  with_monitors(() => {
-    clusters = numbered(80)
-    Peers.watch(ungrouped(clusters[..40], clusters[40..], [100], one_fast))
-    Peers.set_delay(1000)
-    expect fleetp("--target 100ms").exit_code == 0
-
-    for monitor in Monitor.all {
-      expect Peers.arrivals(monitor).size == 40 and Peers.most_at_once(monitor) == 16
-    }
-
-    // Neither monitor waits for the other.
-    expect Peers.arrivals(:b)[0] - Peers.arrivals(:a)[0] < 1s
-    expect Peers.arrivals(:a)[0] - Peers.arrivals(:b)[0] < 1s
   })
 }
 
@@ -461,351 +217,6 @@ test "a mistake in any other option exits with 2, and is named" {
   expect_refusal("{a_option} {b_option} {mistake}", named)
 }
 
-// ## Clusters that both monitors watch
-
-// A has x's 1,000 requests within 100 ms.
-fn watch_x_twice(times_on_b: [Int], millis_on_b: [Int] = [100, 250]) {
-  Peers.watch(Fleet {
-    times: Map.of_pairs([("x", requests(1000, 0, 0))]),
-    groups: [offer(:a, "x", "x", [100, 250]), offer(:b, "x", "x", millis_on_b)],
-  })
-
-  Peers.misreport_on_b("x", times_on_b)
-}
-
-test "a monitor that has every request as fast can't hide the other's slow ones" {
-  with_monitors(() => {
-    watch_x_twice(requests(0, 1000, 450))
-    run = fleetp_in_each_order("--target 250ms")
-    expect run.exit_code == 3
-      and run.stdout.starts_with("p99: could be anything\nTarget of 250 ms: undecided\n")
-  })
-}
-
-test "the monitor with worse edges is heard too" {
-  with_monitors(() => {
-    watch_x_twice(requests(950, 50, 450), millis_on_b: [128, 256])
-    expect fleetp_in_each_order("--target 250ms").exit_code == 3
-  })
-}
-
-test "the target is missed if one monitor has lost the slow requests" {
-  with_monitors(() => {
-    watch_x_twice(requests(1000, 50, 450))
-    run = fleetp_in_each_order("--target 250ms")
-    expect run.exit_code == 1 and run.stdout.contains("Counted 1,050 requests in 1 cluster,")
-  })
-}
-
-test "the target is met if one monitor has lost some fast requests" {
-  with_monitors(() => {
-    watch_x_twice(requests(980, 0, 0))
-    run = fleetp_in_each_order("--target 250ms")
-    expect run.exit_code == 0 and run.stdout.contains("Counted 1,000 requests in 1 cluster,")
-    expect run.stdout.contains("Histograms of the same clusters differ by 20 requests.")
-  })
-}
-
-test "a second call that fails is listed, and the verdict stands" {
-  with_monitors(() => {
-    watch_x_twice(requests(1000, 0, 0))
-    Peers.break_group("x on B")
-    (first, second, label) = each(("a", "b", "B"), ("b", "a", "A"))
-    run = fleetp("--target 250ms", a: first, b: second)
-    expect run.exit_code == 0 and not run.stdout.contains("Didn't answer")
-    expect run.stdout.contains("Histograms that couldn't be read:\n  x on {label}: ")
-  })
-}
-
-test "a group with coarser edges can't stand in for a cluster" {
-  with_monitors(() => {
-    Peers.watch(Fleet {
-      times: Map.of_pairs([("x", requests(1000, 0, 0)), ("y", requests(1000, 0, 0))]),
-      groups: [
-        offer(:a, "x", "x", [100, 250]),
-        offer(:a, "y", "y", [100, 250]),
-        offer(:a, "g", "x y", [100, 250]),
-        offer(:b, "x", "x", [100, 250]),
-        offer(:b, "y", "y", [100, 250]),
-        offer(:b, "g", "x y", [1000]),
-      ],
-    })
-
-    Peers.misreport_on_b("x", requests(950, 50, 450))
-    expect fleetp_in_each_order("--target 250ms").exit_code == 3
-  })
-}
-
-test "one monitor can be given for both options" {
-  with_monitors(() => {
-    watch_x_twice([])
-    run = fleetp("--target 250ms", b: "a")
-    expect run.exit_code == 0 and run.stdout.contains("Counted 1,000 requests in 1 cluster,")
-  })
-}
-
-test "the second monitor's time goes first to the clusters that only it has" {
-  with_monitors(() => {
-    var fleet = ungrouped(numbered(100), numbered(100), [250], one_fast)
-    fleet.groups.push(offer(:b, "last", "last", [250]))
-    fleet.groups.push(offer(:a, "all", fleet.times.keys().join(" "), [250]))
-    Peers.watch(fleet)
-    Peers.set_delay(3000)
-    run = fleetp("--target 250ms --time-limit 5s --max-names 100")
-    expect run.exit_code == 0 and run.stdout.contains("Counted 100 requests in 101 clusters")
-    expect Peers.arrivals(:b).size == 17 and not run.stdout.contains("Didn't answer")
-    expect run.stdout.contains("c100 on B: not asked, since --time-limit had passed")
-  })
-}
-
-test "the slow list doesn't use up the time for a second opinion" {
-  with_monitors(() => {
-    clusters = numbered(400)
-    var fleet = ungrouped(["x"], clusters + ["x"])
-    fleet.groups.push(offer(:b, "all", clusters.join(" "), [100, 250]))
-    fleet.times["x"] = requests(1000, 0, 0)
-    Peers.watch(fleet)
-    Peers.misreport_on_b("x", requests(1000, 10_000, 450))
-    Peers.set_delay(500)
-    run = fleetp_in_each_order("--target 250ms --time-limit 5s")
-    expect run.exit_code == 1 and run.stdout.contains("Counted 411,000 requests in 401 clusters")
-    expect run.stdout.contains("\n  10,000  x")
-  })
-}
-
-test "a slow second opinion leaves time for the calls that settle the target" {
-  with_monitors(() => {
-    var fleet = ungrouped(numbered(100), numbered(100), [250], one_fast)
-    fleet.groups.push(offer(:a, "all", fleet.times.keys().join(" "), [250]))
-    for cluster in ["y", "z"] {
-      fleet.times[cluster] = requests(100, 0, 0)
-      fleet.groups.push(offer(:b, cluster, cluster, [250]))
-    }
-
-    fleet.groups.push(offer(:b, "coarse", "y z", [500]))
-    Peers.watch(fleet)
-    Peers.set_delay(1000)
-    run = fleetp("--target 250ms --time-limit 5s")
-    expect run.exit_code == 0 and run.stdout.contains("not asked, since --time-limit had passed")
-  })
-}
-
-test "a second monitor that hangs doesn't take the verdict away" {
-  with_monitors(() => {
-    Peers.watch(ungrouped(numbered(40), numbered(40), [250], one_fast))
-    set_peer_behavior("b", Behavior { path: "/histogram", response: :stall })
-    started = scenarios.now()
-    run = fleetp("--target 250ms --time-limit 8s")
-    expect run.exit_code == 0 and run.stdout.contains("Counted 40 requests in 40 clusters")
-    expect scenarios.now() - started <= 13_500
-  })
-}
-
-test "a monitor gets 16 calls at once about shared clusters, even if it's given for both options" {
-  with_monitors(() => {
-    // The group settles the target, but can't stand in.
-    var fleet = ungrouped(numbered(40), numbered(40), [250], one_fast)
-    fleet.groups.push(offer(:a, "all", fleet.times.keys().join(" "), [100]))
-    Peers.watch(fleet)
-    Peers.set_delay(1000)
-    run = fleetp("--target 250ms", b: each("a", "b"))
-    expect run.exit_code == 0 and Peers.most_at_once(:a) == 16
-  })
-}
-
-// ## Groups that hang
-
-// A has the clusters and these groups of them, which are g1, g2 and so on. B has just the last
-// cluster. Each cluster has 1,000 requests, and 5 are over 250 ms.
-fn watch_groups(clusters: [Text], groups: [List<Text>]) {
-  var fleet = ungrouped(clusters, clusters.last_items(1))
-  for i, members in groups {
-    fleet.groups.push(offer(:a, "g{i + 1}", members.join(" "), [100, 250]))
-  }
-
-  Peers.watch(fleet)
-}
-
-fn hang_on_a(is_hanging: fn(Group) -> Bool) {
-  for group in Peers.fleet.groups {
-    if group.monitor is :a and is_hanging(group) { Peers.hang(group.label()) }
-  }
-}
-
-fn split_into(clusters: [Text], size: Size) -> List<List<Text>> {
-  clusters.chunks(size).map(chunk => copy chunk)
-}
-
-fn silent_in(run: CommandResult) -> List<Text> {
-  lists = run.stdout.lines().filter_map(line => line.strip_prefix("Didn't answer: "))
-  lists.flat_map(list => list.split_text(", ").map(name => Text(name)))
-}
-
-fn is_met_in_20_clusters(run: CommandResult) -> Bool {
-  run.exit_code == 0 and run.stdout.contains("Counted 20,000 requests in 20 clusters")
-}
-
-test "overlapping groups that hang don't get healthy clusters named" {
-  with_monitors(() => {
-    clusters = numbered(20)
-    watch_groups(clusters, clusters[..15].map(lacks => clusters.filter(name => name != lacks)))
-    hang_on_a(group => group.clusters.has("c20"))
-    expect is_met_in_20_clusters(fleetp("--target 250ms"))
-  })
-}
-
-test "nested groups that hang don't get healthy clusters named" {
-  with_monitors(() => {
-    clusters = numbered(20)
-    watch_groups(clusters, [20, 10, 5].flat_map(size => split_into(clusters, size)))
-    hang_on_a(group => group.clusters.has("c20"))
-    expect is_met_in_20_clusters(fleetp("--target 250ms --timeout 20s"))
-  })
-}
-
-// Sixteen at a time, 200 groups that hang would take 26 s.
-const too_short_for_200 = "--timeout 1s --time-limit 20s"
-
-fn watch_hanging_groups(groups: [List<Text>]) {
-  watch_groups(numbered(400), groups)
-  hang_on_a(group => group.clusters.size > 1)
-}
-
-test "groups that hang side by side give way to their clusters at half time" {
-  with_monitors(() => {
-    watch_hanging_groups([numbered(400)] + split_into(numbered(400), 2))
-    run = fleetp("--target 250ms {too_short_for_200}")
-    expect run.exit_code == 0 and run.stdout.contains("Counted 400,000 requests in 400 clusters")
-  })
-}
-
-test "if there's no time for every group that hangs, those that timed out lose no cluster" {
-  with_monitors(() => {
-    pairs = split_into(numbered(400), 2)
-    watch_hanging_groups(pairs)
-    silent = silent_in(fleetp("--target 250ms {too_short_for_200}"))
-    expect not silent.is_empty()
-    for i, pair in pairs {
-      if Peers.was_called_within("g{i + 1} on A", 18900ms) {
-        expect not pair.any(cluster => silent.has(cluster))
-      }
-    }
-  })
-}
-
-test "a group that times out early is made up from smaller groups, and each call is tried twice" {
-  with_monitors(() => {
-    watch_groups(numbered(20), [20, 10].flat_map(size => split_into(numbered(20), size)))
-    Peers.hang("g1 on A")
-    run = fleetp("--target 250ms")
-    expect is_met_in_20_clusters(run) and run.stdout.contains("from 2 histograms")
-    expect Peers.tries("g1 on A") == 2
-  })
-}
-
-test "a group that's put off for overdue clusters is still asked if their own histograms fail" {
-  with_monitors(() => {
-    clusters = numbered(20)
-    watch_groups(clusters, [copy clusters, copy clusters[..10]])
-    Peers.hang("g1 on A")
-    Peers.break_group("c01 on A")
-    expect is_met_in_20_clusters(fleetp("--target 250ms --time-limit 15s"))
-  })
-}
-
-test "choosing the groups again doesn't give up a cluster whose other groups used up the time" {
-  with_monitors(() => {
-    // Only g2 can bring c03 and c04. It overlaps g1, so c01 would have to be asked for by itself.
-    groups: List<Text> = ["c01 c02 c05", "c02 c03 c04"]
-    hanging = List.filled(60, Text("c01 c03"))
-    watch_groups(numbered(5), (groups + hanging).map(group => names(group).keys()))
-    for cluster in ["c03", "c04"] { Peers.break_group("{cluster} on A") }
-    hang_on_a(group => group.clusters.size == 2)
-    run = fleetp("--target 250ms --time-limit 20s")
-    expect silent_in(run) == ["c03", "c04"] and Peers.tries("c01 on A") == 0
-  })
-}
-
-// A has x, whose one edge is 100 ms, and these groups of just x. B has y.
-fn watch_groups_of_one(groups: [Str]) {
-  Peers.watch(Fleet {
-    times: Map.of(["x", "y"], cluster => (Text(cluster), five_slow)),
-    groups: [offer(:a, "x", "x", [100]), offer(:b, "y", "y", [100, 250])]
-      + groups.map(name => offer(:a, name, "x", [100, 250])),
-  })
-}
-
-test "a group of one that hangs gives way to its cluster, as a larger group does" {
-  with_monitors(() => {
-    (limit, tries): (Str, Size) = each(("4s", 1), ("6s", 2))
-    watch_groups_of_one(["solo"])
-    Peers.hang("solo on A")
-    run = fleetp("--target 250ms --timeout 2s --time-limit {limit}")
-    expect Peers.asked_in_order(:a) == List.filled(tries, Text("solo on A")) + ["x on A"]
-    expect run.exit_code == 0 and run.stdout.contains("Counted 2,000 requests in 2 clusters")
-  })
-}
-
-test "a group of one under another spelling of its cluster's name is taken for its own histogram" {
-  with_monitors(() => {
-    watch_groups_of_one(["X"])
-    Peers.hang("X on A")
-    run = fleetp("--target 250ms --timeout 2s --time-limit 4s")
-    expect Peers.asked_in_order(:a) == ["X on A", "X on A"] and silent_in(run) == ["x"]
-  })
-}
-
-test "a cluster's own histogram that hangs is tried twice, even when a group wouldn't be" {
-  with_monitors(() => {
-    watch_groups_of_one([])
-    Peers.hang("x on A")
-    run = fleetp("--target 250ms --timeout 2s --time-limit 4s")
-    expect Peers.tries("x on A") == 2
-    expect run.exit_code == 3 and silent_in(run) == ["x"]
-  })
-}
-
-type Members = Int where 0 < it < 256
-type Timeout = Int where 1 <= it <= 29
-type Conduct = hangs | also_hangs | fails_at_once | answers
-
-test "whichever groups hang, a cluster is only named if it was asked for or had no time" (
-  groups: List<(Members, Conduct)>,
-  broken: Few,
-  timeout: Timeout,
-) {
-  with_monitors(() => {
-    clusters = numbered(9)
-    drawn = groups.filter(((members, _)) => fleet.set_bits(members).size > 1)
-    watch_groups(
-      clusters,
-      drawn.map(((members, _)) => fleet.set_bits(members).map(i => clusters[i])),
-    )
-    for cluster in clusters[..broken] { Peers.break_group("{cluster} on A") }
-    for i, (_, conduct) in drawn {
-      match conduct {
-        :hangs | :also_hangs => Peers.hang("g{i + 1} on A")
-        :fails_at_once => Peers.break_group("g{i + 1} on A")
-        :answers => {}
-      }
-    }
-
-    started = scenarios.now()
-    run = fleetp("--target 250ms --timeout {timeout}s --time-limit 30s")
-    expect scenarios.now() - started <= 30_500 + 1000 * timeout
-    expect Peers.calls.all((_, times) => times.size <= 2)
-
-    // It's asked for if any of its groups timed out while there was still time.
-    timed_out = Peers.fleet.groups.filter(group => {
-      Peers.hanging.has(group.label())
-        and Peers.was_called_within(group.label(), 29900ms - 1s * timeout)
-    })
-
-    unasked = Set.of(silent_in(run).filter(cluster => Peers.tries("{cluster} on A") == 0))
-    expect timed_out.all(group => not group.clusters.has_any(unasked))
-  })
-}
-
 // ## Tokens
 
 test "each monitor gets its own token on every call, and no other" {
@@ -888,11 +299,6 @@ fn steady(cluster: Str = "x") -> FakePrometheus {
 // The source q begins with too many requests to be taken for new without asking.
 fn with_newcomer() -> FakePrometheus {
   steady().with_source("x", "q", [(140, [1000, 1000, 1050]), (290, [1100, 1100, 1150])])
-}
-
-fn has_counted(run: CommandResult, requests: Str, slow: Int, cluster: Str = "x") -> Bool {
-  run.stdout.contains("Counted {requests} requests in 1 cluster,")
-    and run.stdout.contains("Most requests over 250 ms:\n  {slow}  {cluster}\n")
 }
 
 test "a Prometheus cluster is counted from its raw scrapes" {
@@ -1292,7 +698,6 @@ test "whatever fails, a Prometheus cluster is counted exactly or not at all" {
 
 // ## The same histograms by either API
 
-type Few = Int where 0 <= it <= 3
 type EdgeBits = Int where 0 <= it < 32
 
 // A monitor's histogram of a cluster. `counts` has the requests of 100 ms, 200 ms and so on.

@@ -4,6 +4,8 @@ import ./fleet { Fleet }
 import ./histogram { Edges }
 import ./samples { names }
 
+pub type Few = Int where 0 <= it <= 3
+
 // The clusters are separated by spaces.
 pub fn offer(monitor: Monitor, name: Str, clusters: Str, millis: [Int]) -> Group {
   Group {
