@@ -29,6 +29,30 @@ pub fn FakePrometheus.with_source(
   server
 }
 
+// ## Sample servers
+
+// The cluster x has just the source p.
+pub fn one_source(scrapes: [(Int, List<Int>)]) -> FakePrometheus {
+  FakePrometheus {}.with_source("x", "p", scrapes)
+}
+
+// Its cluster has 1,000 requests in the window, and 5 are over 250 ms.
+pub fn steady(cluster: Str = "x") -> FakePrometheus {
+  FakePrometheus {}.with_source(cluster, "p", [
+    (-70, [4000, 4000, 4000]),
+    (-10, [5000, 5000, 5100]),
+    (140, [5500, 5520, 5622]),
+    (290, [5950, 5995, 6100]),
+  ])
+}
+
+// The source q begins with too many requests to be taken for new without asking.
+pub fn with_newcomer() -> FakePrometheus {
+  steady().with_source("x", "q", [(140, [1000, 1000, 1050]), (290, [1100, 1100, 1150])])
+}
+
+// ## How it answers
+
 const window_start = (time.parse("2027-03-01T08:55:00Z") else panic("it's a time")).seconds()
 
 data Found { metric: Map<Text, Text>, value: (Int, Text)?, values: List<(Int, Text)>? }
