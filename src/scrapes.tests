@@ -133,18 +133,18 @@ table Scale | factor: Int {
 }
 
 // `own` has the requests of 100 ms, 200 ms, 200.0001 ms, and longer. A scrape may lack one `le`.
-data Sketch { instance: Instance, minute: Minute, own: [Few; 4], scale: Scale, lacks: Few }
+data ModelScrape { instance: Instance, minute: Minute, own: [Few; 4], scale: Scale, lacks: Few }
 
 const model_les: List<Text> = ["0.1", "0.2", "0.2000001", "+Inf"]
 const model_edges: List<Micros> = [100_000, 200_000, 200_000, endless]
 
-fn Sketch.has_le(self, i: Int) -> Bool { i == 3 or i != @lacks }
+fn ModelScrape.has_le(self, i: Int) -> Bool { i == 3 or i != @lacks }
 
-fn Sketch.within(self, i: Int) -> Int { @own[..i + 1].sum(few => few * @scale.factor) }
+fn ModelScrape.within(self, i: Int) -> Int { @own[..i + 1].sum(few => few * @scale.factor) }
 
-fn Sketch.size(self) -> Int { @within(3) }
+fn ModelScrape.size(self) -> Int { @within(3) }
 
-fn Sketch.total_at(self, edge: Int) -> Int? {
+fn ModelScrape.total_at(self, edge: Int) -> Int? {
   var found: Int? = none
   for i in 0..4 {
     if @has_le(i) and model_edges[i] == edge { found = @within(i) }
@@ -153,22 +153,22 @@ fn Sketch.total_at(self, edge: Int) -> Int? {
   found
 }
 
-fn Sketch.is_below(self, other: Sketch, edge: Int) -> Bool {
+fn ModelScrape.is_below(self, other: ModelScrape, edge: Int) -> Bool {
   @total_at(edge) is some(own) and other.total_at(edge) is some(others) and own < others
 }
 
-fn Sketch.counts(self, kept: [Micros]) -> List<Int> {
+fn ModelScrape.counts(self, kept: [Micros]) -> List<Int> {
   totals = [0] + kept.map(edge => @total_at(edge) else panic("it's kept"))
   List.filled_by(kept.size, i => totals[i + 1] - totals[i])
 }
 
-fn Sketch.series(self) -> List<Series> {
+fn ModelScrape.series(self) -> List<Series> {
   List.filled_by(4, i => Int(i)).filter(i => @has_le(i)).flat_map(i => {
     source(@instance.name, model_les[i], [(60 * @minute, [@within(i)])])
   })
 }
 
-fn model(scrapes: [Sketch]) -> Tally? {
+fn model(scrapes: [ModelScrape]) -> Tally? {
   used = scrapes.filter(scrape => {
     is_superseded = scrapes.any(other => {
       other.instance == scrape.instance and scrape.minute < other.minute <= 0
@@ -219,20 +219,20 @@ fn model(scrapes: [Sketch]) -> Tally? {
 }
 
 test "any scrapes, in any order, are counted as the model counts them" (
-  sketches: List<Sketch>,
+  drawn: List<ModelScrape>,
   is_covered: Bool,
 ) {
   ends: List<Minute> = if is_covered { [-1, 4] } else { [] }
   cover = ends.map(minute => {
-    Sketch { instance: :p, minute, own: [1, 1, 1, 1], scale: :ones, lacks: 3 }
+    ModelScrape { instance: :p, minute, own: [1, 1, 1, 1], scale: :ones, lacks: 3 }
   })
 
-  scrapes = Map.of(cover + sketches, sketch => ((sketch.instance, sketch.minute), sketch)).values()
-  expect_as_model(scrapes.map(scrape => Sketch { ..scrape, scale: :ones }))
+  scrapes = Map.of(cover + drawn, scrape => ((scrape.instance, scrape.minute), scrape)).values()
+  expect_as_model(scrapes.map(scrape => ModelScrape { ..scrape, scale: :ones }))
   expect_as_model(scrapes)
 }
 
-fn expect_as_model(scrapes: [Sketch]) {
+fn expect_as_model(scrapes: [ModelScrape]) {
   series = scrapes.flat_map(scrape => scrape.series())
   match model(scrapes) {
     some(expected) =>
