@@ -1,33 +1,14 @@
 #!/usr/bin/env python3
 # Runs the built program, $PROGRAM, against the demo's monitors over a real socket, and compares its
 # report with the response times themselves.
-import os
 import random
 import re
-import subprocess
-import sys
-import time
 
-sys.path.insert(0, os.path.join(os.path.dirname(os.path.realpath(__file__)), "..", "demo"))
-from monitors import Monitor, demo_fleet, serve
-
-monitors = {}
-serve(int(os.environ["PORT"]), monitors)
+from fleetp import PATIENT, Monitor, demo_fleet, monitors, run
 
 
 def report(target_ms, exit_code, order="ab", more=()):
-    a, b = (f"{os.environ['URL'].rstrip('/')}/{name}" for name in order)
-    options = ["--monitor-a", a, "--monitor-b", b, "--target", f"{target_ms}ms", *more]
-    started = time.monotonic()
-    run = subprocess.run(
-        [os.environ["PROGRAM"], *options, "--timeout", "60s", "--time-limit", "10m"],
-        capture_output=True,
-        text=True,
-    )
-    calls = sum(monitor.calls for monitor in monitors.values())
-    print(f"{run.stdout}[{calls} histograms in {time.monotonic() - started:.1f} s]\n")
-    assert (run.returncode, run.stderr) == (exit_code, "")
-    return run.stdout
+    return run(*order, exit_code, "--target", f"{target_ms}ms", *PATIENT, *more)
 
 
 def check(times, target_ms, exit_code, silent=()):

@@ -1,29 +1,12 @@
 #!/usr/bin/env python3
 # Runs the built program, $PROGRAM, against the demo's Prometheus server over a real socket.
-import os
 import random
-import subprocess
-import sys
-import time
 
-sys.path.insert(0, os.path.join(os.path.dirname(os.path.realpath(__file__)), "..", "demo"))
-from monitors import Monitor, Prometheus, demo_fleet, serve
-
-monitors = {}
-serve(int(os.environ["PORT"]), monitors)
+from fleetp import PATIENT, Monitor, Prometheus, demo_fleet, monitors, run
 
 
 def report(a, b, exit_code, *more):
-    options = ["--end", "2026-01-01T00:00:00Z", "--timeout", "60s", "--time-limit", "10m", *more]
-    for letter, name in zip("ab", (a, b)):
-        options += [f"--monitor-{letter}", f"{os.environ['URL'].rstrip('/')}/{name}"]
-        if isinstance(monitors[name], Prometheus):
-            options += [f"--metric-{letter}", 'rt{job="web"}']
-    started = time.monotonic()
-    run = subprocess.run([os.environ["PROGRAM"], *options], capture_output=True, text=True)
-    print(f"{run.stdout}[{a} and {b} in {time.monotonic() - started:.1f} s]\n")
-    assert (run.returncode, run.stderr) == (exit_code, "")
-    return run.stdout
+    return run(a, b, exit_code, "--end", "2026-01-01T00:00:00Z", *PATIENT, *more)
 
 
 # README.md's example gives the same report as the first one there.
