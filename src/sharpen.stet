@@ -10,12 +10,7 @@ pub type Goal = narrowest | settled
 
 // Adds a reading for each cover that it tries, until it has reached its goal or nothing that's left
 // could narrow the range.
-pub fn sharpen(
-  edit survey: Survey,
-  start: Cover,
-  edit readings: Readings,
-  goal: Goal = :narrowest,
-) {
+pub fn sharpen(edit survey: Survey, start: Cover, edit readings: Readings, goal: Goal) {
   claim survey.follows(old survey)
 
   descend(edit survey, start, edit readings, goal)

@@ -12,7 +12,7 @@ fn sharpen_in(edit fleet: Fleet, target: Micros, percent: Percent = 99) -> Outco
   with Monitors = edit fleet {
     first = counting.first_cover(edit survey)
     var found = Readings.new(first, percent, target)
-    sharpen(edit survey, first, edit found)
+    sharpen(edit survey, first, edit found, :narrowest)
     evidence = found.evidence()
     expect evidence.spread == 0 and evidence.contradictions.is_empty()  // These monitors agree.
     Outcome { first, sharpest: evidence.cover }
