@@ -1,19 +1,12 @@
-// The calls that a monitor answers, and the checks on what it says.
+// The calls that a monitor answers if it isn't a Prometheus server, and the checks on what it says.
 import json { Json }
-import unicode
 import web
+import ./calls { Name, Unusable, Window, cluster_set, get }
 import ./cover { Group, Histogram, Monitor }
 import ./histogram { Count, Edges, Micros }
 
-// The requests that finished from `start` until just before `end`.
-pub data Window { start: Moment, end: Moment }
-
-// Why a call gave nothing that can be used.
-pub data Unusable { reason: Text }
-
 type Milliseconds = Decimal(3)
 type SentCount = Int where it >= 0
-pub type Name = Text where not unicode.trim(it).is_empty(), "can't be blank"
 
 data CatalogBody is Json { clusters: List<ClusterEntry>, groups: List<GroupEntry> = [] }
 data ClusterEntry is Json { name: Name, edges_ms: List<Milliseconds> }
@@ -81,24 +74,6 @@ pub fn histogram_of(client: web.Client, group: Group, window: Window) -> Histogr
   buckets = histogram.buckets_of(edges, body.counts.map(count => Count(count)))
     else fail Unusable { reason: "it didn't send one more count than edges" }
   Histogram { group: Group { monitor: group.monitor, name: group.name, clusters, edges }, buckets }
-}
-
-pub fn get<T: Json + Owned>(client: web.Client, path: Url) -> T {
-  client.get_json<T>(path) catch e { fail Unusable { reason: e.operator_message() } }
-}
-
-// The monitors may spell a name in different cases, and that mustn't make two clusters of one.
-pub fn cluster_set(names: [Name]) -> Set<Text> {
-  claim if succeeds { result.size == names.size }
-
-  var clusters = Set<Text>()
-  for name in names {
-    if not clusters.add(unicode.name_key(name)) {
-      fail Unusable { reason: "it lists {name} twice" }
-    }
-  }
-
-  clusters
 }
 
 fn edges_of(edges_ms: [Milliseconds]) -> Edges {

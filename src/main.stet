@@ -7,7 +7,7 @@ import error
 import io
 import settings
 import web
-import ./api { Window }
+import ./calls { Window }
 import ./inquiry { Findings }
 import ./monitors { Monitors }
 import ./percentile { Percent, Verdict }

@@ -3,7 +3,7 @@ import decimal
 import json { Json }
 import unicode
 import web
-import ./api { Unusable, Window }
+import ./calls { Unusable, Window }
 import ./cover { Group, Histogram, Monitor }
 import ./histogram { Edges, Micros, endless }
 import ./promql { Schema }
@@ -45,7 +45,7 @@ pub fn catalog(
   if names.is_empty() { fail Unusable { reason: "it lists no clusters" } }
 
   // A query finds just one spelling of a name, so a second one would go uncounted.
-  _ = api.cluster_set(names.map(name => api.Name(name)))
+  _ = calls.cluster_set(names.map(name => calls.Name(name)))
   names.map(name => {
     edges = edges_of.get(name) else panic("it's one of the keys")
     Group {
@@ -102,7 +102,7 @@ fn earlier_sources(client: web.Client, schema: Schema, group: Group, start: Mome
 // The server's own words aren't passed on, since they could repeat its token.
 fn ask<T: Json + Owned>(client: web.Client, query: Str, at: Moment, result_type: Str) -> List<T> {
   seconds = decimal.text(at.micros(), 6).without_trailing_zeros()
-  reply = api.get<Reply<T>>(client, "/api/v1/query?query={query}&time={seconds}")
+  reply = calls.get<Reply<T>>(client, "/api/v1/query?query={query}&time={seconds}")
   if reply.status != "success" { fail Unusable { reason: "its reply isn't a success" } }
   if not reply.warnings.is_empty() { fail Unusable { reason: "its reply has warnings" } }
   if take reply.data is some(found) and found.result_type == result_type { return found.result }

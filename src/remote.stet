@@ -1,7 +1,8 @@
 // The two real monitors, which are asked side by side.
 import tasks
 import web
-import ./api { Unusable, Window }
+import ./api
+import ./calls { Unusable, Window }
 import ./cover { Group, Monitor }
 import ./hanging
 import ./monitors { Answer, Monitors, Overdue, Progress }

@@ -2,7 +2,7 @@
 import printf
 import time
 import unicode
-import ./api { Window }
+import ./calls { Window }
 import ./cover { Monitor }
 import ./dispute { Dispute }
 import ./histogram { Micros, Span, before_zero, endless }

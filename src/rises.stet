@@ -1,7 +1,7 @@
 // Counts one source's requests in a window, from the rises between its scrapes.
 part proofs/rises
 
-import ./api { Unusable, Window }
+import ./calls { Unusable, Window }
 import ./histogram { Count }
 
 // A source that's running is taken to be scraped at least this often.

@@ -1,5 +1,5 @@
 // Turns a cluster's raw series from Prometheus into the counts of one histogram.
-import ./api { Unusable, Window }
+import ./calls { Unusable, Window }
 import ./histogram { Count, Edges, Micros, endless }
 import ./rises { Counts, Scrape, benefit_of_doubt, lookback }
 
