@@ -2,13 +2,11 @@
 part proofs/rises
 
 import ./calls { Unusable, Window }
+import ./doubt
 import ./histogram { Count }
 
 // A source that's running is taken to be scraped at least this often.
 pub const lookback = 2m
-
-// Scrapes can't always show when their requests came. This many are counted even so.
-pub const benefit_of_doubt = 1000
 
 pub data Scrape<T> { at: Moment, value: T }
 
@@ -24,8 +22,9 @@ pub fn used<T>(history: [Scrape<T>], window: Window) -> [Scrape<T>] {
   so_far[if has_baseline { inside - 1 } else { inside }..]
 }
 
-// A source has restarted if any bucket's own count fell.
-pub spec fn restarted_at(scrapes: [Scrape<Counts>], i: Int) -> Bool {
+// Whether any bucket's own count fell. That's only a restart if `may_count_from_zero` holds too.
+// Otherwise the source has no count.
+pub spec fn has_fallen_at(scrapes: [Scrape<Counts>], i: Int) -> Bool {
   0 < i < scrapes.size
     and any bucket, count in scrapes[i].value { count < count_at(scrapes, i - 1, bucket) }
 }
@@ -55,7 +54,7 @@ pub spec fn may_count_from_zero(scrapes: [Scrape<Counts>], i: Int) -> Bool {
 pub spec fn risen(scrapes: [Scrape<Counts>], start: Moment, end: Int, bucket: Int) -> Int {
   if not (0 < end <= scrapes.size) { return 0 }
   i = end - 1
-  before = if restarted_at(scrapes, i) { 0 } else { count_at(scrapes, i - 1, bucket) }
+  before = if has_fallen_at(scrapes, i) { 0 } else { count_at(scrapes, i - 1, bucket) }
   risen(scrapes, start, i, bucket)
     + if scrapes[i].at > start { count_at(scrapes, i, bucket) - before } else { 0 }
 }
@@ -68,7 +67,7 @@ pub fn since(start: Moment, scrapes: [Scrape<Counts>], buckets: Size) -> Rises {
 
   // A scrape that was only caught halfway through an update can't bring in a whole lifetime.
   claim succeeds == every i, scrape in scrapes {
-    if scrape.at > start and restarted_at(scrapes, i) { may_count_from_zero(scrapes, i) }
+    if scrape.at > start and has_fallen_at(scrapes, i) { may_count_from_zero(scrapes, i) }
   }
 
   // Each count is exactly what the scrapes show, and so is never estimated.
@@ -80,7 +79,7 @@ pub fn since(start: Moment, scrapes: [Scrape<Counts>], buckets: Size) -> Rises {
 
   claim if succeeds {
     result.has_restarted
-      == any i, scrape in scrapes { scrape.at > start and restarted_at(scrapes, i) }
+      == any i, scrape in scrapes { scrape.at > start and has_fallen_at(scrapes, i) }
   }
 
   zeros = List.filled(buckets, Count(0))
@@ -88,35 +87,15 @@ pub fn since(start: Moment, scrapes: [Scrape<Counts>], buckets: Size) -> Rises {
   for i, scrape in scrapes {
     if scrape.at <= start { continue }
     previous = if i == 0 { zeros[..] } else { scrapes[i - 1].value[..] }
-    has_restarted = any bucket in 0..buckets { scrape.value[bucket] < previous[bucket] }
-    if has_restarted
-        and scrape.value.sum() > benefit_of_doubt
-        and not has_lower_total(scrape.value, previous) {
+    has_fallen = any bucket in 0..buckets { scrape.value[bucket] < previous[bucket] }
+    if has_fallen and not doubt.is_taken_for_restart(scrape.value, previous) {
       fail Unusable { reason: "a bucket's count fell but no total did, so it may not be a restart" }
     }
 
-    base = if has_restarted { zeros[..] } else { previous }
+    base = if has_fallen { zeros[..] } else { previous }
     for bucket in 0..buckets { rises.counts[bucket] += scrape.value[bucket] - base[bucket] }
-    if has_restarted { rises.has_restarted = true }
+    if has_fallen { rises.has_restarted = true }
   }
 
   rises
-}
-
-// Whether the running total at any edge is lower than it was.
-fn has_lower_total(counts: [Count], previous: [Count]) -> Bool {
-  require counts.size == previous.size
-  claim result
-    == any bucket in 0..counts.size { counts[..bucket + 1].sum() < previous[..bucket + 1].sum() }
-
-  var rise: i128 = 0
-  for bucket in 0..counts.size {
-    // It's how far the running total at the last edge has risen.
-    invariant rise == counts[..bucket].sum() - previous[..bucket].sum()
-
-    rise += counts[bucket] - previous[bucket]
-    if rise < 0 { return true }
-  }
-
-  false
 }

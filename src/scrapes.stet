@@ -1,7 +1,8 @@
 // Turns a cluster's raw series from Prometheus into the counts of one histogram.
 import ./calls { Unusable, Window }
+import ./doubt
 import ./histogram { Count, Edges, Micros, endless }
-import ./rises { Counts, Scrape, benefit_of_doubt, lookback }
+import ./rises { Counts, Scrape, lookback }
 
 // A series' `le`, and the edge that it rounds to. That's `endless` for +Inf.
 pub data Bound { seconds: F64, edge: Micros }
@@ -35,6 +36,28 @@ pub data Tally {
 
 pub fn tally(series: [Series], window: Window) -> Tally {
   sources = used_scrapes(series, window)
+  check_coverage(sources, window)
+
+  kept = common_edges(sources)
+  shares = sources.map((source, scrapes) => share_of(source, scrapes, kept, window))
+  counts = List.filled_by(kept.size, bucket => Count(shares.sum(share => share.counts[bucket])))
+  if doubt.has_too_many_new(shares.sum(share => share.first_size), counts.sum()) {
+    fail Unusable {
+      reason: "most of its requests are in new sources' first scrapes, and may be old",
+    }
+  }
+
+  large = shares.filter(share => doubt.is_large_newcomer(share.first_size))
+  Tally {
+    edges: Edges(copy kept[..kept.size - 1]),
+    counts,
+    large_newcomers: Set.of(large.map(share => share.source)),
+    is_interrupted: shares.any(share => share.is_interrupted),
+  }
+}
+
+// A cluster has to have been scraped near each end of the window.
+fn check_coverage(sources: Map<Source, List<Scrape<Totals>>>, window: Window) {
   if not sources.any((_, scrapes) => scrapes[0].at <= window.start) {
     fail Unusable { reason: "it has no scrape in the two minutes up to the window's start" }
   }
@@ -43,39 +66,28 @@ pub fn tally(series: [Series], window: Window) -> Tally {
   if not sources.any((_, scrapes) => last_time(scrapes) > recent) {
     fail Unusable { reason: "it has no later scrape in the two minutes up to the window's end" }
   }
+}
 
-  kept = common_edges(sources)
-  var found = Tally {
-    edges: Edges(copy kept[..kept.size - 1]),
-    counts: List.filled(kept.size, Count(0)),
-    large_newcomers: Set(),
-    is_interrupted: false,
+// What one source adds to its cluster.
+data Share {
+  source: Source,
+  counts: Counts,
+  // The size of its first scrape if it began inside the window, and otherwise 0.
+  first_size: Count,
+  is_interrupted: Bool,
+}
+
+fn share_of(source: Source, scrapes: [Scrape<Totals>], kept: [Micros], window: Window) -> Share {
+  counted = scrapes.map(scrape => Scrape { at: scrape.at, value: counts_at(kept, scrape.value) })
+  added = rises.since(window.start, counted, kept.size)
+  began_inside = counted[0].at > window.start
+  has_stopped = last_time(scrapes) <= window.end - lookback
+  Share {
+    source,
+    counts: added.counts,
+    first_size: if began_inside { doubt.scrape_size(counted[0].value) } else { 0 },
+    is_interrupted: added.has_restarted or has_stopped,
   }
-
-  // These are old requests if a source only looks new, as when a process's labels change.
-  var in_first_scrapes = Count(0)
-  for source, scrapes in sources {
-    counted = scrapes.map(scrape => Scrape { at: scrape.at, value: counts_at(kept, scrape.value) })
-    added = rises.since(window.start, counted, kept.size)
-    for bucket, count in added.counts { found.counts[bucket] += count }
-    if scrapes[0].at > window.start {
-      size = counted[0].value.sum()
-      in_first_scrapes += size
-      if size > benefit_of_doubt { found.large_newcomers.add(source) }
-    }
-
-    if added.has_restarted or last_time(scrapes) <= window.end - lookback {
-      found.is_interrupted = true
-    }
-  }
-
-  if in_first_scrapes > max(benefit_of_doubt, found.counts.sum() - in_first_scrapes) {
-    fail Unusable {
-      reason: "most of its requests are in new sources' first scrapes, and may be old",
-    }
-  }
-
-  found
 }
 
 // The requests within each edge of one scrape. The edges rise, and the last is `endless`.
