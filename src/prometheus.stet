@@ -6,7 +6,7 @@ import web
 import ./calls { Unusable, Window }
 import ./cover { Group, Histogram, Monitor }
 import ./histogram { Edges, Micros, endless }
-import ./promql { Schema }
+import ./promql { Schema, hour_before }
 import ./rises { Scrape, lookback }
 import ./scrapes { Bound, Series, Source }
 
@@ -33,7 +33,7 @@ pub fn catalog(
   }
 
   // The extra hour keeps a cluster that has just died on the roster.
-  query = schema.catalog_query(window.end - window.start + 1h)
+  query = schema.catalog_query(window.end - window.start + hour_before)
   var edges_of = Map<Text, Set<Micros>>()
   for entry in ask<Entry>(client, query, window.end, "vector") {
     edge = bound_of(entry.metric).edge

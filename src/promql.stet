@@ -1,6 +1,10 @@
 // The queries that a Prometheus server is sent, and the names that may go in them.
 import json
 
+// How far before a window a server is asked to look. A cluster that was scraped then is still on
+// the roster, and a source that was scraped then isn't new.
+pub const hour_before = 1h
+
 // A classic histogram, such as `rt{job="web"}`. `matchers` is what the braces hold.
 pub type Metric { name: Text, matchers: Text }
 
@@ -42,7 +46,7 @@ pub fn Schema.scrapes_query(self, cluster: Str, span: Duration) -> Text {
 
 // Asks which of the cluster's series were scraped in the last hour.
 pub fn Schema.last_hour_query(self, cluster: Str) -> Text {
-  "last_over_time({@series_of(cluster)}[1h])"
+  "last_over_time({@series_of(cluster)}[{whole_hours(hour_before)}])"
 }
 
 fn Schema.series_of(self, cluster: Str) -> Text {
@@ -59,3 +63,5 @@ fn braced(matchers: Str) -> Text {
 }
 
 fn whole_seconds(span: Duration) -> Text { "{span.round_up(1s).seconds()}s" }
+
+fn whole_hours(span: Duration) -> Text { "{span.seconds().ceil_div(3600)}h" }
