@@ -118,7 +118,7 @@ test "a scrape that makes no sense is refused if it's used, even for an edge tha
   expect refusal(steady() + source("p", les, [(each(-11, 301), totals)])) == ""
 }
 
-// ## A slow model, from the rules in NOTES.md
+// ## A slow model, from the rules in README.md and NOTES.md
 
 // Scrapes come on whole minutes, so many are just at the end of a span.
 type Minute = Int where -3 <= it <= 6
